@@ -1,0 +1,81 @@
+// The language's operators and functions.
+import ./quantiles
+
+// A finite number, or none if it's undefined, as 1 / 0 is. True is 1 and false is 0.
+pub type Value = F64?
+
+pub type Kind = number | condition
+
+// What `choose` gives also depends on its branches, which model.stet checks.
+pub table Operator | symbol: Str   | arity: Size | gives: Kind {
+  choose           | "if"          | 3           | :number
+  either           | "or"          | 2           | :condition
+  both             | "and"         | 2           | :condition
+  invert           | "not"         | 1           | :condition
+  equal            | "=="          | 2           | :condition
+  unequal          | "!="          | 2           | :condition
+  at_most          | "<="          | 2           | :condition
+  at_least         | ">="          | 2           | :condition
+  below            | "<"           | 2           | :condition
+  above            | ">"           | 2           | :condition
+  add              | "+"           | 2           | :number
+  subtract         | "-"           | 2           | :number
+  multiply         | "*"           | 2           | :number
+  divide           | "/"           | 2           | :number
+  negate           | "-"           | 1           | :number
+  power            | "^"           | 2           | :number
+  abs              | "abs"         | 1           | :number
+  sqrt             | "sqrt"        | 1           | :number
+  exp              | "exp"         | 1           | :number
+  ln               | "ln"          | 1           | :number
+  floor            | "floor"       | 1           | :number
+  ceil             | "ceil"        | 1           | :number
+  round            | "round"       | 1           | :number
+  min              | "min"         | 2           | :number
+  max              | "max"         | 2           | :number
+  poisson_at       | "poisson_at"  | 2           | :number
+  binomial_at      | "binomial_at" | 3           | :number
+}
+
+pub const true_value = 1.0
+pub const false_value = 0.0
+
+fn truth(holds: Bool) -> F64 {
+  if holds { true_value } else { false_value }
+}
+
+// Operands past the operator's arity are ignored. An undefined operand makes the result undefined,
+// unless it's a branch that isn't taken, or the other side of an `and` or `or` settles the answer.
+pub fn Operator.apply(self, a: Value, b: Value, c: Value) -> Value {
+  number = match self {
+    :choose => if (try a) == true_value { try b } else { try c }
+    :either => if a == true_value or b == true_value { true_value } else { max(try a, try b) }
+    :both => if a == false_value or b == false_value { false_value } else { min(try a, try b) }
+    :invert => truth((try a) == false_value)
+    :equal => truth((try a) == (try b))
+    :unequal => truth((try a) != (try b))
+    :at_most => truth((try a) <= (try b))
+    :at_least => truth((try a) >= (try b))
+    :below => truth((try a) < (try b))
+    :above => truth((try a) > (try b))
+    :add => (try a) + (try b)
+    :subtract => (try a) - (try b)
+    :multiply => (try a) * (try b)
+    :divide => (try a) / (try b)
+    :negate => -(try a)
+    :power => (try a).pow(try b)
+    :abs => (try a).abs()
+    :sqrt => (try a).sqrt()
+    :exp => (try a).exp()
+    :ln => (try a).ln()
+    :floor => (try a).floor()
+    :ceil => (try a).ceil()
+    :round => (try a).round()
+    :min => min(try a, try b)
+    :max => max(try a, try b)
+    :poisson_at => try quantiles.poisson(try a, try b)
+    :binomial_at => try quantiles.binomial(try a, try b, try c)
+  }
+
+  if number.is_finite() { number } else { none }
+}
