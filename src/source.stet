@@ -1,0 +1,30 @@
+// The texts that a model is read from, and mistakes that point into them.
+import scan
+
+// A model's file, or the value of one command-line option.
+pub data Source { name: Text, text: Text }
+
+// `source` is an index into the list of sources.
+pub data Place { source: Size, offset: Size }
+
+pub data Mistake { place: Place?, message: Text }
+
+// Gives the message with its position, and the line with a mark under that position.
+pub fn Mistake.describe(self, sources: [Source]) -> Text {
+  place = @place else return @message
+  source = sources[place.source]
+  position = scan.position(source.text, place.offset)
+  line = source.text.split('\n').get(position.line - 1) else panic("a position is on some line")
+  shown = line.trim_end().replace("\t", " ")
+  mark = "^".pad_start(position.column)
+  "{source.name}:{position.line}:{position.column}: {@message}\n  {shown}\n  {mark}"
+}
+
+test "a mistake is shown under its line" {
+  sources = [Source { name: "m", text: "a = 1\r\nβ =\tc\n" }]
+  expect Mistake { place: Place { source: 0, offset: 12 }, message: "what's c?" }.describe(sources)
+    == "m:2:5: what's c?\n  β = c\n      ^"
+  expect Mistake { place: Place { source: 0, offset: 14 }, message: "more" }.describe(sources)
+    == "m:3:1: more\n  \n  ^"
+  expect Mistake { place: none, message: "empty" }.describe(sources) == "empty"
+}
