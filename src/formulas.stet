@@ -201,3 +201,16 @@ fn Parser.number(edit self) -> F64 {
   @scanner.text_since(place.offset).to_float()
     else fail Mistake { place, message: "this isn't a number, or is too large" }
 }
+
+// Whether only blanks come before the next token on its line.
+pub fn Parser.is_at_line_start(edit self) -> Bool {
+  offset = @place().offset
+  @scanner.text.bytes[..offset].last_where(byte => byte != ' ' and byte != '\t') is none
+    | some('\n')
+}
+
+// What has been parsed since a place, on one line and without comments.
+pub fn Parser.text_since(self, start: Place) -> Text {
+  lines = @scanner.text_since(start.offset).lines()
+  lines.flat_map(line => line.cut('#').0.words().list()).join(" ")
+}

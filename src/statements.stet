@@ -1,0 +1,101 @@
+// Parses a model's statements.
+import ./chance { Family }
+import ./formulas { Formula, Name, Parser }
+import ./source { Mistake, Place }
+
+pub type Body = equation(Formula) | random(family: Family, parameters: List<Formula>, place: Place)
+pub data Definition { name: Name, body: Body }
+
+// `text` is the formula as it was written, for the report.
+pub data Quoted { formula: Formula, text: Text, place: Place }
+pub data Force { name: Name, value: Quoted }
+
+pub data Statements {
+  definitions: List<Definition> = [],
+  observations: List<Quoted> = [],
+  force: Force? = none,
+  reported: List<Name> = [],
+}
+
+// `source` is the index that places in this text will have.
+pub fn parse(text: Str, source: Size) -> Statements {
+  var parser = Parser(text, source), statements = Statements {}
+  while not parser.is_at_end() {
+    statements.read_statement(edit parser)
+    if not parser.is_at_end() and not parser.is_at_line_start() { fail leftover(edit parser) }
+  }
+
+  statements
+}
+
+fn Statements.read_statement(edit self, edit parser: Parser) {
+  if parser.eat("random") {
+    @definitions.push(read_random(edit parser))
+  } else if parser.eat("observe") {
+    @observations.push(read_quoted(edit parser))
+  } else if parser.eat("force") {
+    force = read_force(edit parser)
+    if @force is not none {
+      fail Mistake { place: force.name.place, message: "only one variable can be forced" }
+    }
+
+    @force = force
+  } else if parser.eat("report") {
+    @reported.append(read_names(edit parser))
+  } else {
+    name = parser.name("an equation, `random`, `observe`, `force` or `report`")
+    if parser.eat("~") {
+      message = "a random input is written `random {name.text} ~ ...`"
+      fail Mistake { place: name.place, message }
+    }
+
+    parser.skip("=")
+    @definitions.push(Definition { name, body: :equation(parser.formula()) })
+  }
+}
+
+fn read_random(edit parser: Parser) -> Definition {
+  name = parser.name()
+  parser.skip("~")
+  family_name = parser.name("a distribution")
+  family = Family.from_name(family_name.text) else {
+    known = Family.all.map(each => each.name).join(", ")
+    fail Mistake { place: family_name.place, message: "expected a distribution: {known}" }
+  }
+
+  parser.skip("(")
+  var parameters: List<Formula> = [parser.formula()]
+  while parser.eat(",") { parameters.push(parser.formula()) }
+  parser.skip(")")
+  Definition { name, body: :random(family, parameters, family_name.place) }
+}
+
+fn read_quoted(edit parser: Parser) -> Quoted {
+  place = parser.place()
+  formula = parser.formula()
+  Quoted { formula, text: parser.text_since(place), place }
+}
+
+fn read_force(edit parser: Parser) -> Force {
+  name = parser.name()
+  parser.skip("=")
+  Force { name, value: read_quoted(edit parser) }
+}
+
+fn read_names(edit parser: Parser) -> List<Name> {
+  var names: List<Name> = [parser.name()]
+  while parser.eat(",") { names.push(parser.name()) }
+  names
+}
+
+// The mistake for text that follows a complete statement on its line.
+fn leftover(edit parser: Parser) -> Mistake {
+  place = parser.place()
+  message = if parser.eat("=") {
+    "write `==` to compare"
+  } else {
+    "expected an operator or the end of the line"
+  }
+
+  Mistake { place, message }
+}
