@@ -1,0 +1,93 @@
+// A model together with what was observed, what is forced and what is to be reported.
+import ./circuit { Intervention, Slot }
+import ./model { Model, Variable }
+import ./source { Mistake, Place }
+import ./statements { Force, Quoted, Statements }
+
+// A formula that's worked out on the day as it happened.
+pub data Reading { slot: Slot, text: Text, place: Place }
+
+// `forced` and `outcomes` are indexes into `variables`.
+pub data Question {
+  intervention: Intervention,
+  variables: List<Variable>,
+  observations: List<Reading>,
+  forced: Size,
+  forced_value: Reading,
+  outcomes: List<Size>,
+}
+
+pub fn Question.new(statements: Statements) -> Question {
+  var model = Model(statements.definitions)
+  var observations = List<Reading>()
+  for observed in statements.observations {
+    observations.push(add_observation(edit model, observed))
+  }
+
+  force = statements.force else {
+    message = "nothing is forced: add a line `force NAME = VALUE`, or pass --force"
+    fail Mistake { place: none, message }
+  }
+
+  forced = model.find(force.name)
+  forced_value = add_forced_value(edit model, force, forced)
+  intervention = Intervention.of(model.circuit, model.variables[forced].slot) else {
+    message = "`{force.name.text}` is a random input, which both runs of a day share; "
+      + "copy it to a variable with an equation, and force that"
+    fail Mistake { place: force.name.place, message }
+  }
+
+  var outcomes = List<Size>()
+  for name in statements.reported { outcomes.push_unique(model.find(name)) }
+  if outcomes.is_empty() { outcomes = final_effects(model.variables, intervention) }
+
+  Question {
+    intervention,
+    variables: model.variables,
+    observations,
+    forced,
+    forced_value,
+    outcomes,
+  }
+}
+
+fn add_observation(edit model: Model, observed: Quoted) -> Reading {
+  condition = model.add_formula(observed.formula)
+  if condition.kind is :number {
+    fail Mistake { place: observed.place, message: "`observe` needs a condition, such as `x > 0`" }
+  }
+
+  Reading { slot: condition.slot, text: observed.text, place: observed.place }
+}
+
+fn add_forced_value(edit model: Model, force: Force, forced: Size) -> Reading {
+  value = model.add_formula(force.value.formula)
+  if model.variables[forced].kind is :condition and value.kind is :number {
+    message = "`{force.name.text}` is a condition, so force it to true or false"
+    fail Mistake { place: force.value.place, message }
+  }
+
+  Reading { slot: value.slot, text: force.value.text, place: force.value.place }
+}
+
+// The downstream variables that no equation reads.
+fn final_effects(variables: [Variable], intervention: Intervention) -> List<Size> {
+  var is_read = List.filled(variables.size, false)
+  for variable in variables {
+    for read in variable.reads { is_read[read.variable] = true }
+  }
+
+  affected(variables, intervention).filter(index => not is_read[index])
+}
+
+fn affected(variables: [Variable], intervention: Intervention) -> List<Size> {
+  var indexes = List<Size>()
+  for index, variable in variables {
+    if intervention.is_affected[variable.slot] { indexes.push(index) }
+  }
+
+  indexes
+}
+
+// The forced variable and those downstream of it, with causes before their effects.
+pub fn Question.downstream(self) -> List<Size> { affected(@variables, @intervention) }
