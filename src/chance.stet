@@ -7,6 +7,9 @@ import ./quantiles
 // One of the possible days.
 pub data Day { seed: u64, number: Size }
 
+// People count days from 1.
+pub fn Day.label(self) -> Text { (@number + 1).with_commas() }
+
 pub table Family | usage: Str {
   uniform        | "uniform(low, high), with low <= high"
   normal         | "normal(mean, deviation), with deviation >= 0"

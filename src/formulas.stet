@@ -105,7 +105,7 @@ fn add(edit nodes: Formula, take term: Term, place: Place) -> Size {
 
 // Parses as far as the first operator that binds no tighter than `outer`.
 fn Parser.expression(edit self, edit nodes: Formula, outer: Level) -> Size {
-  max_depth 2000  // This keeps the stack from overflowing.
+  max_depth 1000  // This keeps the stack from overflowing.
 
   var left = @operand(edit nodes)
   var last_compared: Size? = none

@@ -1,0 +1,68 @@
+import ./statements
+
+fn studied(text: Str, day_count: Size = 4000) -> Study {
+  run(Question(statements.parse(text, 0)), Sampling { seed: 1, day_count })
+}
+
+fn last_effect(text: Str) -> Effect {
+  estimate = studied(text).estimate else panic("some day fits")
+  estimate.rows[estimate.rows.size - 1].effect
+}
+
+fn refusal(text: Str) -> Text {
+  _ = studied(text) catch mistake { return mistake.message }
+  "accepted"
+}
+
+test "a bonus that only coincides with short waits has no effect" {
+  effect = last_effect("""
+    random quiet ~ bernoulli(0.5)
+    bonus = quiet
+    wait = 10 - 5 * quiet + 0 * bonus
+    observe bonus
+    force bonus = false
+    """)
+  expect effect.mean_actual == 5.0 and effect.mean_rerun == 5.0
+  expect effect.same == effect.pair_count()
+}
+
+test "shared noise cancels within each pair" {
+  effect = last_effect("random u ~ poisson(50)\nx = 0\ny = 3 * x + u\nforce x = 2")
+  expect effect.mean_difference == 6.0 and effect.standard_error() == 0.0
+}
+
+// Given that either cause fired, the first was the only one with probability 0.5 * 0.8 / 0.6.
+test "the probability of necessity matches the one worked out by hand" {
+  effect = last_effect("""
+    random first ~ bernoulli(0.5)
+    random second ~ bernoulli(0.2)
+    a = first
+    harm = a or second
+    observe harm
+    force a = false
+    """)
+  expect (effect.pair_count() - 2400).abs() < 120
+  expect (effect.mean_difference + 2.0 / 3.0).abs() < 0.04
+}
+
+test "a forced value is worked out on the day as it happened" {
+  expect last_effect("x = 3\ny = 10 * x\nforce x = x + y").mean_rerun == 330.0
+}
+
+test "observations that no day fits together give no estimate" {
+  study = studied("random u ~ uniform(0, 1)\nx = u\nobserve x < 0.5\nobserve x > 0.5\nforce x = 0")
+  expect study.estimate is none
+  expect study.fit_counts.sum() == 4000 and study.fit_counts.all(count => count > 1800)
+}
+
+test "an undefined value stops the study, unless an observation rules its day out" {
+  model = "random n ~ bernoulli(0.5)\nm = n\nshare = 1 / m\n"
+  expect refusal(model + "force m = true").ends_with(", where m = 0")
+  expect refusal(model + "observe share > 0\nforce m = true").starts_with("`share` is undefined on")
+  expect refusal(model + "observe share > 0\nobserve m\nforce m = true") == "accepted"
+  expect refusal("m = 1\nshare = m / m\nforce m = 0")
+    == "`share` is undefined in the rerun of day 1, where m = 0"
+  expect refusal("m = 0\nobserve 1 / m > 0\nforce m = 1") == "`1 / m > 0` is undefined on day 1"
+  expect refusal("m = 0\nforce m = ln(m)") == "`ln(m)` is undefined on day 1"
+  expect refusal("m = 1e308\nforce m = -m") == "`m` is too large to summarize"
+}
