@@ -91,3 +91,5 @@ fn affected(variables: [Variable], intervention: Intervention) -> List<Size> {
 
 // The forced variable and those downstream of it, with causes before their effects.
 pub fn Question.downstream(self) -> List<Size> { affected(@variables, @intervention) }
+
+pub fn Question.name_of(self, variable: Size) -> Str { @variables[variable].name.text }
