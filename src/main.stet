@@ -4,7 +4,7 @@ import io
 import ./question { Question }
 import ./report
 import ./source { Source }
-import ./statements
+import ./statements { Option }
 import ./study { Sampling }
 
 const exit_no_estimate: u8 = 1
@@ -17,11 +17,27 @@ type SampleCount = Size where it >= 1, "has to be at least 1"
 // each with one variable forced to a new value.
 data Options {
   model: cli.FileOrDash,
+  observe: List<Text>,             // keep only days that also meet this condition
+  force: Text?,                    // force this, in place of what the model forces
+  report: Text?,                   // the outcomes, separated by commas, in place of the model's
   samples: SampleCount = 100_000,  // how many days to sample
   seed: u64 = 1,                   // another seed gives other days
 }
 
-Options is cli.Cli { model as "MODEL", samples as "-n --samples" }
+Options is cli.Cli {
+  model as "MODEL",
+  observe as "--observe CONDITION",
+  force as "--force EQUATION",
+  report as "--report NAMES",
+  samples as "-n --samples"
+}
+
+fn Options.statement_options(self) -> List<(Option, Text)> {
+  var given = @observe.map(text => (Option.observe, text))
+  if @force is some(text) { given.push((:force, text)) }
+  if @report is some(text) { given.push((:report, text)) }
+  given
+}
 
 fn read_model(model: cli.FileOrDash) -> Source {
   contents = io.reader_or_stdin(model.path()).read_all()
@@ -30,8 +46,23 @@ fn read_model(model: cli.FileOrDash) -> Source {
 
 data Answer { text: Text, has_estimate: Bool }
 
-fn answer(options: Options, sources: [Source]) -> Answer {
-  question = Question(statements.parse(sources[0].text, 0))
+// The model is source 0, and the options follow it in order.
+fn sources_of(options: Options, model: Source) -> List<Source> {
+  var sources: List<Source> = [model]
+  for (option, text) in options.statement_options() {
+    sources.push(Source { name: "--{option.name}", text })
+  }
+
+  sources
+}
+
+fn answer(options: Options, model: Source) -> Answer {
+  var parsed = statements.parse(model.text, 0)
+  for index, (option, text) in options.statement_options() {
+    parsed.apply_option(option, text, index + 1)
+  }
+
+  question = Question(parsed)
   findings = study.run(question, Sampling { seed: options.seed, day_count: options.samples })
   Answer { text: report.write(question, findings), has_estimate: findings.estimate is not none }
 }
@@ -39,9 +70,8 @@ fn answer(options: Options, sources: [Source]) -> Answer {
 fn main() -> u8 {
   options = cli.read<Options>("rerun") catch e { return cli.report(e) }
   model = read_model(options.model) catch e { return io.report(exit_mistake, "rerun: {e}") }
-  sources = [model]
-  found = answer(options, sources) catch mistake {
-    io.print_error("rerun: {mistake.describe(sources)}")
+  found = answer(options, model) catch mistake {
+    io.print_error("rerun: {mistake.describe(sources_of(options, model))}")
     return exit_mistake
   }
 

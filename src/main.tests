@@ -40,6 +40,26 @@ test "a whole report" with scenarios {
   })
 }
 
+test "options add observations, and replace the force and the outcomes" with scenarios {
+  with_tool(() => {
+    output =
+      run_command(`shop -n 100 --observe 'wait < 5' --force 'drivers = 40' --report rain`).stdout
+    expect output.contains("bonus > 0") and output.contains("wait < 5")
+    expect output.contains("Reran 41 days with drivers = 40.")
+    expect output.lines().any(line => line.words().list().join(" ") == "wait 4 2 -2 0 41 0 0")
+    expect output.lines().any(line => line.words().list().join(" ") == "rain 1 1 0 0 0 41 0")
+  })
+}
+
+test "a mistake in an option is shown in that option" with scenarios {
+  with_tool(() => {
+    expect run_command(`shop --observe rain --observe 'wait = 4' --force bonus=1`).stderr
+      == "rerun: --observe:1:6: write `==` to compare\n  wait = 4\n       ^\n"
+    expect run_command(`shop --observe rain --force zzz=1`).stderr
+      == "rerun: --force:1:1: `zzz` isn't defined\n  zzz=1\n  ^\n"
+  })
+}
+
 test "if no sample fits, there's no estimate" with scenarios {
   expected = """
     Sampled 10 days with seed 1, and 0 survived the observations.

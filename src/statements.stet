@@ -28,6 +28,21 @@ pub fn parse(text: Str, source: Size) -> Statements {
   statements
 }
 
+// A statement that can also be given as a command-line option.
+pub type Option = observe | force | report
+
+// An observation is added to those in the model. The other options replace the model's own.
+pub fn Statements.apply_option(edit self, option: Option, text: Str, source: Size) {
+  var parser = Parser(text, source)
+  match option {
+    :observe => @observations.push(read_quoted(edit parser))
+    :force => @force = read_force(edit parser)
+    :report => @reported = read_names(edit parser)
+  }
+
+  if not parser.is_at_end() { fail leftover(edit parser) }
+}
+
 fn Statements.read_statement(edit self, edit parser: Parser) {
   if parser.eat("random") {
     @definitions.push(read_random(edit parser))
