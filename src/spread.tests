@@ -1,0 +1,41 @@
+import ./chance { Day }
+import ./statements
+
+// Forces x from 0 to 1, which takes a from 1 to 2 and b from 10 to 20, and lists the variables
+// that carried the change into y.
+fn causes_of(formula: Str) -> Text {
+  text = "x = 0\na = 1 + x\nb = 10 + 10 * x\nforce x = 1\ny = {formula}"
+  question = Question(statements.parse(text, 0))
+  day = Day { seed: 1, number: 0 }
+  actual = question.intervention.circuit.run(day)
+  rerun = question.intervention.rerun(day, actual, 1.0)
+  var spread = Spread(question)
+  spread.record(0, question.intervention.circuit.steps, actual, rerun)
+  carriers = spread.links.filter(link => question.name_of(link.effect) == "y" and link.days.has(0))
+  carriers.map(link => question.name_of(link.cause)).join(" ")
+}
+
+test "a change spreads through each operand that it alters" {
+  expect causes_of("a") == "a"
+  expect causes_of("a + b * a") == "a b"
+}
+
+test "a change doesn't spread through what it can't alter" {
+  expect causes_of("a + 0 * b") == "a"
+  expect causes_of("a + (b > 5)") == "a"
+  expect causes_of("10 * a - b") == ""
+  expect causes_of("max(a, b)") == "b"
+  expect causes_of("min(a, b)") == "a"
+  expect causes_of("(1 - x) * b") == "x"
+}
+
+test "a change spreads through a condition that flips, and the branch that the rerun takes" {
+  expect causes_of("if x < 5 then a else b") == "a"
+  expect causes_of("if x == 0 then a else b") == "x b"
+  expect causes_of("if x == 0 then 3 else 1 / (a - 1)") == "x a"
+}
+
+test "causes that are both needed, or that are each enough, share the credit" {
+  expect causes_of("a > 1 and b > 10") == "a b"
+  expect causes_of("a > 1 or b > 10") == "a b"
+}
