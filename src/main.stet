@@ -2,7 +2,7 @@
 import cli
 import io
 import ./question { Question }
-import ./report
+import ./report { Detail }
 import ./source { Source }
 import ./statements { Option }
 import ./study { Sampling }
@@ -22,6 +22,7 @@ data Options {
   report: Text?,                   // the outcomes, separated by commas, in place of the model's
   samples: SampleCount = 100_000,  // how many days to sample
   seed: u64 = 1,                   // another seed gives other days
+  paths: Size = 20,                // the most paths to list for each outcome
 }
 
 Options is cli.Cli {
@@ -64,7 +65,8 @@ fn answer(options: Options, model: Source) -> Answer {
 
   question = Question(parsed)
   findings = study.run(question, Sampling { seed: options.seed, day_count: options.samples })
-  Answer { text: report.write(question, findings), has_estimate: findings.estimate is not none }
+  text = report.write(question, findings, Detail { max_paths: options.paths })
+  Answer { text, has_estimate: findings.estimate is not none }
 }
 
 fn main() -> u8 {

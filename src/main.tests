@@ -29,6 +29,9 @@ test "a whole report" with scenarios {
       drivers       20     10         -10          0     41     0       0
       wait           4      8          +4          0      0     0      41
 
+    Paths from bonus to wait, and the days on which the change traveled each:
+      41  bonus -> drivers -> wait
+
     Not downstream of bonus, so the same in both runs:
       rain
 
@@ -77,6 +80,16 @@ test "if no sample fits, there's no estimate" with scenarios {
   })
 }
 
+test "the report says why a list of paths is empty or cut short" with scenarios {
+  model = "x = 1\nfar = 2\nblocked = 0 * x\nhalf = x / 2\nsum = x + half\nforce x = 2"
+  with_tool(() => {
+    output = run_command("- -n 9 --paths 1 --report far,blocked,sum", input: model).stdout
+    expect output.contains("The model has no path from x to far.")
+    expect output.contains("The model has a path from x to blocked, but no change traveled it.")
+    expect output.count(" -> sum") == 1 and output.contains("There are more")
+  })
+}
+
 test "a single survivor gets a warning and no standard error" with scenarios {
   with_tool(() => {
     output = run_command("- -n 1", input: "x = 1\nforce x = 2").stdout
@@ -106,7 +119,8 @@ test "a damaged model gets an answer or a message" (position: u16, new_byte: u8?
   _ = tasks.isolated(limits: tasks.Limits { cpu: :total(1s), memory: 1 << 28 }, () => {
     {
       question = Question(statements.parse(sources[0].text, 0))
-      report.write(question, study.run(question, Sampling { seed: 1, day_count: 5 }))
+      findings = study.run(question, Sampling { seed: 1, day_count: 5 })
+      report.write(question, findings, Detail { max_paths: 5 })
     } catch mistake {
       mistake.describe(sources)
     }

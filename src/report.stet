@@ -2,14 +2,17 @@
 import printf
 import unicode { Align }
 import ./question { Question }
+import ./routes
 import ./study { Estimate, Study }
 
 // With fewer days than this, a standard error is itself unreliable.
 const few_days = 30
 
-pub fn write(question: Question, study: Study) -> Text {
+pub data Detail { max_paths: Size }
+
+pub fn write(question: Question, study: Study, detail: Detail) -> Text {
   findings = match study.estimate {
-    some(estimate) => describe_estimate(question, estimate)
+    some(estimate) => describe_estimate(question, estimate, detail)
     none => "No sample fits the observations, so there's no estimate.\n"
       + "Widen an observation, or raise --samples.\n"
   }
@@ -32,7 +35,7 @@ fn describe_sampling(question: Question, study: Study) -> Text {
   "{sampled}, and {survivors.with_commas()} survived the observations.\n{table_of(rows)}"
 }
 
-fn describe_estimate(question: Question, estimate: Estimate) -> Text {
+fn describe_estimate(question: Question, estimate: Estimate, detail: Detail) -> Text {
   forced = question.name_of(question.forced)
   var text = "Reran {days(estimate.day_count)} with {forced} = {question.forced_value.text}.\n"
   if estimate.day_count < few_days {
@@ -41,6 +44,12 @@ fn describe_estimate(question: Question, estimate: Estimate) -> Text {
 
   text += "\nMeans, paired differences (rerun - actual), and days by how the rerun compares:\n"
   text += effects_table(question, estimate)
+  for outcome in question.outcomes {
+    if outcome != question.forced {
+      text += "\n{describe_paths(question, estimate, outcome, detail.max_paths)}"
+    }
+  }
+
   unaffected = question.variables.filter(each => not question.intervention.is_affected[each.slot])
   if not unaffected.is_empty() {
     text += "\nNot downstream of {forced}, so the same in both runs:\n"
@@ -69,6 +78,31 @@ fn effects_table(question: Question, estimate: Estimate) -> Text {
   }
 
   table_of(rows)
+}
+
+fn describe_paths(question: Question, estimate: Estimate, outcome: Size, limit: Size) -> Text {
+  ends = "from {question.name_of(question.forced)} to {question.name_of(outcome)}"
+  if not question.intervention.is_affected[question.variables[outcome].slot] {
+    return "The model has no path {ends}.\n"
+  }
+
+  found = routes.find(estimate.spread.links, question.forced, outcome, limit)
+  if found.listed.is_empty() and not found.has_more {
+    return "The model has a path {ends}, but no change traveled it.\n"
+  }
+
+  var text = "Paths {ends}, and the days on which the change traveled each:\n"
+  width = estimate.day_count.with_commas().size
+  for route in found.listed {
+    names = route.variables.map(variable => question.name_of(variable)).join(" -> ")
+    text += "  {route.day_count.with_commas().pad_start(width)}  {names}\n"
+  }
+
+  if found.has_more {
+    text += "  There are more, which a higher --paths will show.\n"
+  }
+
+  text
 }
 
 // An indented table whose first column is words, and whose others are numbers.

@@ -4,13 +4,18 @@ import ./effect { Effect }
 import ./operators { Value, false_value, true_value }
 import ./question { Question, Reading }
 import ./source { Mistake }
+import ./spread { Spread }
 
 pub data Sampling { seed: u64, day_count: Size }
 
 pub data Row { variable: Size, effect: Effect }
 
 // What the kept days say. It has a row for each downstream variable and each outcome.
-pub type Estimate { pub readonly day_count: Size = 0, pub readonly rows: List<Row> }
+pub type Estimate {
+  pub readonly day_count: Size = 0,
+  pub readonly rows: List<Row>,
+  pub readonly spread: Spread,
+}
 
 pub data Study {
   sampling: Sampling,
@@ -103,7 +108,8 @@ fn Estimate.new(question: Question) -> Estimate {
 
   var variables = Set.of(question.downstream())
   variables.extend(question.outcomes)
-  Estimate { rows: variables.keys().map(variable => Row { variable, effect: Effect() }) }
+  rows = variables.keys().map(variable => Row { variable, effect: Effect() })
+  Estimate { rows, spread: Spread(question) }
 }
 
 fn Estimate.add(edit self, question: Question, actual: [Value], rerun: [Value]) {
@@ -114,6 +120,7 @@ fn Estimate.add(edit self, question: Question, actual: [Value], rerun: [Value]) 
     row.effect.add(defined(actual[slot]), defined(rerun[slot]))
   }
 
+  @spread.record(@day_count, question.intervention.circuit.steps, actual, rerun)
   @day_count += 1
 }
 

@@ -1,0 +1,59 @@
+fn link(cause: Size, effect: Size, days: [Size]) -> Link {
+  Link { cause, effect, slots: [], days: BitSet.of(days) }
+}
+
+test "links that carried the change on different days don't make a path" {
+  links = [link(0, 1, [0]), link(0, 2, [0, 1]), link(1, 2, [1])]
+  expect find(links, 0, 2, 9).listed == [Route { variables: [0, 2], day_count: 2 }]
+}
+
+type Limit = Size where it <= 9
+
+// Five variables have ten possible links. Bit d of a link's mask says that it carried on day d.
+test "matches trying every path on every day" (masks: [u8; 10], limit: Limit) {
+  var links = List<Link>()
+  for effect in 1..5 {
+    for cause in 0..effect {
+      mask = masks[links.size]
+      days: List<Size> = [0, 1, 2, 3, 4, 5, 6, 7]
+      links.push(link(cause, effect, days.filter(day => ((mask >> day) & 1) == 1)))
+    }
+  }
+
+  var expected = List<Route>()
+  for stops in 0..8 {
+    var variables: List<Size> = [0]
+    for stop in 1..4 {
+      if ((stops >> (stop - 1)) & 1) == 1 { variables.push(stop) }
+    }
+
+    variables.push(4)
+
+    var traveled: u8 = 255
+    for at in 1..variables.size {
+      traveled &= masks[variables[at] * (variables[at] - 1) / 2 + variables[at - 1]]
+    }
+
+    if traveled != 0 {
+      expected.push(Route { variables, day_count: traveled.count_ones() })
+    }
+  }
+
+  found = find(links, 0, 4, limit)
+  expect found.listed.size == min(limit, expected.size)
+  expect found.has_more == (expected.size > limit)
+  expect found.listed.all(
+    route => expected.has(route) and found.listed.count(each => each == route) == 1
+  )
+  expect found.listed.map(route => -route.day_count).is_sorted()
+}
+
+test "a model with 2 to the 98th paths is searched quickly" {
+  var links = List<Link>()
+  for effect in 1..100 {
+    for cause in 0..effect { links.push(link(cause, effect, [0])) }
+  }
+
+  found = find(links, 0, 99, 5)
+  expect found.listed.size == 5 and found.has_more
+}
