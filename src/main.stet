@@ -2,7 +2,7 @@
 import cli
 import io
 import ./question { Question }
-import ./report { Detail }
+import ./report
 import ./source { Source }
 import ./statements { Option }
 import ./study { Sampling }
@@ -22,6 +22,7 @@ data Options {
   report: Text?,                   // the outcomes, separated by commas, in place of the model's
   samples: SampleCount = 100_000,  // how many days to sample
   seed: u64 = 1,                   // another seed gives other days
+  pairs: Size = 5,                 // how many pairs of runs to show one by one
   paths: Size = 20,                // the most paths to list for each outcome
 }
 
@@ -64,8 +65,14 @@ fn answer(options: Options, model: Source) -> Answer {
   }
 
   question = Question(parsed)
-  findings = study.run(question, Sampling { seed: options.seed, day_count: options.samples })
-  text = report.write(question, findings, Detail { max_paths: options.paths })
+  sampling = Sampling {
+    seed: options.seed,
+    day_count: options.samples,
+    example_count: options.pairs,
+  }
+
+  findings = study.run(question, sampling)
+  text = report.write(question, findings, options.paths)
   Answer { text, has_estimate: findings.estimate is not none }
 }
 

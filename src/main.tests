@@ -37,8 +37,9 @@ test "a whole report" with scenarios {
 
     """
   with_tool(() => {
-    expect run_command("shop -n 100") == CommandResult { stdout: expected }
-    expect run_command("- -n 100", input: "\u{feff}{shop}") == CommandResult { stdout: expected }
+    expect run_command("shop -n 100 --pairs 0") == CommandResult { stdout: expected }
+    expect run_command("- -n 100 --pairs 0", input: "\u{feff}{shop}")
+      == CommandResult { stdout: expected }
     expect run_command("shop -n 100 --seed 2").stdout.lines()[2] != expected.lines()[2]
   })
 }
@@ -90,6 +91,21 @@ test "the report says why a list of paths is empty or cut short" with scenarios 
   })
 }
 
+test "the first pairs are shown one by one" with scenarios {
+  expected = """
+    The first pairs:
+      variable  day  actual  rerun  difference
+      y           1       3     -6          -9
+      y           2       3     -6          -9
+
+
+    """
+  with_tool(() => {
+    output = run_command("- -n 9 --pairs 2", input: "x = 1\ny = 3 * x\nforce x = -2").stdout
+    expect output.contains(expected)
+  })
+}
+
 test "a single survivor gets a warning and no standard error" with scenarios {
   with_tool(() => {
     output = run_command("- -n 1", input: "x = 1\nforce x = 2").stdout
@@ -119,8 +135,8 @@ test "a damaged model gets an answer or a message" (position: u16, new_byte: u8?
   _ = tasks.isolated(limits: tasks.Limits { cpu: :total(1s), memory: 1 << 28 }, () => {
     {
       question = Question(statements.parse(sources[0].text, 0))
-      findings = study.run(question, Sampling { seed: 1, day_count: 5 })
-      report.write(question, findings, Detail { max_paths: 5 })
+      findings = study.run(question, Sampling { seed: 1, day_count: 5, example_count: 1 })
+      report.write(question, findings, max_paths: 5)
     } catch mistake {
       mistake.describe(sources)
     }

@@ -3,16 +3,14 @@ import printf
 import unicode { Align }
 import ./question { Question }
 import ./routes
-import ./study { Estimate, Study }
+import ./study { Estimate, Example, Study }
 
 // With fewer days than this, a standard error is itself unreliable.
 const few_days = 30
 
-pub data Detail { max_paths: Size }
-
-pub fn write(question: Question, study: Study, detail: Detail) -> Text {
+pub fn write(question: Question, study: Study, max_paths: Size) -> Text {
   findings = match study.estimate {
-    some(estimate) => describe_estimate(question, estimate, detail)
+    some(estimate) => describe_estimate(question, estimate, max_paths)
     none => "No sample fits the observations, so there's no estimate.\n"
       + "Widen an observation, or raise --samples.\n"
   }
@@ -35,7 +33,7 @@ fn describe_sampling(question: Question, study: Study) -> Text {
   "{sampled}, and {survivors.with_commas()} survived the observations.\n{table_of(rows)}"
 }
 
-fn describe_estimate(question: Question, estimate: Estimate, detail: Detail) -> Text {
+fn describe_estimate(question: Question, estimate: Estimate, max_paths: Size) -> Text {
   forced = question.name_of(question.forced)
   var text = "Reran {days(estimate.day_count)} with {forced} = {question.forced_value.text}.\n"
   if estimate.day_count < few_days {
@@ -44,9 +42,13 @@ fn describe_estimate(question: Question, estimate: Estimate, detail: Detail) -> 
 
   text += "\nMeans, paired differences (rerun - actual), and days by how the rerun compares:\n"
   text += effects_table(question, estimate)
+  if not estimate.examples.is_empty() {
+    text += "\nThe first pairs:\n{examples_table(question, estimate.examples)}"
+  }
+
   for outcome in question.outcomes {
     if outcome != question.forced {
-      text += "\n{describe_paths(question, estimate, outcome, detail.max_paths)}"
+      text += "\n{describe_paths(question, estimate, outcome, max_paths)}"
     }
   }
 
@@ -74,6 +76,21 @@ fn effects_table(question: Question, estimate: Estimate) -> Text {
       effect.lower.with_commas(),
       effect.same.with_commas(),
       effect.higher.with_commas(),
+    ])
+  }
+
+  table_of(rows)
+}
+
+fn examples_table(question: Question, examples: [Example]) -> Text {
+  var rows: List<List<Text>> = [["variable", "day", "actual", "rerun", "difference"]]
+  for example in examples {
+    rows.push([
+      question.name_of(example.variable),
+      example.day.label(),
+      rounded(example.actual),
+      rounded(example.rerun),
+      signed(example.rerun - example.actual),
     ])
   }
 

@@ -6,15 +6,18 @@ import ./question { Question, Reading }
 import ./source { Mistake }
 import ./spread { Spread }
 
-pub data Sampling { seed: u64, day_count: Size }
+// The first `example_count` days that are kept have their outcomes saved, to be shown.
+pub data Sampling { seed: u64, day_count: Size, example_count: Size = 0 }
 
 pub data Row { variable: Size, effect: Effect }
+pub data Example { day: Day, variable: Size, actual: F64, rerun: F64 }
 
 // What the kept days say. It has a row for each downstream variable and each outcome.
 pub type Estimate {
   pub readonly day_count: Size = 0,
   pub readonly rows: List<Row>,
   pub readonly spread: Spread,
+  pub readonly examples: List<Example> = [],
 }
 
 pub data Study {
@@ -62,6 +65,10 @@ pub fn run(question: Question, sampling: Sampling) -> Study {
     forced = actual[question.forced_value.slot] else fail undefined(question.forced_value, day)
     rerun = question.intervention.rerun(day, actual, forced)
     check_variables(question, rerun, "in the rerun of", day)
+    if estimate.day_count < sampling.example_count {
+      estimate.examples.append(examples_of(question, day, actual, rerun))
+    }
+
     estimate.add(question, actual, rerun)
   }
 
@@ -102,6 +109,13 @@ fn check_variables(question: Question, values: [Value], when: Str, day: Day) {
 }
 
 fn defined(value: Value) -> F64 { value else panic("check_variables found this to be defined") }
+
+fn examples_of(question: Question, day: Day, actual: [Value], rerun: [Value]) -> List<Example> {
+  question.outcomes.map(variable => {
+    slot = question.variables[variable].slot
+    Example { day, variable, actual: defined(actual[slot]), rerun: defined(rerun[slot]) }
+  })
+}
 
 fn Estimate.new(question: Question) -> Estimate {
   claim result.day_count == 0
