@@ -11,7 +11,7 @@ const exit_no_estimate: u8 = 1
 const exit_mistake: u8 = 2
 const exit_output_lost: u8 = 3
 
-type SampleCount = Size where it >= 1, "has to be at least 1"
+type SampleCount = Int where 1 <= it <= 1 << 56  // This is the largest Size.
 
 // Samples possible days from a causal model, keeps those that fit the observations, and reruns
 // each with one variable forced to a new value.

@@ -1,0 +1,39 @@
+#!/bin/sh
+# Runs the built program on models that are long, wide, deep or full of paths, and on many samples.
+set -eu
+
+# A chain of 50,000 equations, written with each effect before its cause.
+awk 'BEGIN { for (i = 50000; i > 0; i--) print "v" i " = v" i - 1 " + 1"; print "v0 = 0" }' > chain
+"$PROGRAM" chain --force 'v0 = 1' -n 100 > out
+grep -q '^  v50000  *50000  *50001  *+1 ' out
+grep -q '^  100  v0 -> v1 -> .* -> v50000$' out
+
+# 5,000 outcomes of one cause.
+awk 'BEGIN { print "x = 0"; for (i = 1; i <= 5000; i++) print "y" i " = x * " i }' > fan
+"$PROGRAM" fan --force 'x = 1' -n 100 > out
+test "$(grep -c '^  100  x -> y' out)" = 5000
+
+# 2^100 paths, of which each day takes different ones.
+awk 'BEGIN {
+  print "v0 = 0"
+  for (i = 1; i <= 100; i++) {
+    print "random u" i " ~ bernoulli(0.5)"
+    print "a" i " = v" i - 1 "\nb" i " = u" i " * v" i - 1 "\nv" i " = a" i " + b" i
+  }
+}' > diamonds
+"$PROGRAM" diamonds --force 'v0 = 1' -n 10000 > out
+test "$(grep -c ' -> v100$' out)" = 20
+grep -q 'There are more' out
+
+# The deepest formula that's allowed, and one that's far deeper.
+nested() {
+  awk -v n="$1" 'BEGIN {
+    printf "x = "; for (i = 0; i < n; i++) printf "abs("
+    printf "1"; for (i = 0; i < n; i++) printf ")"
+  }'
+}
+nested 999 | "$PROGRAM" - --force 'x = 2' -n 1 > out
+nested 100000 | "$PROGRAM" - --force 'x = 2' 2>&1 | grep -q 'nested too deeply'
+
+printf 'random u ~ normal(0, 1)\nx = 1\ny = 2 * x + u\nforce x = 3\n' | "$PROGRAM" - -n 5000000 > out
+grep -q '^  5,000,000  x -> y$' out
