@@ -1,6 +1,5 @@
 // Checks a model's definitions, and builds their circuit.
 import graph
-import spelling
 import ./chance { Day, Distribution, Family, Input }
 import ./circuit { Circuit, Slot, Step }
 import ./formulas { Formula, Name }
@@ -34,15 +33,8 @@ pub fn Model.new(definitions: [Definition]) -> Model {
 pub fn Model.find(self, name: Name) -> Size { look_up(@indexes, name) }
 
 fn look_up(indexes: Map<Text, Size>, name: Name) -> Size {
-  if indexes.get(name.text) is some(index) { return index }
-
-  var message = "`{name.text}` isn't defined"
-  known = indexes.keys()
-  if spelling.likely_meant(name.text, known) is some(near) {
-    message += "; did you mean `{known[near]}`?"
-  }
-
-  fail Mistake { place: name.place, message }
+  indexes.get(name.text)
+    else fail Mistake { place: name.place, message: "`{name.text}` isn't defined" }
 }
 
 fn names_in(formula: Formula) -> List<Name> {

@@ -49,7 +49,7 @@ test "a very long sum doesn't overflow the stack" {
 
 test "a model that makes no sense is refused" {
   expect refusal("a = 1\na = 2") == "6: `a` is already defined"
-  expect refusal("price = 1\nb = prise") == "14: `prise` isn't defined; did you mean `price`?"
+  expect refusal("price = 1\nb = prise") == "14: `prise` isn't defined"
   expect refusal("a = a") == "0: `a` depends on itself: a needs a"
   expect refusal("a = b\nb = c\nc = a") == "0: `a` depends on itself: a needs b needs c needs a"
   expect refusal("a = if 1 then 2 else 3") == "4: `if` needs a condition, such as `x > 0`"

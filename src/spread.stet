@@ -1,5 +1,4 @@
 // Records which links between variables carried the change on each day.
-import arrays
 import bitset { BitSet }
 import ./circuit { Slot, Step }
 import ./operators { Operator, Value }
@@ -68,8 +67,7 @@ fn mark_causes(
 
   outcome = operator.apply(rerun[a], rerun[b], rerun[c])
   needed = changed.filter(taken_back => {
-    values =
-      arrays.map(operands, slot => if slot == taken_back { actual[slot] } else { rerun[slot] })
+    values = operands.map(slot => if slot == taken_back { actual[slot] } else { rerun[slot] })
     operator.apply(values[0], values[1], values[2]) != outcome
   })
 
