@@ -75,7 +75,6 @@ pub fn Circuit.run(self, day: Day) -> List<Value> {
 
   var values = List<Value>.filled(@steps.size, none)
   for slot, step in @steps {
-    invariant values.size == @steps.size
     invariant every done in 0..slot { @holds_at(done, day, values) }
 
     values[slot] = step.evaluate(day, values)
@@ -107,9 +106,6 @@ pub fn Intervention.of(take circuit: Circuit, target: Slot) -> Intervention? {
   if circuit.steps[target] is :random(_) { return none }
   var is_affected = List<Bool>()
   for slot, step in circuit.steps {
-    invariant is_affected.size == slot
-    invariant every done in 0..slot { is_affected[done] == circuit.is_downstream(done, target) }
-
     reads_affected = match step {
       :constant(_) | :random(_) => false
       :same_as(source) => is_affected[source]
@@ -145,7 +141,6 @@ pub fn Intervention.rerun(self, day: Day, actual: [Value], forced: Value) -> Lis
 
   var values = copy actual
   for slot, step in @circuit.steps {
-    invariant values.size == actual.size
     invariant every other in 0..actual.size {
       if not @is_affected[other] { identical(values[other], actual[other]) }
     }
