@@ -91,6 +91,21 @@ test "the report says why a list of paths is empty or cut short" with scenarios 
   })
 }
 
+test "no path runs through a surge that the rerun doesn't have" with scenarios {
+  model = """
+    drivers = 100
+    ratio = 150 / drivers
+    surge = ratio > 1
+    surge_price = 12 * max(1, ratio)
+    price = if surge then surge_price else 12
+    force drivers = 200
+    """
+  with_tool(() => {
+    paths = run_command("- -n 9", input: model).stdout.lines().filter(line => line.contains("->"))
+    expect paths == ["  9  drivers -> ratio -> surge -> price"]
+  })
+}
+
 test "the first pairs are shown one by one" with scenarios {
   expected = """
     The first pairs:

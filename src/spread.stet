@@ -1,7 +1,7 @@
 // Records which links between variables carried the change on each day.
 import bitset { BitSet }
 import ./circuit { Slot, Step }
-import ./operators { Operator, Value }
+import ./operators { Operator, Value, true_value }
 import ./question { Question }
 
 // The equation of the variable `effect` reads `cause` in these slots.
@@ -49,8 +49,9 @@ pub fn Spread.record(edit self, day: Size, steps: [Step], actual: [Value], rerun
 }
 
 // Marks the operands that account for a changed result. One does if taking back its change would
-// alter the rerun's result, which isn't so for a branch that wasn't taken, or the loser of a `max`.
-// If none does alone, as when both sides of an `or` became true, all that changed share the credit.
+// alter the rerun's result, which isn't so for the loser of a `max`. If none does alone, as when
+// both sides of an `or` became true, all that changed share the credit. A branch that the rerun
+// didn't take never gets any.
 fn mark_causes(
   edit carries: [Bool],
   operator: Operator,
@@ -59,7 +60,12 @@ fn mark_causes(
   rerun: [Value],
 ) {
   [a, b, c] = operands
-  changed = operands[..operator.arity].filter(slot => actual[slot] != rerun[slot])
+  taken = if rerun[a] == true_value { b } else { c }
+  changed = operands[..operator.arity].filter(slot => {
+    is_used = operator is not :choose or slot == a or slot == taken
+    is_used and actual[slot] != rerun[slot]
+  })
+
   if changed is [only] {
     carries[only] = true
     return

@@ -35,6 +35,13 @@ test "a change spreads through a condition that flips, and the branch that the r
   expect causes_of("if x == 0 then 3 else 1 / (a - 1)") == "x a"
 }
 
+test "a change never spreads through the branch that the rerun didn't take" {
+  // In each of these, both branches have the same value in the rerun, so no operand matters alone.
+  expect causes_of("if x == 0 then a else 2") == "x"
+  expect causes_of("if x == 1 then 20 else b") == "x"
+  expect causes_of("if x == 0 then 3 * (if x == 0 then a else 2) else 6") == "x"
+}
+
 test "causes that are both needed, or that are each enough, share the credit" {
   expect causes_of("a > 1 and b > 10") == "a b"
   expect causes_of("a > 1 or b > 10") == "a b"
