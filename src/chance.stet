@@ -1,5 +1,7 @@
 // Random inputs. An input's value is a function of the seed, the day and the input's own name, and
 // no generator is shared. So it doesn't matter which other inputs exist, or which are read.
+part proofs/chance
+
 import fnv
 import splitmix
 import ./quantiles
@@ -52,6 +54,13 @@ fn Distribution.quantile(self, luck: F64) -> F64? {
   }
 }
 
+fn Distribution.draw(self, bits: u64) -> F64? {
+  // The half keeps the luck away from both 0 and 1, where quantiles are infinite.
+  luck = (F64(bits >> 12) + 0.5) / F64(1 << 52)
+  value = try @quantile(luck)
+  if value.is_finite() { value } else { none }
+}
+
 pub type Input { name_hash: u64, distribution: Distribution }
 
 pub fn Input.new(name: Str, distribution: Distribution) -> Input {
@@ -60,11 +69,27 @@ pub fn Input.new(name: Str, distribution: Distribution) -> Input {
 
 // Returns none if the draw is too large for a float.
 pub fn Input.value_on(self, day: Day) -> F64? {
-  stream = splitmix.mix(splitmix.mix(day.seed +% splitmix.increment) ^ @name_hash)
-  bits = splitmix.mix(stream +% u64(day.number) *% splitmix.increment)
+  claim identical(result, @distribution.draw(@bits_on(day)))
 
-  // The half keeps the luck away from both 0 and 1, where quantiles are infinite.
-  luck = (F64(bits >> 12) + 0.5) / F64(1 << 52)
-  value = try @distribution.quantile(luck)
-  if value.is_finite() { value } else { none }
+  @distribution.draw(@bits_on(day))
+}
+
+fn Input.stream(self, seed: u64) -> u64 {
+  splitmix.mix(splitmix.mix(seed +% splitmix.increment) ^ @name_hash)
+}
+
+fn Input.bits_on(self, day: Day) -> u64 {
+  splitmix.mix(@stream(day.seed) +% u64(day.number) *% splitmix.increment)
+}
+
+// However long a study is, an input never draws from the same 64 bits on two of its days.
+pub proof fn each_day_is_a_fresh_draw(input: Input, first: Day, second: Day) {
+  require first.seed == second.seed, first.number != second.number
+
+  claim input.bits_on(first) != input.bits_on(second)
+
+  stream = input.stream(first.seed)
+  (a, b) = (u64(first.number), u64(second.number))
+  odd_factor_is_one_to_one(a, b, splitmix.increment, 0xf1de_83e1_9937_733d)
+  mix_is_one_to_one(stream +% a *% splitmix.increment, stream +% b *% splitmix.increment)
 }

@@ -35,6 +35,33 @@ test "names, seeds and neighboring days are uncorrelated" {
   expect are_uncorrelated(first[1..], first)
 }
 
+fn luck_on(name: Str, seed: u64, number: Size) -> F64 {
+  Input(name, :uniform(0.0, 1.0)).value_on(Day { seed, number }) else panic("no draw")
+}
+
+test "no two days of a default run have the same luck" {
+  lucks = List.filled_by(100_000, number => luck_on("luck", 1, number).bits())
+  expect Set.of(lucks).size == lucks.size
+}
+
+// These were worked out in Python, from the published FNV-1a and SplitMix64. If they change, nobody
+// can repeat an earlier study from its seed.
+test "draws match those of a separate implementation" {
+  expect luck_on("luck", 1, 0) == 0.38095604959049945
+  expect luck_on("luck", 1, 99_999) == 0.9635405363806234
+  expect luck_on("luck", 1, 1 << 32) == 0.348088392827537
+  expect luck_on("luck", u64.max_value(), (1 << 56) - 1) == 0.958878619788439
+  expect luck_on("β", 0, 7) == 0.8920067944508107
+}
+
+test "each family takes its parameters in the order of its usage" {
+  expect Distribution.of(:normal, [1.0, 2.0]) == :normal(mean: 1.0, deviation: 2.0)
+  expect Distribution.of(:exponential, [2.0]) == :exponential(mean: 2.0)
+  expect Distribution.of(:bernoulli, [1.0]) == :bernoulli(chance: 1.0)
+  expect Distribution.of(:poisson, [0.0]) == :poisson(mean: 0.0)
+  expect Distribution.of(:binomial, [1.0, 0.5]) == :binomial(trials: 1.0, chance: 0.5)
+}
+
 test "parameters that make no sense are refused" {
   expect Distribution.of(:uniform, [0.0, 1.0]) == :uniform(0.0, 1.0)
   expect Distribution.of(:uniform, [1.0, 0.0]) is none
