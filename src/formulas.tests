@@ -51,3 +51,9 @@ test "a mistake says where it is" {
     == "4: a chance event needs a name of its own, as in `random luck ~ normal(...)`"
   expect parsed("(".repeat(100_000)).ends_with("nested too deeply; give a part of it a name")
 }
+
+test "a formula can nest 1,000 levels deep, and each `else if` is a level" {
+  level = each("-", "if a then 1 else ")
+  expect Parser(level.repeat(999) + "1", 0).formula() succeeds
+  expect parsed(level.repeat(1000) + "1").ends_with("nested too deeply; give a part of it a name")
+}

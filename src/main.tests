@@ -128,6 +128,45 @@ test "a single survivor gets a warning and no standard error" with scenarios {
   })
 }
 
+test "the warning is for fewer than 30 survivors, however many days were sampled" with scenarios {
+  with_tool(() => {
+    for count in [2, 29, 30] {
+      output = run_command("- -n {count}", input: "x = 1\nforce x = 2").stdout
+      expect output.contains("Careful: that's too few") == (count < 30)
+      expect not output.contains("n/a")
+    }
+
+    output = run_command("shop -n 50").stdout
+    expect output.contains("Reran 18 days") and output.contains("Careful: that's too few")
+  })
+}
+
+test "each number of a noisy effect is printed in its own column" with scenarios {
+  // It rains on 41 of these 100 days, so the error is 8 * sqrt(0.41 * 0.59 / 99).
+  model = "random rain ~ bernoulli(0.5)\nx = 1\ny = if rain then 5 * x else 20 - 3 * x\nforce x = 2"
+  with_tool(() => {
+    rows = run_command("- -n 100", input: model).stdout.lines().map(line => line.words().list())
+    expect rows.any(row => row.join(" ") == "y 12.08 12.36 +0.28 0.4 59 0 41")
+  })
+}
+
+test "a path's count is its own days, and the commonest comes first" with scenarios {
+  model = "random rain ~ bernoulli(0.5)\nx = 1\nwet = rain * x\ny = wet + x\nforce x = 2"
+  with_tool(() => {
+    output = run_command("- -n 100", input: model).stdout
+    expect output.contains("each:\n  100  x -> y\n   41  x -> wet -> y\n\n")
+  })
+}
+
+test "an undefined value exits with 2 and prints no estimate" with scenarios {
+  model = "random rain ~ bernoulli(0.5)\nx = 1\ny = 1 / (x - rain)\nforce x = 2"
+  with_tool(() => {
+    result = run_command("-", input: model)
+    expect result.exit_code == 2 and result.stdout == ""
+    expect result.stderr.starts_with("rerun: -:3:1: `y` is undefined on day 1, where x = 1, rain")
+  })
+}
+
 test "mistakes exit with 2 and print no report" with scenarios {
   with_tool(() => {
     expect run_command("-", input: "x = y") == CommandResult {

@@ -7,6 +7,31 @@ test "links that carried the change on different days don't make a path" {
   expect find(links, 0, 2, 9).listed == [Route { variables: [0, 2], day_count: 2 }]
 }
 
+test "when only some paths are listed, the busiest links are followed first" {
+  // 1 is the busiest way out of 0, and 4 is the busiest way out of 1.
+  links = [
+    link(0, 1, [0, 1, 2, 3, 4]),
+    link(0, 2, [0, 1, 2, 3]),
+    link(1, 3, [0, 1]),
+    link(1, 4, [2, 3, 4]),
+    link(0, 5, [0]),
+    link(1, 5, [0]),
+    link(2, 5, [0, 1, 2, 3]),
+    link(3, 5, [0, 1]),
+    link(4, 5, [2, 3, 4]),
+  ]
+  listed = [1, 2, 3, 4].map(limit => find(links, 0, 5, limit).listed.map(route => route.variables))
+  expect listed[0] == [[0, 1, 4, 5]]
+  expect listed[1] == [[0, 1, 4, 5], [0, 1, 3, 5]]
+  expect listed[2] == [[0, 1, 4, 5], [0, 1, 3, 5], [0, 1, 5]]
+  expect listed[3] == [[0, 2, 5], [0, 1, 4, 5], [0, 1, 3, 5], [0, 1, 5]]
+}
+
+test "a link is only as busy as the days on which the change went on to the outcome" {
+  links = [link(0, 1, [0, 1, 2]), link(0, 2, [0, 1]), link(1, 3, [0]), link(2, 3, [0, 1])]
+  expect find(links, 0, 3, 1).listed == [Route { variables: [0, 2, 3], day_count: 2 }]
+}
+
 type Limit = Size where it <= 9
 
 // Five variables have ten possible links. Bit d of a link's mask says that it carried on day d.

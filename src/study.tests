@@ -45,6 +45,12 @@ test "the probability of necessity matches the one worked out by hand" {
   expect (effect.mean_difference + 2.0 / 3.0).abs() < 0.04
 }
 
+test "a difference that comes only from rounding counts as a change" {
+  estimate = studied("x = 0.3\ny = x\nforce x = 0.1 + 0.2", 5).estimate else panic("all days fit")
+  expect estimate.rows.map(row => row.effect.higher) == [5, 5]
+  expect estimate.spread.links.map(link => link.days.count()) == [5]
+}
+
 test "a forced value is worked out on the day as it happened" {
   expect last_effect("x = 3\ny = 10 * x\nforce x = x + y").mean_rerun == 330.0
 }

@@ -22,6 +22,15 @@ printf 'random u ~ normal(0, 1)\nx = 1\ny = 2 * x + u\nforce x = 3\n' > model
 expect_exit 0 "$PROGRAM" model
 expect_text out 'Reran 100,000 days with x = 3.'
 
+mv out first
+expect_exit 0 "$PROGRAM" model
+cmp first out
+
+if [ -e /dev/full ]; then
+  expect_exit 3 sh -c '"$PROGRAM" model > /dev/full'
+  expect_text err 'the output is incomplete'
+fi
+
 echo 'observe y == 2.5' >> model
 expect_exit 1 "$PROGRAM" model
 expect_text out "there's no estimate"
