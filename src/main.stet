@@ -58,7 +58,8 @@ fn sources_of(options: Options, model: Source) -> List<Source> {
   sources
 }
 
-fn answer(options: Options, model: Source) -> Answer {
+// It can't read the clock or any other port, so the same question always gets the same answer.
+fn answer(options: Options, model: Source) -> Answer uses nothing {
   var parsed = statements.parse(model.text, 0)
   for index, (option, text) in options.statement_options() {
     parsed.apply_option(option, text, index + 1)
