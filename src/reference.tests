@@ -1,154 +1,126 @@
-// Compares whole studies of generated models with a slow interpreter, which looks variables up by
-// recursion, skips the branches that aren't taken, and shares only the random draws with the code.
-import ./chance { Day, Input }
+// Compares whole studies of made-up models with the slow interpreter.
+import ./cases
+import ./effect { Effect }
 import ./question { Question }
 import ./routes
+import ./slow { Case, Pair, Run }
 import ./statements
-import ./study { Sampling }
+import ./study { Estimate, Sampling }
 
 const day_count = 12
-const equation_count = 5
 
-type Coin = heads | tails
-type Small = Int where 0 <= it <= 2
-type Index = Size where it < equation_count
+type Ending = refused | undefined | too_large | no_estimate | estimate
 
-// `earlier(n)` is one of the variables before this one, or 1 if there are none.
-type Atom = number(Small) | coin(Coin) | earlier(Index) | previous
-type Shape = plus | minus | times | larger | branch
-data Equation { shape: Shape, a: Atom, b: Atom, c: Atom }
+fn number_in(run: Run, name: Str) -> F64 { run[name] else panic("a pair has no undefined value") }
 
-data Case {
-  equations: [Equation; equation_count],
-  observed: Index,
-  forced: Index,
-  to: Small,
-  seed: u8,
-}
+fn compare(seed: u64) -> Ending {
+  case = cases.make(seed)
+  text = cases.text_of(case)
+  Log.line("seed {seed}: {text.replace("\n", "; ")}")  // A failure shows its model.
 
-fn Atom.variable(self, owner: Size) -> Size? {
-  if owner == 0 { return none }
-  match self {
-    :earlier(index) => index % owner
-    :previous => owner - 1
-    :number(_) | :coin(_) => none
+  is_mismatched =
+    case.is_condition(:name(case.force.name)) and not case.is_condition(case.force.formula)
+  question = Question(statements.parse(text, 0)) catch mistake {
+    expect is_mismatched and mistake.message.ends_with("to true or false")
+    return :refused
   }
-}
 
-fn Atom.written(self, owner: Size) -> Text {
-  match self {
-    :number(number) => "{number}"
-    :coin(coin) => coin.name
-    :earlier(_) | :previous => if @variable(owner) is some(index) { "v{index}" } else { "1" }
-  }
-}
+  expect not is_mismatched
+  expect names_of(question, question.downstream()) == case.downstream().sorted()
+  expect names_of(question, question.outcomes) == case.outcomes().sorted()
 
-// The equations are written last to first, so that they have to be sorted.
-fn Case.written(self) -> Text {
-  var text = "observe v{@observed} > 0\nforce v{@forced} = {@to}\nreport v0, v1, v2, v3, v4\n"
-  for index, equation in reverse @equations {
-    a = equation.a.written(index)
-    b = equation.b.written(index)
-    c = equation.c.written(index)
-    formula = match equation.shape {
-      :plus => "{a} + {b}"
-      :minus => "{a} - {b} - {c}"
-      :times => "{a} + {b} * {c}"
-      :larger => "max({a}, {b})"
-      :branch => "if {a} > 0 then {b} else {c}"
+  expected = case.study(seed, day_count)
+  found = study.run(question, Sampling {
+    seed,
+    day_count,
+    example_count: day_count,
+  }) catch mistake {
+    if expected.undefined is some(when) {
+      expect mistake.message.cut_text(", where ").0.ends_with("is undefined {when}")
+      return :undefined
     }
 
-    text += "v{index} = {formula}\n"
+    expect mistake.message.ends_with("is too large to summarize")
+    expect case.downstream().any(name => largest(name, expected.pairs) > 1e307)
+    return :too_large
   }
 
-  text + "random heads ~ bernoulli(0.5)\nrandom tails ~ bernoulli(0.5)"
-}
+  expect expected.undefined is none
+  expect found.fit_counts == expected.fit_counts
+  expect (found.estimate is none) == expected.pairs.is_empty()
+  estimate = found.estimate else return :no_estimate
 
-fn Case.atom_value(self, atom: Atom, owner: Size, day: Day, is_rerun: Bool) -> F64 {
-  match atom {
-    :number(number) => F64(number)
-    :coin(coin) => Input(coin.name, :bernoulli(0.5)).value_on(day) else panic("a coin lands")
-    :earlier(_) | :previous => if atom.variable(owner) is some(index) {
-      @value(index, day, is_rerun)
-    } else {
-      1.0
-    }
-  }
-}
-
-fn Case.value(self, index: Size, day: Day, is_rerun: Bool) -> F64 {
-  if is_rerun and index == @forced { return F64(@to) }
-
-  equation = @equations[index]
-  a = @atom_value(equation.a, index, day, is_rerun)
-  if equation.shape is :branch {
-    return @atom_value(if a > 0.0 { equation.b } else { equation.c }, index, day, is_rerun)
-  }
-
-  b = @atom_value(equation.b, index, day, is_rerun)
-  c = @atom_value(equation.c, index, day, is_rerun)
-  match equation.shape {
-    :plus => a + b
-    :minus => a - b - c
-    :times => a + b * c
-    else => max(a, b)
-  }
-}
-
-fn Case.changes(self, index: Size, day: Day) -> Bool {
-  @value(index, day, false) != @value(index, day, true)
-}
-
-// A choice between conditions is a condition, and can't be forced to a number.
-fn Case.is_condition(self, index: Size) -> Bool {
-  equation = @equations[index]
-  equation.shape is :branch and [equation.b, equation.c].all(atom => {
-    atom is :coin(_) or (atom.variable(index) is some(other) and @is_condition(other))
-  })
-}
-
-fn index_of(question: Question, variable: Size) -> Size {
-  question.name_of(variable)[1..].to_int() else panic("only v0 to v4 are reported")
-}
-
-test "a study agrees with the slow interpreter" (case: Case) {
-  question = Question(statements.parse(case.written(), 0)) catch mistake {
-    expect case.is_condition(case.forced) and mistake.message.ends_with("to true or false")
-    return
-  }
-
-  expect not case.is_condition(case.forced)
-  seed = u64(case.seed)
-  found = study.run(question, Sampling { seed, day_count, example_count: day_count })
-  kept = List
-    .filled_by(day_count, number => Day { seed, number })
-    .filter(day => case.value(case.observed, day, false) > 0.0)
-  expect found.fit_counts == [kept.size]
-  expect (found.estimate is none) == kept.is_empty()
-  estimate = found.estimate else return
-
-  expect estimate.examples.map(example => example.day)
-    == kept.flat_map(day => List.filled(equation_count, day))
-  for example in estimate.examples {
-    index = index_of(question, example.variable)
-    expect example.actual == case.value(index, example.day, false)
-    expect example.rerun == case.value(index, example.day, true)
-  }
-
-  expect estimate.rows.size == equation_count
+  expect estimate.day_count == expected.pairs.size
+  expect names_of(question, estimate.rows.map(row => row.variable))
+    == Set.of(case.downstream() + case.outcomes()).keys().sorted()
+  compare_examples(question, estimate, expected.pairs)
   for row in estimate.rows {
-    index = index_of(question, row.variable)
-    total = kept.sum(day => case.value(index, day, true) - case.value(index, day, false))
-    expect (row.effect.mean_difference - total / F64(kept.size)).abs() < 1e-6
-    expect row.effect.same == kept.count(day => not case.changes(index, day))
-    if index == case.forced { continue }
-
-    // Every change is explained by some path, and a path only runs through variables that changed.
-    paths = routes.find(estimate.spread.links, question.forced, row.variable, 99).listed
-    expect paths.sum(path => path.day_count) >= row.effect.lower + row.effect.higher
-    for path in paths {
-      stops = path.variables.map(variable => index_of(question, variable))
-      expect 0 < path.day_count <= kept.count(day => stops.all(stop => case.changes(stop, day)))
+    compare_effect(row.effect, question.name_of(row.variable), expected.pairs)
+    if row.variable != question.forced {
+      compare_paths(question, estimate, row.variable, expected.pairs)
     }
   }
+
+  :estimate
+}
+
+fn names_of(question: Question, variables: [Size]) -> List<Text> {
+  variables.map(variable => "{question.name_of(variable)}").sorted()
+}
+
+fn largest(name: Str, pairs: [Pair]) -> F64 {
+  var most = 0.0
+  for pair in pairs {
+    most = max(most, max(number_in(pair.actual, name).abs(), number_in(pair.rerun, name).abs()))
+  }
+
+  most
+}
+
+fn compare_examples(question: Question, estimate: Estimate, pairs: [Pair]) {
+  expected = pairs.flat_map(pair => question.outcomes.map(variable => {
+    name = question.name_of(variable)
+    (pair.day, variable, number_in(pair.actual, name), number_in(pair.rerun, name))
+  }))
+
+  expect estimate.examples.map(each => (each.day, each.variable, each.actual, each.rerun))
+    == expected
+}
+
+fn compare_effect(effect: Effect, name: Str, pairs: [Pair]) {
+  values = pairs.map(pair => (number_in(pair.actual, name), number_in(pair.rerun, name)))
+  expect effect.lower == values.count(((actual, rerun)) => rerun < actual)
+  expect effect.same == values.count(((actual, rerun)) => rerun == actual)
+  expect effect.higher == values.count(((actual, rerun)) => rerun > actual)
+
+  count = F64(pairs.size)
+  mean_actual = values.sum(value => value.0 / count)
+  mean_rerun = values.sum(value => value.1 / count)
+  tolerance = 1e-13 * largest(name, pairs) + 1e-300
+  expect (effect.mean_actual - mean_actual).abs() <= tolerance
+  expect (effect.mean_rerun - mean_rerun).abs() <= tolerance
+  expect (effect.mean_difference - (mean_rerun - mean_actual)).abs() <= tolerance
+}
+
+// Every change is explained by some path, and a path only runs through variables that changed.
+fn compare_paths(question: Question, estimate: Estimate, outcome: Size, pairs: [Pair]) {
+  paths = routes.find(estimate.spread.links, question.forced, outcome, 999).listed
+  expect paths.sum(path => path.day_count) >= days_changing([question.name_of(outcome)], pairs)
+  for path in paths {
+    expect 0 < path.day_count <= days_changing(names_of(question, path.variables), pairs)
+  }
+}
+
+fn days_changing(names: [Text], pairs: [Pair]) -> Int {
+  pairs.count(pair => names.all(name => pair.actual[name] != pair.rerun[name]))
+}
+
+test "a study agrees with the slow interpreter" (seed: u64) { _ = compare(seed) }
+
+// A quick run gives the test above only a few seeds, and these are always tried.
+test "studies of 5,000 models agree, and end in every common way" {
+  set_time_limit(120s)
+  endings = List.filled_by(5000, seed => compare(u64(seed)))
+  expect endings.count(ending => ending is :estimate) > 2000
+  expect [Ending.refused, :undefined, :no_estimate].all(ending => endings.has(ending))
 }

@@ -1,0 +1,166 @@
+// A slow interpreter, written from README.md and NOTES.md. It keeps formulas as trees, looks
+// variables up by name and skips the branches that aren't taken. It shares only the random draws
+// and the quantiles of counts with the code.
+import ./chance { Day, Distribution, Input }
+import ./quantiles
+
+// `operator` is spelled as in a model. "-" has one operand or two.
+pub type Tree = number(F64) | truth(Bool) | name(Text) | call(operator: Text, operands: List<Tree>)
+
+pub data Chance { name: Text, written: Text, distribution: Distribution }
+pub data Equation { name: Text, formula: Tree }
+
+pub data Case {
+  chances: List<Chance>,
+  equations: List<Equation>,  // Each comes after those that it mentions.
+  observations: List<Tree>,
+  force: Equation,
+  reported: List<Text>,
+}
+
+// A run of a day, with none for a name that's undefined.
+pub type Run = Map<Text, F64?>
+
+pub const comparisons: List<Text> = ["==", "!=", "<", "<=", ">", ">="]
+
+pub fn Tree.value(self, run: Run) -> F64? {
+  match self {
+    :number(number) => number
+    :truth(holds) => one_if(holds)
+    :name(name) => run[name]
+    :call("if", [condition, yes, no]) => if (try condition.value(run)) == 1.0 {
+      yes.value(run)
+    } else {
+      no.value(run)
+    }
+    :call(operator, operands) => worked_out(operator, operands.map(operand => operand.value(run)))
+  }
+}
+
+fn one_if(holds: Bool) -> F64 {
+  if holds { 1.0 } else { 0.0 }
+}
+
+fn worked_out(operator: Str, operands: [F64?]) -> F64? {
+  if operator == "or" and operands.has(1.0) { return 1.0 }
+  if operator == "and" and operands.has(0.0) { return 0.0 }
+  if operands.has(none) { return none }
+
+  number = match (operator, operands.filter_map(operand => operand)[..]) {
+    ("or", _) => 0.0
+    ("and", _) => 1.0
+    ("not", [x]) => 1.0 - x
+    ("==", [x, y]) => one_if(x == y)
+    ("!=", [x, y]) => one_if(x != y)
+    ("<", [x, y]) => one_if(x < y)
+    ("<=", [x, y]) => one_if(x <= y)
+    (">", [x, y]) => one_if(x > y)
+    (">=", [x, y]) => one_if(x >= y)
+    ("+", [x, y]) => x + y
+    ("-", [x, y]) => x - y
+    ("*", [x, y]) => x * y
+    ("/", [x, y]) => x / y
+    ("^", [x, y]) => x.pow(y)
+    ("-", [x]) => -x
+    ("abs", [x]) => x.abs()
+    ("sqrt", [x]) => x.sqrt()
+    ("exp", [x]) => x.exp()
+    ("ln", [x]) => x.ln()
+    ("floor", [x]) => x.floor()
+    ("ceil", [x]) => x.ceil()
+    ("round", [x]) => x.round()
+    ("min", [x, y]) => if x < y { x } else { y }
+    ("max", [x, y]) => if x > y { x } else { y }
+    ("poisson_at", [luck, mean]) => try quantiles.poisson(luck, mean)
+    ("binomial_at", [luck, trials, chance]) => try quantiles.binomial(luck, trials, chance)
+    else => panic("the language has no such operator")
+  }
+
+  if number.is_finite() { number } else { none }
+}
+
+fn Tree.mentions(self, name: Str) -> Bool {
+  match self {
+    :number(_) | :truth(_) => false
+    :name(other) => other == name
+    :call(_, operands) => operands.any(operand => operand.mentions(name))
+  }
+}
+
+pub fn Case.is_condition(self, tree: Tree) -> Bool {
+  match tree {
+    :number(_) => false
+    :truth(_) => true
+    :name(name) => match @equations.first_where(equation => equation.name == name) {
+      some(equation) => @is_condition(equation.formula)
+      none => @chances.any(chance => chance.name == name and chance.distribution is :bernoulli(_))
+    }
+    :call("if", [_, yes, no]) => @is_condition(yes) and @is_condition(no)
+    :call(operator, _) => operator is "and" | "or" | "not" or comparisons.has(operator)
+  }
+}
+
+pub fn Case.downstream(self) -> List<Text> {
+  var names: List<Text> = [@force.name]
+  for equation in @equations {
+    if names.any(name => equation.formula.mentions(name)) { names.push(equation.name) }
+  }
+
+  names
+}
+
+pub fn Case.outcomes(self) -> List<Text> {
+  if not @reported.is_empty() { return @reported }
+
+  @downstream().filter(name => not @equations.any(equation => equation.formula.mentions(name)))
+}
+
+// With a forced value this is a rerun, which draws its random inputs all over again.
+fn Case.run(self, day: Day, forced: F64?) -> Run {
+  var run = Run()
+  for chance in @chances {
+    run[chance.name] = Input(chance.name, chance.distribution).value_on(day)
+  }
+
+  for equation in @equations {
+    is_forced = forced is not none and equation.name == @force.name
+    run[equation.name] = if is_forced { forced } else { equation.formula.value(run) }
+  }
+
+  run
+}
+
+pub data Pair { day: Day, actual: Run, rerun: Run }
+
+pub data Findings {
+  fit_counts: List<Size>,
+  pairs: List<Pair> = [],
+  undefined: Text? = none,  // If the study stops, this says when, as in "on day 3".
+}
+
+pub fn Case.study(self, seed: u64, day_count: Size) -> Findings {
+  var findings = Findings { fit_counts: List.filled(@observations.size, 0) }
+  for number in 0..day_count {
+    day = Day { seed, number }
+    actual = @run(day, none)
+    fits = @observations.map(observation => observation.value(actual))
+    for index, fit in fits {
+      if fit == 1.0 { findings.fit_counts[index] += 1 }
+    }
+
+    if fits.has(0.0) { continue }
+    forced = @force.formula.value(actual)
+    if fits.has(none) or actual.values().has(none) or forced is none {
+      return Findings { ..findings, undefined: "on day {number + 1}" }
+    }
+
+    rerun = @run(day, forced)
+    if rerun.values().has(none) {
+      return Findings { ..findings, undefined: "in the rerun of day {number + 1}" }
+    }
+
+    findings.pairs.push(Pair { day, actual, rerun })
+  }
+
+  findings
+}
