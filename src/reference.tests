@@ -54,10 +54,11 @@ fn compare(seed: u64) -> Ending {
   expect names_of(question, estimate.rows.map(row => row.variable))
     == Set.of(case.downstream() + case.outcomes()).keys().sorted()
   compare_examples(question, estimate, expected.pairs)
+  check_links_were_read(case, question, estimate, expected.pairs)
   for row in estimate.rows {
     compare_effect(row.effect, question.name_of(row.variable), expected.pairs)
     if row.variable != question.forced {
-      compare_paths(question, estimate, row.variable, expected.pairs)
+      compare_paths(case, question, estimate, row.variable, expected.pairs)
     }
   }
 
@@ -102,12 +103,33 @@ fn compare_effect(effect: Effect, name: Str, pairs: [Pair]) {
   expect (effect.mean_difference - (mean_rerun - mean_actual)).abs() <= tolerance
 }
 
-// Every change is explained by some path, and a path only runs through variables that changed.
-fn compare_paths(question: Question, estimate: Estimate, outcome: Size, pairs: [Pair]) {
+fn compare_paths(case: Case, question: Question, estimate: Estimate, outcome: Size, pairs: [Pair]) {
+  var expected = Map<Text, Int>()
+  for pair in pairs {
+    for path in case.paths_to(question.name_of(outcome), pair) { expected.increment(path) }
+  }
+
   paths = routes.find(estimate.spread.links, question.forced, outcome, 999).listed
+  counts = Map.of(paths, path => {
+    (path.variables.map(variable => question.name_of(variable)).join(" "), Int(path.day_count))
+  })
+
+  expect counts == expected and paths.size == expected.size
+
+  // Whatever the rule for operands, every change has a path, and all that's on a path changed.
   expect paths.sum(path => path.day_count) >= days_changing([question.name_of(outcome)], pairs)
   for path in paths {
     expect 0 < path.day_count <= days_changing(names_of(question, path.variables), pairs)
+  }
+}
+
+// Whatever the rule for operands, a change can't come from what the rerun never looked at.
+fn check_links_were_read(case: Case, question: Question, estimate: Estimate, pairs: [Pair]) {
+  for link in estimate.spread.links {
+    formula = case.formula_of(question.name_of(link.effect))
+    for day in link.days.list() {
+      expect formula.looks_up(question.name_of(link.cause), pairs[day].rerun)
+    }
   }
 }
 

@@ -164,3 +164,58 @@ pub fn Case.study(self, seed: u64, day_count: Size) -> Findings {
 
   findings
 }
+
+// The paths that the change traveled to a variable in one pair, written as "a b c".
+pub fn Case.paths_to(self, name: Str, pair: Pair) -> List<Text> {
+  if pair.actual[name] == pair.rerun[name] { return [] }
+  if name == @force.name { return [name] }
+
+  causes = Set.of(@formula_of(name).causes(pair)).keys()
+  causes.flat_map(cause => @paths_to(cause, pair)).map(path => "{path} {name}")
+}
+
+pub fn Case.formula_of(self, name: Str) -> read Tree {
+  equation = @equations.first_where(each => each.name == name) else panic("it has an equation")
+  equation.formula
+}
+
+// The names through which a change passed into this formula.
+fn Tree.causes(self, pair: Pair) -> List<Text> {
+  if not @changes(pair) { return [] }
+  if self is :name(name) { return [name] }
+  :call(operator, operands) = self else panic("a constant can't change")
+
+  var changed = List<Tree>(), needed = List<Tree>()
+  for at, operand in operands {
+    is_skipped = operator == "if" and at == if operands[0].value(pair.rerun) == 1.0 { 2 } else { 1 }
+    if is_skipped or not operand.changes(pair) { continue }
+
+    var taken_back = copy operands
+    taken_back[at] = match operand.value(pair.actual) {
+      some(number) => :number(number)
+      none => :call("ln", [:number(0.0)])
+    }
+
+    changed.push(operand)
+    if Tree.call(operator, taken_back).value(pair.rerun) != @value(pair.rerun) {
+      needed.push(operand)
+    }
+  }
+
+  (if needed.is_empty() { changed } else { needed }).flat_map(operand => operand.causes(pair))
+}
+
+fn Tree.changes(self, pair: Pair) -> Bool { @value(pair.actual) != @value(pair.rerun) }
+
+// Whether working out this formula looks a name up.
+pub fn Tree.looks_up(self, name: Str, run: Run) -> Bool {
+  match self {
+    :number(_) | :truth(_) => false
+    :name(other) => other == name
+    :call("if", [condition, yes, no]) => {
+      branch = if condition.value(run) == 1.0 { yes } else { no }
+      condition.looks_up(name, run) or branch.looks_up(name, run)
+    }
+    :call(_, operands) => operands.any(operand => operand.looks_up(name, run))
+  }
+}

@@ -18,6 +18,9 @@ fn causes_of(formula: Str) -> Text {
 test "a change spreads through each operand that it alters" {
   expect causes_of("a") == "a"
   expect causes_of("a + b * a") == "a b"
+  expect causes_of("x / b") == "x b" and causes_of("b ^ a") == "b a"
+  expect causes_of("poisson_at(1 / (1 + a), 50 * b)") == "a b"
+  expect causes_of("binomial_at(1 / (1 + a), 50 * b, 0.25 + x / 4)") == "a b x"
 }
 
 test "a change doesn't spread through what it can't alter" {
@@ -27,6 +30,17 @@ test "a change doesn't spread through what it can't alter" {
   expect causes_of("max(a, b)") == "b"
   expect causes_of("min(a, b)") == "a"
   expect causes_of("(1 - x) * b") == "x"
+}
+
+test "a change doesn't spread through an operand that another one makes irrelevant" {
+  expect causes_of("(1 - x) / b") == "x"
+  expect causes_of("x ^ b") == "x"
+  expect causes_of("b ^ (1 - x)") == "x"
+  expect causes_of("poisson_at(1 / (1 + a), 50 - 50 * x)") == "x"
+  expect causes_of("binomial_at(0.5, b, 0.5 - x / 2)") == "x"
+  expect causes_of("binomial_at(1 / (1 + a), b, 1)") == "b"
+  expect causes_of("x == 1 or 1 / (a - 2) > 5") == "x"
+  expect causes_of("x == 0 and 1 / (a - 2) < 5") == "x"
 }
 
 test "a change spreads through a condition that flips, and the branch that the rerun takes" {
