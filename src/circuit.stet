@@ -118,10 +118,23 @@ pub fn Intervention.of(take circuit: Circuit, target: Slot) -> Intervention? {
   Intervention { circuit, target, is_affected }
 }
 
+// Whether two runs are a day and its rerun. This gathers what `run` and `rerun` claim.
+pub spec fn Intervention.is_pair(self, day: Day, actual: [Value], rerun: [Value]) -> Bool {
+  @circuit.is_run(day, actual)
+    and rerun.size == actual.size
+    and every slot, step in @circuit.steps {
+      (slot == @target or @circuit.holds_at(slot, day, rerun))
+        and if step is :random(_) or not @circuit.is_downstream(slot, @target) {
+          identical(rerun[slot], actual[slot])
+        }
+    }
+}
+
 // Replays a day whose run was `actual`, with the target forced to a value.
 pub fn Intervention.rerun(self, day: Day, actual: [Value], forced: Value) -> List<Value> {
   proved require @circuit.is_run(day, actual)
   claim result.size == actual.size
+  claim @is_pair(day, actual, result)
 
   // Paired runs share the value of each random input.
   claim every slot, step in @circuit.steps {

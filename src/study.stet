@@ -12,12 +12,16 @@ pub data Sampling { seed: u64, day_count: Size, example_count: Size = 0 }
 pub data Row { variable: Size, effect: Effect }
 pub data Example { day: Day, variable: Size, actual: F64, rerun: F64 }
 
+// A kept day, with the value of every slot in both of its runs.
+pub spec data Pair { day: Day, actual: List<Value>, rerun: List<Value> }
+
 // What the kept days say. It has a row for each downstream variable and each outcome.
 pub type Estimate {
   pub readonly day_count: Size = 0,
   pub readonly rows: List<Row>,
   pub readonly spread: Spread,
   pub readonly examples: List<Example> = [],
+  pub readonly pairs: ProofOnly<List<Pair>> = proof_only([]),  // Only claims have these.
 }
 
 pub data Study {
@@ -37,6 +41,29 @@ fn all_are_true(observations: [Reading], values: [Value]) -> Bool {
   )
 }
 
+// Whether a pair is a day as it happened, and the same day with the forced value.
+pub spec fn Pair.answers(self, question: Question) -> Bool {
+  question.intervention.is_pair(@day, @actual, @rerun)
+    and identical(@rerun.get(question.intervention.target), @actual.get(question.forced_value.slot))
+}
+
+// Whether a row's statistics are those of its variable in all of these pairs, and in no others.
+spec fn Row.summarizes(self, question: Question, pairs: [Pair]) -> Bool {
+  @effect.pairs.size == pairs.size and every at, pair in pairs {
+    question.variables.get(@variable) is some(variable)
+      and is_at(pair.actual, variable.slot, @effect.pairs[at].0)
+      and is_at(pair.rerun, variable.slot, @effect.pairs[at].1)
+  }
+}
+
+spec fn Estimate.has_rows_for(self, variables: [Size]) -> Bool {
+  variables.all(variable => @rows.map(row => row.variable).has(variable))
+}
+
+spec fn is_at(values: [Value], slot: Size, number: F64) -> Bool {
+  slot < values.size and values[slot] is some(value) and identical(value, number)
+}
+
 // Fails if a value is undefined on a day that no observation rules out. Skipping such a day would
 // bias the estimate without anyone having asked for that.
 pub fn run(question: Question, sampling: Sampling) -> Study {
@@ -49,11 +76,29 @@ pub fn run(question: Question, sampling: Sampling) -> Study {
     }
   }
 
+  // Its pairs are those very days, once each, and every row takes in all of them.
+  claim if succeeds and result.estimate is some(estimate) {
+    estimate.pairs.map(pair => pair.day.number)
+        == range_list(0, sampling.day_count).filter(n => day_fits(question, sampling.seed, n))
+      and estimate.pairs.all(pair => pair.day.seed == sampling.seed and pair.answers(question))
+      and estimate.rows.all(row => row.summarizes(question, estimate.pairs))
+  }
+
+  // No outcome is left without a row.
+  claim if succeeds and result.estimate is some(estimate) {
+    estimate.has_rows_for(question.outcomes)
+  }
+
   var estimate = Estimate(question)
   var fit_counts = List<Size>.filled(question.observations.size, 0)
   for number in 0..sampling.day_count {
     invariant estimate.day_count
       == range_list(0, number).count(n => day_fits(question, sampling.seed, n))
+    invariant estimate.pairs.map(pair => pair.day.number)
+      == range_list(0, number).filter(n => day_fits(question, sampling.seed, n))
+    invariant estimate.pairs.all(pair => pair.day.seed == sampling.seed and pair.answers(question))
+    invariant estimate.rows.all(row => row.summarizes(question, estimate.pairs))
+    invariant estimate.has_rows_for(question.outcomes)
 
     day = Day { seed: sampling.seed, number }
     actual = question.intervention.circuit.run(day)
@@ -69,7 +114,7 @@ pub fn run(question: Question, sampling: Sampling) -> Study {
       estimate.examples.append(examples_of(question, day, actual, rerun))
     }
 
-    estimate.add(question, actual, rerun)
+    estimate.add(question, proof_only(day), actual, rerun)
   }
 
   estimate.check_for_overflow(question)
@@ -118,7 +163,9 @@ fn examples_of(question: Question, day: Day, actual: [Value], rerun: [Value]) ->
 }
 
 fn Estimate.new(question: Question) -> Estimate {
-  claim result.day_count == 0
+  claim result.day_count == 0 and result.pairs.size == 0
+  claim result.rows.all(row => row.effect.pairs.size == 0)
+  claim result.has_rows_for(question.outcomes)
 
   var variables = Set.of(question.downstream())
   variables.extend(question.outcomes)
@@ -126,10 +173,24 @@ fn Estimate.new(question: Question) -> Estimate {
   Estimate { rows, spread: Spread(question) }
 }
 
-fn Estimate.add(edit self, question: Question, actual: [Value], rerun: [Value]) {
+fn Estimate.add(
+  edit self,
+  question: Question,
+  day: ProofOnly<Day>,
+  actual: [Value],
+  rerun: [Value],
+) {
+  proved require @rows.all(row => row.summarizes(question, @pairs))
   claim @day_count == old @day_count + 1
+  claim identical(@pairs, old @pairs + [Pair { day, actual, rerun }])
+  claim @rows.all(row => row.summarizes(question, @pairs))
+  claim @rows.map(row => row.variable) == (old @rows).map(row => row.variable)
 
-  for edit row in @rows {
+  @pairs = proof_only(@pairs + [Pair { day, actual, rerun }])
+  for at, edit row in @rows {
+    invariant every done in 0..at { @rows[done].summarizes(question, @pairs) }
+    invariant every left in at..@rows.size { @rows[left].summarizes(question, old @pairs) }
+
     slot = question.variables[row.variable].slot
     row.effect.add(defined(actual[slot]), defined(rerun[slot]))
   }

@@ -1,3 +1,4 @@
+import ./chance { Input }
 import ./statements
 
 fn studied(text: Str, day_count: Size = 4000) -> Study {
@@ -43,6 +44,25 @@ test "the probability of necessity matches the one worked out by hand" {
     """)
   expect (effect.pair_count() - 2400).abs() < 120
   expect (effect.mean_difference + 2.0 / 3.0).abs() < 0.04
+}
+
+test "the last days of a long study count as much as the first" {
+  model = "random u ~ uniform(0, 1)\nx = 1\ny = x * u\nobserve u < 0.9\nforce x = 3"
+  estimate = studied(model, 100_000).estimate else panic("most days fit")
+  input = Input("u", :uniform(0.0, 1.0))
+  kept = List
+    .filled_by(100_000, number => input.value_on(Day { seed: 1, number }) else panic("no draw"))
+    .filter(u => u < 0.9)
+  count = F64(kept.size)
+  mean = kept.sum() / count
+  error = (kept.sum(u => (u - mean) * (u - mean)) / (count - 1.0) / count).sqrt()
+
+  effect = estimate.rows[1].effect
+  expect effect.higher == kept.size and estimate.spread.links[0].days.count() == kept.size
+  expect (effect.mean_actual - mean).abs() < 1e-12
+  expect (effect.mean_rerun - 3.0 * mean).abs() < 1e-12
+  expect (effect.mean_difference - 2.0 * mean).abs() < 1e-12
+  expect effect.standard_error() is some(found) and (found - 2.0 * error).abs() < 1e-12
 }
 
 test "a difference that comes only from rounding counts as a change" {

@@ -37,3 +37,4 @@ nested 100000 | "$PROGRAM" - --force 'x = 2' 2>&1 | grep -q 'nested too deeply'
 
 printf 'random u ~ normal(0, 1)\nx = 1\ny = 2 * x + u\nforce x = 3\n' | "$PROGRAM" - -n 5000000 > out
 grep -q '^  5,000,000  x -> y$' out
+grep -q '^  y  .* +4 .* 0  *0  *5,000,000$' out
