@@ -1,6 +1,6 @@
 // Records which links between variables carried the change on each day.
 import bitset { BitSet }
-import ./circuit { Slot, Step }
+import ./circuit { Circuit, Slot, Step }
 import ./operators { Operator, Value, true_value }
 import ./question { Question }
 
@@ -9,10 +9,12 @@ pub data Link { cause: Size, effect: Size, slots: List<Slot>, days: BitSet = Bit
 
 pub type Spread {
   pub readonly links: List<Link>,  // The links into a variable come before those out of it.
-  downstream_slots: List<Slot>,
+  pub readonly downstream_slots: List<Slot>,
 }
 
 pub fn Spread.new(question: Question) -> Spread {
+  claim result.links.all(link => every day: Int { not link.days.has(day) })
+
   downstream = question.downstream()
   var links = List<Link>()
   for effect in downstream {
@@ -29,12 +31,95 @@ pub fn Spread.new(question: Question) -> Spread {
   Spread { links, downstream_slots: downstream.map(index => question.variables[index].slot) }
 }
 
+// A day's two runs, for the claims below, which put the rule of NOTES.md in other words.
+pub spec data Runs { actual: List<Value>, rerun: List<Value> }
+
+spec fn value_at(values: [Value], slot: Slot) -> Value {
+  if slot < values.size { values[slot] } else { none }
+}
+
+spec fn Runs.has_changed(self, slot: Slot) -> Bool {
+  value_at(@actual, slot) != value_at(@rerun, slot)
+}
+
+// Whether a slot changed, and is an operand other than a branch that the rerun didn't take.
+spec fn Runs.could_pass(self, operator: Operator, operands: [Slot; 3], slot: Slot) -> Bool {
+  [a, b, c] = operands
+  is_used = if operator is :choose {
+    slot == a or slot == if value_at(@rerun, a) == true_value { b } else { c }
+  } else {
+    slot == a or (operator.arity > 1 and slot == b) or (operator.arity > 2 and slot == c)
+  }
+
+  is_used and @has_changed(slot)
+}
+
+// Whether taking back a slot's change would alter the rerun's result.
+spec fn Runs.matters(self, operator: Operator, operands: [Slot; 3], slot: Slot) -> Bool {
+  opaque
+
+  [a, b, c] = operands
+  operator.apply(@taken_back(slot, a), @taken_back(slot, b), @taken_back(slot, c))
+    != operator.apply(value_at(@rerun, a), value_at(@rerun, b), value_at(@rerun, c))
+}
+
+spec fn Runs.taken_back(self, slot: Slot, operand: Slot) -> Value {
+  value_at(if operand == slot { @actual } else { @rerun }, operand)
+}
+
+spec fn Runs.passes(self, operator: Operator, operands: [Slot; 3], slot: Slot) -> Bool {
+  none_matters = every other in operands {
+    not (@could_pass(operator, operands, other) and @matters(operator, operands, other))
+  }
+
+  @could_pass(operator, operands, slot) and (@matters(operator, operands, slot) or none_matters)
+}
+
+spec fn Runs.passes_into(self, step: Step, slot: Slot) -> Bool {
+  match step {
+    :constant(_) | :random(_) => false
+    :same_as(source) => slot == source and @has_changed(slot)
+    :apply(operator, a, b, c) => @passes(operator, [a, b, c], slot)
+  }
+}
+
+// Whether a slot's change passed from step to step, as far as a variable that changed.
+pub spec fn Runs.carries(self, steps: [Step], variables: [Slot], slot: Slot) -> Bool {
+  decreases steps.size - slot
+  claim if result { @has_changed(slot) }
+
+  (variables.has(slot) and @has_changed(slot)) or any later in slot + 1..steps.size {
+    @passes_into(steps[later], slot) and @carries(steps, variables, later)
+  }
+}
+
 // Works back from each variable that changed, through its formula, to the reads that changed it.
 // `day` is the pair's position among the kept days.
-pub fn Spread.record(edit self, day: Size, steps: [Step], actual: [Value], rerun: [Value]) {
+pub fn Spread.record(edit self, day: Size, circuit: Circuit, actual: [Value], rerun: [Value]) {
+  // A link gains this day only if one of its reads carried the change, and gains no other day.
+  claim @links.size == (old @links).size and @downstream_slots == old @downstream_slots
+  claim every index, link in @links {
+    before = (old @links)[index]
+    link.slots == before.slots and every n: Int {
+      if link.days.has(n) and not before.days.has(n) {
+        n == day
+          and link.slots.any(
+            slot => Runs { actual, rerun }.carries(circuit.steps, @downstream_slots, slot)
+          )
+      }
+    }
+  }
+
+  steps = circuit.steps
+  spec runs = Runs { actual, rerun }
   var carries = List.filled(steps.size, false)
   for slot in @downstream_slots { carries[slot] = actual[slot] != rerun[slot] }
   for slot in reverse 0..steps.size {
+    invariant carries.size == steps.size
+    invariant every other in 0..steps.size {
+      if carries[other] { runs.carries(steps, @downstream_slots, other) }
+    }
+
     if not carries[slot] { continue }
     match steps[slot] {
       :constant(_) | :random(_) => {}
@@ -59,23 +144,77 @@ fn mark_causes(
   actual: [Value],
   rerun: [Value],
 ) {
-  [a, b, c] = operands
-  taken = if rerun[a] == true_value { b } else { c }
-  changed = operands[..operator.arity].filter(slot => {
-    is_used = operator is not :choose or slot == a or slot == taken
-    is_used and actual[slot] != rerun[slot]
-  })
+  claim every slot in 0..carries.size {
+    carries[slot]
+      == ((old carries)[slot] or Runs { actual, rerun }.passes(operator, operands, slot))
+  }
 
+  // Whatever the rule, the credit never goes to what stayed the same, or to a branch that's
+  // skipped.
+  claim every slot in 0..carries.size {
+    if carries[slot] and not (old carries)[slot] {
+      [a, b, c] = operands
+      actual[slot] != rerun[slot]
+        and if operator is :choose and slot != a {
+          slot == if rerun[a] == true_value { b } else { c }
+        }
+    }
+  }
+
+  spec runs = Runs { actual, rerun }
+  changed = changed_operands(operator, operands, actual, rerun)
   if changed is [only] {
     carries[only] = true
     return
   }
 
+  needed = needed_operands(changed, operator, operands, actual, rerun)
+  causes = if needed.is_empty() { changed[..] } else { needed[..] }
+  prove every slot: Slot { causes.has(slot) == runs.passes(operator, operands, slot) }
+  for at, cause in causes {
+    invariant carries.size == (old carries).size
+    invariant every slot in 0..carries.size {
+      carries[slot] == ((old carries)[slot] or causes[..at].has(slot))
+    }
+
+    carries[cause] = true
+  }
+}
+
+fn changed_operands(
+  operator: Operator,
+  operands: [Slot; 3],
+  actual: [Value],
+  rerun: [Value],
+) -> List<Slot> {
+  claim every slot: Slot {
+    result.has(slot) == Runs { actual, rerun }.could_pass(operator, operands, slot)
+  }
+
+  [a, b, c] = operands
+  taken = if rerun[a] == true_value { b } else { c }
+  operands[..operator.arity].filter(slot => {
+    is_used = operator is not :choose or slot == a or slot == taken
+    is_used and actual[slot] != rerun[slot]
+  })
+}
+
+fn needed_operands(
+  changed: [Slot],
+  operator: Operator,
+  operands: [Slot; 3],
+  actual: [Value],
+  rerun: [Value],
+) -> List<Slot> {
+  claim every slot: Slot {
+    result.has(slot)
+      == (changed.has(slot) and Runs { actual, rerun }.matters(operator, operands, slot))
+  }
+
+  [a, b, c] = operands
   outcome = operator.apply(rerun[a], rerun[b], rerun[c])
-  needed = changed.filter(taken_back => {
+  changed.filter(taken_back => {
     values = operands.map(slot => if slot == taken_back { actual[slot] } else { rerun[slot] })
     operator.apply(values[0], values[1], values[2]) != outcome
   })
-
-  for slot in if needed.is_empty() { changed } else { needed } { carries[slot] = true }
 }

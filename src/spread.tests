@@ -10,7 +10,7 @@ fn causes_of(formula: Str) -> Text {
   actual = question.intervention.circuit.run(day)
   rerun = question.intervention.rerun(day, actual, 1.0)
   var spread = Spread(question)
-  spread.record(0, question.intervention.circuit.steps, actual, rerun)
+  spread.record(0, question.intervention.circuit, actual, rerun)
   carriers = spread.links.filter(link => question.name_of(link.effect) == "y" and link.days.has(0))
   carriers.map(link => question.name_of(link.cause)).join(" ")
 }

@@ -4,7 +4,7 @@ import ./effect { Effect }
 import ./operators { Value, false_value, true_value }
 import ./question { Question, Reading }
 import ./source { Mistake }
-import ./spread { Spread }
+import ./spread { Runs, Spread }
 
 // The first `example_count` days that are kept have their outcomes saved, to be shown.
 pub data Sampling { seed: u64, day_count: Size, example_count: Size = 0 }
@@ -23,6 +23,7 @@ pub type Estimate {
   pub readonly examples: List<Example> = [],
   pub readonly pairs: ProofOnly<List<Pair>> = proof_only([]),  // Only claims have these.
 }
+  claim @day_count == @pairs.size
 
 pub data Study {
   sampling: Sampling,
@@ -60,6 +61,22 @@ spec fn Estimate.has_rows_for(self, variables: [Size]) -> Bool {
   variables.all(variable => @rows.map(row => row.variable).has(variable))
 }
 
+// Whether each link is only credited with pairs in which one of its reads carried the change.
+spec fn Estimate.has_true_links(self, question: Question) -> Bool {
+  steps = question.intervention.circuit.steps
+  every link in @spread.links {
+    every at: Int {
+      if link.days.has(at) {
+        @pairs.get(at) is some(pair) and link.slots.any(slot => {
+          Runs { actual: pair.actual, rerun: pair.rerun }.carries(
+            steps, @spread.downstream_slots, slot,
+          )
+        })
+      }
+    }
+  }
+}
+
 spec fn is_at(values: [Value], slot: Size, number: F64) -> Bool {
   slot < values.size and values[slot] is some(value) and identical(value, number)
 }
@@ -89,6 +106,8 @@ pub fn run(question: Question, sampling: Sampling) -> Study {
     estimate.has_rows_for(question.outcomes)
   }
 
+  claim if succeeds and result.estimate is some(estimate) { estimate.has_true_links(question) }
+
   var estimate = Estimate(question)
   var fit_counts = List<Size>.filled(question.observations.size, 0)
   for number in 0..sampling.day_count {
@@ -98,7 +117,7 @@ pub fn run(question: Question, sampling: Sampling) -> Study {
       == range_list(0, number).filter(n => day_fits(question, sampling.seed, n))
     invariant estimate.pairs.all(pair => pair.day.seed == sampling.seed and pair.answers(question))
     invariant estimate.rows.all(row => row.summarizes(question, estimate.pairs))
-    invariant estimate.has_rows_for(question.outcomes)
+    invariant estimate.has_rows_for(question.outcomes) and estimate.has_true_links(question)
 
     day = Day { seed: sampling.seed, number }
     actual = question.intervention.circuit.run(day)
@@ -165,7 +184,7 @@ fn examples_of(question: Question, day: Day, actual: [Value], rerun: [Value]) ->
 fn Estimate.new(question: Question) -> Estimate {
   claim result.day_count == 0 and result.pairs.size == 0
   claim result.rows.all(row => row.effect.pairs.size == 0)
-  claim result.has_rows_for(question.outcomes)
+  claim result.has_rows_for(question.outcomes) and result.has_true_links(question)
 
   var variables = Set.of(question.downstream())
   variables.extend(question.outcomes)
@@ -181,6 +200,8 @@ fn Estimate.add(
   rerun: [Value],
 ) {
   proved require @rows.all(row => row.summarizes(question, @pairs))
+  proved require @has_true_links(question)
+  claim @has_true_links(question)
   claim @day_count == old @day_count + 1
   claim identical(@pairs, old @pairs + [Pair { day, actual, rerun }])
   claim @rows.all(row => row.summarizes(question, @pairs))
@@ -195,7 +216,7 @@ fn Estimate.add(
     row.effect.add(defined(actual[slot]), defined(rerun[slot]))
   }
 
-  @spread.record(@day_count, question.intervention.circuit.steps, actual, rerun)
+  @spread.record(@day_count, question.intervention.circuit, actual, rerun)
   @day_count += 1
 }
 
