@@ -26,6 +26,7 @@ pub fn Circuit.new() -> Circuit { Circuit {} }
 
 pub fn Circuit.add(edit self, step: Step) -> Slot {
   require step.reads_only_before(@steps.size)
+  claim identical(@steps, old @steps + [step]) and result == (old @steps).size
 
   @steps.push(step)
   @steps.size - 1

@@ -3,6 +3,7 @@ import graph
 import ./chance { Day, Distribution, Family, Input }
 import ./circuit { Circuit, Slot, Step }
 import ./formulas { Formula, Name }
+import ./layout { Layout }
 import ./operators { Kind, Operator, false_value, true_value }
 import ./source { Mistake, Place }
 import ./statements { Definition }
@@ -22,15 +23,58 @@ pub type Model {
   pub readonly variables: List<Variable> = [],  // Each comes after those that it reads.
   indexes: Map<Text, Size> = Map(),
 }
+  claim every name, index in @indexes {
+    index < @variables.size and @variables[index].name.text == name
+  }
+  claim every index, variable in @variables {
+    @indexes.get(variable.name.text) == index and variable.slot < @circuit.steps.size
+  }
+  claim every index, variable in @variables {
+    every earlier in 0..index { @variables[earlier].slot < variable.slot }
+  }
+
+pub spec fn Model.layout(self) -> Layout { Layout { steps: @circuit.steps, variables: @variables } }
 
 pub fn Model.new(definitions: [Definition]) -> Model {
+  claim if succeeds {
+    every definition in definitions { result.layout().has_definition(definition) }
+  }
+
+  claim if succeeds {
+    every variable in result.variables {
+      definitions.any(each => each.name.text == variable.name.text)
+    }
+  }
+
   var model = Model {}
-  for index in dependency_order(definitions) { model.define(definitions[index]) }
+  order = dependency_order(definitions)
+  for at, index in order {
+    invariant every done in 0..at {
+      order[done] < definitions.size and model.layout().has_definition(definitions[order[done]])
+    }
+
+    invariant every variable in model.variables {
+      definitions.any(each => each.name.text == variable.name.text)
+    }
+
+    spec before = model.layout()
+    model.define(definitions[index])
+    prove every done in 0..at { model.layout().has_definition(definitions[order[done]]) } by {
+      layout.definitions_stay(before, model.layout(), definitions[order[done]])
+    }
+  }
+
   model
 }
 
 // Returns the variable's index.
-pub fn Model.find(self, name: Name) -> Size { look_up(@indexes, name) }
+pub fn Model.find(self, name: Name) -> Size {
+  claim if succeeds {
+    result < @variables.size and @layout().slot_of(name.text) == @variables[result].slot
+  }
+
+  look_up(@indexes, name)
+}
 
 fn look_up(indexes: Map<Text, Size>, name: Name) -> Size {
   indexes.get(name.text)
@@ -45,6 +89,10 @@ fn names_in(formula: Formula) -> List<Name> {
 }
 
 fn dependency_order(definitions: [Definition]) -> List<u32> {
+  claim if succeeds {
+    every index in 0..definitions.size { result.any(each => each == index) }
+  }
+
   var indexes = Map<Text, Size>()
   for index, definition in definitions {
     name = definition.name
@@ -56,7 +104,9 @@ fn dependency_order(definitions: [Definition]) -> List<u32> {
   }
 
   var needs = graph.Graph.new()
-  for definition in definitions {
+  for at, definition in definitions {
+    invariant needs.node_count == at
+
     if definition.body is :equation(formula) {
       for name in names_in(formula) { needs.add(look_up(indexes, name)) }
     }
@@ -73,6 +123,16 @@ fn dependency_order(definitions: [Definition]) -> List<u32> {
 }
 
 fn Model.define(edit self, definition: Definition) {
+  require not @indexes.has(definition.name.text)
+  claim if succeeds {
+    @layout().extends((old self).layout()) and @layout().has_definition(definition)
+  }
+
+  claim if succeeds {
+    @variables.size == (old @variables).size + 1
+      and @variables[@variables.size - 1].name.text == definition.name.text
+  }
+
   name = definition.name
   variable = match definition.body {
     :equation(formula) => {
@@ -115,9 +175,20 @@ fn distribution_of(family: Family, parameters: [Formula], place: Place) -> Distr
 }
 
 pub fn Model.add_formula(edit self, formula: Formula) -> Expression {
+  claim identical(@variables, old @variables) and identical(@indexes, old @indexes)
+  claim if succeeds { @layout().extends((old self).layout()) }
+  claim if succeeds {
+    result.slot == @circuit.steps.size - 1 and @layout().has_formula(formula, result.slot)
+  }
+
   first_slot = @circuit.steps.size
   var kinds = List<Kind>(), reads = List<Read>()
   for at, node in formula {
+    invariant @circuit.steps.size == first_slot + at and @layout().extends((old self).layout())
+    invariant every done in 0..at {
+      @layout().translates(@circuit.steps[first_slot + done], formula[done].term, first_slot)
+    }
+
     (step, kind): (Step, Kind) = match node.term {
       :number(number) => (:constant(number), :number)
       :truth(holds) => (:constant(if holds { true_value } else { false_value }), :condition)
