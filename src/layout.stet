@@ -53,6 +53,17 @@ pub spec fn Layout.has_definition(self, definition: Definition) -> Bool {
   }
 }
 
+// Whether the variables are those of these definitions, each with a slot of its own.
+pub spec fn Layout.has_just(self, definitions: [Definition]) -> Bool {
+  every definition in definitions { @has_definition(definition) }
+    and every variable in @variables {
+      definitions.any(definition => definition.name.text == variable.name.text)
+    }
+    and every at, variable in @variables {
+      every earlier in 0..at { @variables[earlier].slot < variable.slot }
+    }
+}
+
 // Whether this is an older layout with more steps, and any new variables are among those.
 pub spec fn Layout.extends(self, older: Layout) -> Bool {
   older.steps.size <= @steps.size

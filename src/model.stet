@@ -36,15 +36,7 @@ pub type Model {
 pub spec fn Model.layout(self) -> Layout { Layout { steps: @circuit.steps, variables: @variables } }
 
 pub fn Model.new(definitions: [Definition]) -> Model {
-  claim if succeeds {
-    every definition in definitions { result.layout().has_definition(definition) }
-  }
-
-  claim if succeeds {
-    every variable in result.variables {
-      definitions.any(each => each.name.text == variable.name.text)
-    }
-  }
+  claim if succeeds { result.layout().has_just(definitions) }
 
   var model = Model {}
   order = dependency_order(definitions)

@@ -1,5 +1,6 @@
 // A model together with what was observed, what is forced and what is to be reported.
 import ./circuit { Intervention, Slot }
+import ./layout { Layout }
 import ./model { Model, Variable }
 import ./source { Mistake, Place }
 import ./statements { Force, Quoted, Statements }
@@ -17,11 +18,52 @@ pub data Question {
   outcomes: List<Size>,
 }
 
+pub spec fn Question.layout(self) -> Layout {
+  Layout { steps: @intervention.circuit.steps, variables: @variables }
+}
+
+// Whether the circuit has just these variables, and is to observe and force what the statements
+// say.
+pub spec fn Question.asks(self, statements: Statements) -> Bool {
+  force = statements.force else return false
+  @layout().has_just(statements.definitions)
+    and are_readings_of(@layout(), @observations, statements.observations)
+    and @observations.size == statements.observations.size
+    and @layout().slot_of(force.name.text) == @intervention.target
+    and @variables.get(@forced)?.slot == @intervention.target
+    and @layout().has_formula(force.value.formula, @forced_value.slot)
+}
+
+spec fn are_readings_of(laid_out: Layout, readings: [Reading], written: [Quoted]) -> Bool {
+  readings.size <= written.size
+    and every at, reading in readings { laid_out.has_formula(written[at].formula, reading.slot) }
+}
+
+proof fn readings_stay(older: Layout, newer: Layout, readings: [Reading], written: [Quoted]) {
+  require newer.extends(older), are_readings_of(older, readings, written)
+
+  claim are_readings_of(newer, readings, written)
+
+  prove every at, reading in readings { newer.has_formula(written[at].formula, reading.slot) } by {
+    layout.formulas_stay(older, newer, written[at].formula, reading.slot)
+  }
+}
+
 pub fn Question.new(statements: Statements) -> Question {
+  claim if succeeds { result.asks(statements) }
+
   var model = Model(statements.definitions)
+  spec defined = model.layout()
   var observations = List<Reading>()
-  for observed in statements.observations {
-    observations.push(add_observation(edit model, observed))
+  for at, observed in statements.observations {
+    invariant model.layout().extends(defined) and identical(model.variables, defined.variables)
+    invariant observations.size == at
+      and are_readings_of(model.layout(), observations, statements.observations)
+
+    spec before = model.layout()
+    reading = add_observation(edit model, observed)
+    proof readings_stay(before, model.layout(), observations, statements.observations)
+    observations.push(reading)
   }
 
   force = statements.force else {
@@ -30,7 +72,15 @@ pub fn Question.new(statements: Statements) -> Question {
   }
 
   forced = model.find(force.name)
+  spec unforced = model.layout()
   forced_value = add_forced_value(edit model, force, forced)
+  proof readings_stay(unforced, model.layout(), observations, statements.observations)
+  prove every definition in statements.definitions {
+    model.layout().has_definition(definition)
+  } by {
+    layout.definitions_stay(defined, model.layout(), definition)
+  }
+
   intervention = Intervention.of(model.circuit, model.variables[forced].slot) else {
     message = "`{force.name.text}` is a random input, which both runs of a day share; "
       + "copy it to a variable with an equation, and force that"
