@@ -36,7 +36,7 @@ fn day_fits(question: Question, seed: u64, number: Size) -> Bool {
   all_are_true(question.observations, question.intervention.circuit.run(Day { seed, number }))
 }
 
-fn all_are_true(observations: [Reading], values: [Value]) -> Bool {
+pub fn all_are_true(observations: [Reading], values: [Value]) -> Bool {
   observations.all(
     observation => values.get(observation.slot) is some(value) and value == true_value
   )

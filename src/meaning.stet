@@ -1,0 +1,172 @@
+// The rules that a user relies on, stated for a model's own names and formulas and not for slots.
+// Each holds of any question that `Question.new` makes, and any pair behind `study.run`'s estimate.
+// Nothing here runs.
+part proofs/meaning
+
+import ./chance { Day }
+import ./circuit { Circuit, Slot }
+import ./formulas { Formula }
+import ./layout { Layout, operand }
+import ./operators { Value, false_value, true_value }
+import ./question { Question }
+import ./statements { Definition, Statements }
+import ./study { Pair }
+
+// One run of a day, read by name.
+spec data World { layout: Layout, values: List<Value> }
+
+spec fn World.value_named(self, name: Text) -> Value {
+  slot = try @layout.slot_of(name)
+  try @values.get(slot)
+}
+
+spec fn World.value_of(self, formula: Formula) -> Value {
+  @value_of_node(formula, formula.size - 1)
+}
+
+spec fn World.value_of_node(self, formula: Formula, at: Int) -> Value {
+  decreases at
+
+  match (try formula.get(at)).term {
+    :number(number) => number
+    :truth(holds) => if holds { true_value } else { false_value }
+    :name(name) => @value_named(name)
+    :apply(operator, operands) => {
+      (a, b, c) = (operand(operands, 0), operand(operands, 1), operand(operands, 2))
+      if a >= at or b >= at or c >= at { return none }
+      operator.apply(
+        @value_of_node(formula, a),
+        @value_of_node(formula, b),
+        @value_of_node(formula, c),
+      )
+    }
+  }
+}
+
+spec fn World.obeys(self, definition: Definition) -> Bool {
+  if definition.body is :equation(formula) {
+    identical(@value_named(definition.name.text), @value_of(formula))
+  } else {
+    true
+  }
+}
+
+spec fn actual_of(question: Question, pair: Pair) -> World {
+  World { layout: question.layout(), values: pair.actual }
+}
+
+spec fn rerun_of(question: Question, pair: Pair) -> World {
+  World { layout: question.layout(), values: pair.rerun }
+}
+
+spec fn is_unchanged(question: Question, pair: Pair, name: Text) -> Bool {
+  identical(rerun_of(question, pair).value_named(name), actual_of(question, pair).value_named(name))
+}
+
+spec fn is_forced(statements: Statements, name: Text) -> Bool {
+  statements.force is some(force) and force.name.text == name
+}
+
+// Rule 1: both runs of a day get the same value for each random input.
+pub proof fn random_inputs_are_shared(statements: Statements, question: Question, pair: Pair) {
+  require question.asks(statements), pair.answers(question)
+
+  claim every definition in statements.definitions {
+    if definition.body is :random(_, _, _) { is_unchanged(question, pair, definition.name.text) }
+  }
+}
+
+// Whether these names include the forced one, and each whose equation mentions one of them. The
+// names that are downstream are the fewest that do.
+spec fn covers_downstream(names: [Text], statements: Statements) -> Bool {
+  statements.force is some(force)
+    and names.has(force.name.text)
+    and every definition in statements.definitions {
+      if definition.body is :equation(formula) and mentions_any(formula, names) {
+        names.has(definition.name.text)
+      }
+    }
+}
+
+spec fn mentions_any(formula: Formula, names: [Text]) -> Bool {
+  formula.any(node => node.term is :name(name) and names.has(name))
+}
+
+// Rule 2: forcing a variable never changes anything that isn't downstream of it.
+pub proof fn only_downstream_changes(
+  statements: Statements,
+  question: Question,
+  pair: Pair,
+  downstream: [Text],
+  name: Text,
+) {
+  require question.asks(statements), pair.answers(question)
+  require covers_downstream(downstream, statements), not downstream.has(name)
+
+  claim is_unchanged(question, pair, name)
+
+  if question.layout().slot_of(name) is some(slot) {
+    name_is_unaffected(statements, question, downstream, name, slot)
+  }
+}
+
+// Rule 3: every equation holds on the day as it happened, and all but the forced one in its rerun.
+pub proof fn equations_hold(
+  statements: Statements,
+  question: Question,
+  pair: Pair,
+  definition: Definition,
+) {
+  require question.asks(statements), pair.answers(question)
+  require statements.definitions.any(each => identical(each, definition))
+
+  claim actual_of(question, pair).obeys(definition)
+  claim is_forced(statements, definition.name.text) or rerun_of(question, pair).obeys(definition)
+
+  if definition.body is :equation(formula)
+      and question.layout().slot_of(definition.name.text) is some(slot) {
+    formula_has_its_value(question, pair.day, pair.actual, formula, slot - 1)
+    formula_has_its_value(question, pair.day, pair.rerun, formula, slot - 1)
+  }
+}
+
+// Rule 3 again: the forced variable has the value that its new formula had on the actual day.
+pub proof fn the_force_holds(statements: Statements, question: Question, pair: Pair) {
+  require question.asks(statements), pair.answers(question)
+
+  claim statements.force is some(force)
+    and identical(
+      rerun_of(question, pair).value_named(force.name.text),
+      actual_of(question, pair).value_of(force.value.formula),
+    )
+
+  if statements.force is some(force) {
+    formula_has_its_value(
+      question, pair.day, pair.actual, force.value.formula, question.forced_value.slot,
+    )
+  }
+}
+
+// Rule 4: what `study.run` calls a day that fits is one on which every `observe` is true.
+pub proof fn fitting_means_observed(
+  statements: Statements,
+  question: Question,
+  day: Day,
+  values: [Value],
+) {
+  require question.asks(statements), question.intervention.circuit.is_run(day, values)
+
+  claim study.all_are_true(question.observations, values)
+    == every observed in statements.observations {
+      World { layout: question.layout(), values }.value_of(observed.formula) == true_value
+    }
+
+  prove every at, observed in statements.observations {
+    identical(
+      values[question.observations[at].slot],
+      World { layout: question.layout(), values }.value_of(observed.formula),
+    )
+  } by {
+    formula_has_its_value(question, day, values, observed.formula, question.observations[at].slot)
+  }
+}

@@ -1,0 +1,122 @@
+// The inductions behind the rules about names.
+part of meaning
+
+// Whether each slot but the forced one has the value that its step gives, as in either run of a
+// day.
+spec fn follows_steps(question: Question, day: Day, values: [Value]) -> Bool {
+  intervention = question.intervention
+  values.size == intervention.circuit.steps.size
+    and question.variables.any(variable => variable.slot == intervention.target)
+    and every slot in 0..values.size {
+      slot == intervention.target or intervention.circuit.holds_at(slot, day, values)
+    }
+}
+
+proof fn formula_has_its_value(
+  question: Question,
+  day: Day,
+  values: [Value],
+  formula: Formula,
+  last: Int,
+) {
+  require follows_steps(question, day, values), question.layout().has_formula(formula, last)
+
+  claim identical(values[last], World { layout: question.layout(), values }.value_of(formula))
+
+  node_has_its_value(question, day, values, formula, last + 1 - formula.size, formula.size - 1)
+}
+
+proof fn node_has_its_value(
+  question: Question,
+  day: Day,
+  values: [Value],
+  formula: Formula,
+  first: Int,
+  at: Int,
+) {
+  require follows_steps(question, day, values), 0 <= at < formula.size
+  require question.layout().has_formula(formula, first + formula.size - 1)
+  decreases at
+
+  claim identical(
+    values[first + at],
+    World { layout: question.layout(), values }.value_of_node(formula, at),
+  )
+
+  prove question.intervention.circuit.holds_at(first + at, day, values)
+  prove question.layout()
+    .translates(question.intervention.circuit.steps[first + at], formula[at].term, first)
+
+  if formula[at].term is :apply(_, operands) {
+    node_has_its_value(question, day, values, formula, first, operand(operands, 0))
+    node_has_its_value(question, day, values, formula, first, operand(operands, 1))
+    node_has_its_value(question, day, values, formula, first, operand(operands, 2))
+  }
+}
+
+spec fn is_affected(question: Question, slot: Int) -> Bool {
+  Slot.of(slot) is some(known)
+    and question.intervention.circuit.is_downstream(known, question.intervention.target)
+}
+
+proof fn name_is_unaffected(
+  statements: Statements,
+  question: Question,
+  downstream: [Text],
+  name: Text,
+  slot: Slot,
+) {
+  require question.asks(statements), covers_downstream(downstream, statements)
+  require not downstream.has(name), question.layout().slot_of(name) == slot
+  decreases slot
+
+  claim not is_affected(question, slot)
+
+  prove slot != question.intervention.target
+
+  if statements.definitions.first_where(each => each.name.text == name) is some(definition) {
+    prove question.layout().has_definition(definition)
+    if definition.body is :equation(formula) {
+      node_is_unaffected(
+        statements,
+        question,
+        downstream,
+        formula,
+        slot - formula.size,
+        formula.size - 1,
+      )
+    }
+  }
+}
+
+proof fn node_is_unaffected(
+  statements: Statements,
+  question: Question,
+  downstream: [Text],
+  formula: Formula,
+  first: Int,
+  at: Int,
+) {
+  require question.asks(statements), covers_downstream(downstream, statements)
+  require not mentions_any(formula, downstream), 0 <= at < formula.size
+  require question.layout().has_formula(formula, first + formula.size - 1)
+  decreases first + at
+
+  claim not is_affected(question, first + at)
+
+  prove first + at != question.intervention.target
+  prove question.layout()
+    .translates(question.intervention.circuit.steps[first + at], formula[at].term, first)
+
+  match formula[at].term {
+    :number(_) | :truth(_) => {}
+    :name(name) => if question.layout().slot_of(name) is some(slot) {
+      name_is_unaffected(statements, question, downstream, name, slot)
+    }
+    :apply(_, operands) => {
+      node_is_unaffected(statements, question, downstream, formula, first, operand(operands, 0))
+      node_is_unaffected(statements, question, downstream, formula, first, operand(operands, 1))
+      node_is_unaffected(statements, question, downstream, formula, first, operand(operands, 2))
+    }
+  }
+}
