@@ -78,31 +78,8 @@ pub spec fn Layout.extends(self, older: Layout) -> Bool {
     }
 }
 
-pub proof fn names_stay(older: Layout, newer: Layout, name: Text) {
-  require newer.extends(older)
-
-  claim if older.slot_of(name) is some(slot) { newer.slot_of(name) == slot }
-}
-
-pub proof fn formulas_stay(older: Layout, newer: Layout, formula: Formula, last: Int) {
-  require newer.extends(older)
-
-  claim if older.has_formula(formula, last) { newer.has_formula(formula, last) }
-
-  prove every name: Text {
-    if older.slot_of(name) is some(slot) { newer.slot_of(name) == slot }
-  } by {
-    names_stay(older, newer, name)
-  }
-}
-
 pub proof fn definitions_stay(older: Layout, newer: Layout, definition: Definition) {
   require newer.extends(older)
 
   claim if older.has_definition(definition) { newer.has_definition(definition) }
-
-  names_stay(older, newer, definition.name.text)
-  if definition.body is :equation(formula) and older.slot_of(definition.name.text) is some(slot) {
-    formulas_stay(older, newer, formula, slot - 1)
-  }
 }

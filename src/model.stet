@@ -45,10 +45,6 @@ pub fn Model.new(definitions: [Definition]) -> Model {
       order[done] < definitions.size and model.layout().has_definition(definitions[order[done]])
     }
 
-    invariant every variable in model.variables {
-      definitions.any(each => each.name.text == variable.name.text)
-    }
-
     spec before = model.layout()
     model.define(definitions[index])
     prove every done in 0..at { model.layout().has_definition(definitions[order[done]]) } by {
@@ -96,9 +92,7 @@ fn dependency_order(definitions: [Definition]) -> List<u32> {
   }
 
   var needs = graph.Graph.new()
-  for at, definition in definitions {
-    invariant needs.node_count == at
-
+  for definition in definitions {
     if definition.body is :equation(formula) {
       for name in names_in(formula) { needs.add(look_up(indexes, name)) }
     }
@@ -177,9 +171,6 @@ pub fn Model.add_formula(edit self, formula: Formula) -> Expression {
   var kinds = List<Kind>(), reads = List<Read>()
   for at, node in formula {
     invariant @circuit.steps.size == first_slot + at and @layout().extends((old self).layout())
-    invariant every done in 0..at {
-      @layout().translates(@circuit.steps[first_slot + done], formula[done].term, first_slot)
-    }
 
     (step, kind): (Step, Kind) = match node.term {
       :number(number) => (:constant(number), :number)

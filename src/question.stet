@@ -43,10 +43,6 @@ proof fn readings_stay(older: Layout, newer: Layout, readings: [Reading], writte
   require newer.extends(older), are_readings_of(older, readings, written)
 
   claim are_readings_of(newer, readings, written)
-
-  prove every at, reading in readings { newer.has_formula(written[at].formula, reading.slot) } by {
-    layout.formulas_stay(older, newer, written[at].formula, reading.slot)
-  }
 }
 
 pub fn Question.new(statements: Statements) -> Question {

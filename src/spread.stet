@@ -115,7 +115,6 @@ pub fn Spread.record(edit self, day: Size, circuit: Circuit, actual: [Value], re
   var carries = List.filled(steps.size, false)
   for slot in @downstream_slots { carries[slot] = actual[slot] != rerun[slot] }
   for slot in reverse 0..steps.size {
-    invariant carries.size == steps.size
     invariant every other in 0..steps.size {
       if carries[other] { runs.carries(steps, @downstream_slots, other) }
     }

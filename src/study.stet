@@ -208,10 +208,7 @@ fn Estimate.add(
   claim @rows.map(row => row.variable) == (old @rows).map(row => row.variable)
 
   @pairs = proof_only(@pairs + [Pair { day, actual, rerun }])
-  for at, edit row in @rows {
-    invariant every done in 0..at { @rows[done].summarizes(question, @pairs) }
-    invariant every left in at..@rows.size { @rows[left].summarizes(question, old @pairs) }
-
+  for edit row in @rows {
     slot = question.variables[row.variable].slot
     row.effect.add(defined(actual[slot]), defined(rerun[slot]))
   }

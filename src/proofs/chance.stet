@@ -49,6 +49,5 @@ proof fn inverse_undoes(n: u64, factor: u64, inverse: u64) {
   product_wraps = n * factor / word
   inverse_wraps = factor * inverse / word
   prove n *% factor == n * factor - product_wraps * word
-  prove factor * inverse == inverse_wraps * word + 1
   prove (n *% factor) * inverse == n + (n * inverse_wraps - product_wraps * inverse) * word
 }

@@ -43,10 +43,6 @@ proof fn node_has_its_value(
     World { layout: question.layout(), values }.value_of_node(formula, at),
   )
 
-  prove question.intervention.circuit.holds_at(first + at, day, values)
-  prove question.layout()
-    .translates(question.intervention.circuit.steps[first + at], formula[at].term, first)
-
   if formula[at].term is :apply(_, operands) {
     node_has_its_value(question, day, values, formula, first, operand(operands, 0))
     node_has_its_value(question, day, values, formula, first, operand(operands, 1))
@@ -72,10 +68,7 @@ proof fn name_is_unaffected(
 
   claim not is_affected(question, slot)
 
-  prove slot != question.intervention.target
-
   if statements.definitions.first_where(each => each.name.text == name) is some(definition) {
-    prove question.layout().has_definition(definition)
     if definition.body is :equation(formula) {
       node_is_unaffected(
         statements,
@@ -103,10 +96,6 @@ proof fn node_is_unaffected(
   decreases first + at
 
   claim not is_affected(question, first + at)
-
-  prove first + at != question.intervention.target
-  prove question.layout()
-    .translates(question.intervention.circuit.steps[first + at], formula[at].term, first)
 
   match formula[at].term {
     :number(_) | :truth(_) => {}
