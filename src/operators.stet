@@ -47,6 +47,21 @@ fn truth(holds: Bool) -> F64 {
 // Operands past the operator's arity are ignored. An undefined operand makes the result undefined,
 // unless it's a branch that isn't taken, or the other side of an `and` or `or` settles the answer.
 pub fn Operator.apply(self, a: Value, b: Value, c: Value) -> Value {
+  claim if result is some(number) { number.is_finite() }
+
+  // An `if` gives its branch, and one side can settle an `and` or `or`, whatever the rest is.
+  claim if self is :choose and (if a == true_value { b } else { c }) is some(taken) {
+    if a is not none and taken.is_finite() { result == taken }
+  }
+
+  claim if self is :either and (a == true_value or b == true_value) { result == true_value }
+  claim if self is :both and (a == false_value or b == false_value) { result == false_value }
+
+  // No other operator hides an undefined operand.
+  claim if self is not :choose | :either | :both {
+    if a is none or (@arity > 1 and b is none) or (@arity > 2 and c is none) { result is none }
+  }
+
   number = match self {
     :choose => if (try a) == true_value { try b } else { try c }
     :either => if a == true_value or b == true_value { true_value } else { max(try a, try b) }
