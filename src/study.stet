@@ -31,7 +31,7 @@ pub data Study {
   estimate: Estimate?,
 }
 
-// Whether every observation is true of a day. Only claims use this and the next.
+// Whether every observation is true of a day. Only claims use this and the next two.
 fn day_fits(question: Question, seed: u64, number: Size) -> Bool {
   all_are_true(question.observations, question.intervention.circuit.run(Day { seed, number }))
 }
@@ -40,6 +40,17 @@ pub fn all_are_true(observations: [Reading], values: [Value]) -> Bool {
   observations.all(
     observation => values.get(observation.slot) is some(value) and value == true_value
   )
+}
+
+fn day_meets(question: Question, observation: Reading, seed: u64, number: Size) -> Bool {
+  values = question.intervention.circuit.run(Day { seed, number })
+  values.get(observation.slot) is some(value) and value == true_value
+}
+
+spec fn are_fit_counts(counts: [Size], question: Question, seed: u64, day_count: Size) -> Bool {
+  counts.size == question.observations.size and every at, observation in question.observations {
+    counts[at] == range_list(0, day_count).count(n => day_meets(question, observation, seed, n))
+  }
 }
 
 // Whether a pair is a day as it happened, and the same day with the forced value.
@@ -108,6 +119,10 @@ pub fn run(question: Question, sampling: Sampling) -> Study {
 
   claim if succeeds and result.estimate is some(estimate) { estimate.has_true_links(question) }
 
+  claim if succeeds {
+    are_fit_counts(result.fit_counts, question, sampling.seed, sampling.day_count)
+  }
+
   var estimate = Estimate(question)
   var fit_counts = List<Size>.filled(question.observations.size, 0)
   for number in 0..sampling.day_count {
@@ -118,10 +133,18 @@ pub fn run(question: Question, sampling: Sampling) -> Study {
     invariant estimate.pairs.all(pair => pair.day.seed == sampling.seed and pair.answers(question))
     invariant estimate.rows.all(row => row.summarizes(question, estimate.pairs))
     invariant estimate.has_rows_for(question.outcomes) and estimate.has_true_links(question)
+    invariant are_fit_counts(fit_counts, question, sampling.seed, number)
 
     day = Day { seed: sampling.seed, number }
     actual = question.intervention.circuit.run(day)
     for index, observation in question.observations {
+      invariant fit_counts.size == question.observations.size
+      invariant every at, each in question.observations {
+        counted = if at < index { number + 1 } else { number }
+        fit_counts[at]
+          == range_list(0, counted).count(n => day_meets(question, each, sampling.seed, n))
+      }
+
       if actual[observation.slot] == true_value { fit_counts[index] += 1 }
     }
 
