@@ -18,6 +18,8 @@
 - A result that isn't a finite number, such as `1 / 0`, is undefined. That's harmless in a branch that isn't taken, on the side of an `and` or `or` that isn't needed, or on a day for which some observation is false. Anywhere else it stops the command with exit code 2, since skipping the day would bias the estimate.
 - A condition can only be forced to a condition, so write `false` and not `0`.
 - Numbers are 64-bit floats and are compared exactly, so a difference that comes only from rounding counts as a change.
+- `round` takes a half away from zero, so `round(-2.5)` is -3.
+- If a mean or its error would overflow a float, the command stops with exit code 2.
 - A change never passes through a branch that the rerun didn't take. It passes through any other operand if taking it back would alter that operator's result in the rerun. If none of those matters alone, as when both sides of an `or` became true, it passes through all of them that changed.
 - If there are more paths than `--paths`, those listed are found by following the busiest links first, and needn't be the very commonest. The report says that there are more.
 - With fewer than 30 survivors the report has a warning, and with one it has no standard error.

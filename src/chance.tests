@@ -62,6 +62,12 @@ test "each family takes its parameters in the order of its usage" {
   expect Distribution.of(:binomial, [1.0, 0.5]) == :binomial(trials: 1.0, chance: 0.5)
 }
 
+test "a distribution with no spread is allowed" {
+  expect Distribution.of(:uniform, [2.0, 2.0]) is some(flat) and draws("x", flat).all(x => x == 2.0)
+  expect Distribution.of(:normal, [2.0, 0.0]) is some(exact)
+    and draws("x", exact).all(x => x == 2.0)
+}
+
 test "parameters that make no sense are refused" {
   expect Distribution.of(:uniform, [0.0, 1.0]) == :uniform(0.0, 1.0)
   expect Distribution.of(:uniform, [1.0, 0.0]) is none

@@ -55,6 +55,16 @@ test "options add observations, and replace the force and the outcomes" with sce
   })
 }
 
+test "--report replaces the model's outcomes, and all that's unaffected is listed" with scenarios {
+  model = "x = 1\nfar = 2\nfurther = far\ny = x + far\nz = x\nforce x = 2\nreport y"
+  with_tool(() => {
+    output = run_command("- -n 9 --report z", input: model).stdout
+    expect output.contains("Paths from x to z") and not output.contains("Paths from x to y")
+    expect output.ends_with("so the same in both runs:\n  far, further\n")
+    expect output.lines().count(line => line.starts_with("  z ")) == 1 + 5  // A row, and 5 pairs.
+  })
+}
+
 test "a mistake in an option is shown in that option" with scenarios {
   with_tool(() => {
     expect run_command(`shop --observe rain --observe 'wait = 4' --force bonus=1`).stderr

@@ -22,6 +22,7 @@ test "each operator and function gives its usual answer" {
   expect value_of("abs(-2) + sqrt(9) + exp(0) + ln(1)") == 6.0
   expect value_of("exp(1)") == 1.0.exp() and value_of("ln(2)") == 2.0.ln()
   expect value_of("100 * floor(2.7) + 10 * ceil(2.2) + round(4.5)") == 235.0
+  expect value_of("round(-2.5)") == -3.0
   expect value_of("10 * min(2, 3) + max(2, 3)") == 23.0
   expect value_of("poisson_at(0.5, 10)") == 10.0 and value_of("binomial_at(0.9, 2, 0.5)") == 2.0
   expect value_of("if 1 > 2 then 1 / 0 else 5") == 5.0

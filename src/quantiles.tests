@@ -45,6 +45,18 @@ test "binomial inverts its distribution, on both sides of the switch to a series
   )
 }
 
+// The series would put the step from one count to the next further off than this.
+test "counts are exact up to a variance of 10,000" {
+  var below = 0.0
+  for count in 0..=10_200 {
+    k = F64(count)
+    below += (k * 10_000.0.ln() - 10_000.0 - ln_factorial(k)).exp()
+    if count >= 9800 {
+      expect poisson(below - 1e-10, 10_000.0) == k and poisson(below + 1e-10, 10_000.0) == k + 1.0
+    }
+  }
+}
+
 test "a certain count doesn't depend on luck" {
   luck = each(1e-300, 0.5, 1.0 - 1e-16)
   expect poisson(luck, 0.0) == 0.0
