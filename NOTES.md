@@ -12,6 +12,7 @@
 4. An estimate uses all the sampled days that fit the observations, and no others. If none fits, there's no estimate.
 5. A path is listed only if the change really traveled all of it on one day.
 6. The same model, question and seed always give the same answer.
+7. Each day is a fresh draw, however many are sampled.
 
 ## Other rules
 - A random input's value depends only on the seed, the day's number, and its own name and distribution. Adding or moving other lines doesn't change it, but renaming it does.

@@ -77,10 +77,25 @@ Statements can come in any order. Each starts on a new line, and may run over se
 [NOTES.md](NOTES.md) has the finer points.
 
 ## What's proved, and what's tested
-A model is translated into a list of small steps. These are proved for every such list:
+### Proved
+These hold for every parsed model, in terms of its own names and formulas, whenever a study ends without an error. [src/meaning.stet](src/meaning.stet) states the first three, and `study.run` the next two.
 - Both runs of a day have the same value for each random input, whichever branches they take.
 - Forcing a variable changes nothing that isn't downstream of it.
-- In the rerun the forced variable has its new value, and every other equation still holds.
-- Unless the study stops with an error, the number of survivors is exactly the number of sampled days that fit every observation, and there's an estimate only if that isn't zero.
+- Every equation holds on the day as it happened. In the rerun, the forced variable has the value that its new formula had on that day, and every other equation still holds.
+- The survivors are exactly the sampled days on which every observation is true, and there's an estimate just when there are some. Each observation's own count is exact too.
+- Each row's means, standard error and lower, same and higher counts take in every survivor's pair of runs once, and nothing else. That the running formulas for the means and the error match the textbook ones is only tested.
 
-The rest is only tested: parsing and the translation into steps, what each operator computes, the distributions, the means and their errors, the paths, when a study stops with an error, and the printed report. The tests compare whole studies of generated models with a separate slow interpreter, and run the built command on models of up to 50,000 equations.
+These are proved of one part, and stop where they say:
+- **Fresh days.** An input never draws from the same 64 random bits on two days of a study. Its values can still coincide. That they're independent and have the right distribution is only tested.
+- **Paths.** All the links of a listed path were credited on one day. A link is credited only on a day when the change passed from one of its mentions, by the rule in NOTES.md, as far as a variable that changed. So it never passes through an operand that stayed the same, or a branch that the rerun didn't take. It's only tested that each link has the right mentions and ends at that variable, that no path is missed, and that the paths' counts and order are right.
+- **Undefined values.** An `if` ignores the branch that it doesn't take, one side can settle an `and` or `or`, and no other operator hides an undefined operand. What the operators compute otherwise is only tested, and the proofs above take it as given.
+
+No proof says that a study finishes, or that it doesn't panic.
+
+### Checked
+The compiler checks that working out an answer reads no clock, file or other outside state, so the same model, question and seed give the same answer. As a model is translated, it's checked at run time that no name gets two variables and that each step reads only earlier ones.
+
+### Only tested
+Besides what's named above: parsing and the options, which models are refused, that each random input gets the distribution that was written, which variables are outcomes, the first pairs, when a study stops with an error, the exit codes and the printed report.
+
+The tests compare whole studies of over 5,000 made-up models with a separate slow interpreter, down to each path's count. Those models use every operator and distribution, forced formulas, up to three observations and undefined values. The interpreter shares the random draws and the quantiles of counts with the code, and those are tested against published values and formulas. Scripts run the built command on models of up to 50,000 equations, and on 5 million days.
