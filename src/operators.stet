@@ -50,8 +50,11 @@ pub fn Operator.apply(self, a: Value, b: Value, c: Value) -> Value {
   claim if result is some(number) { number.is_finite() }
 
   // An `if` gives its branch, and one side can settle an `and` or `or`, whatever the rest is.
-  claim if self is :choose and (if a == true_value { b } else { c }) is some(taken) {
-    if a is not none and taken.is_finite() { result == taken }
+  claim if self is :choose {
+    match if a == true_value { b } else { c } {
+      some(taken) => if a is none { result is none } else if taken.is_finite() { result == taken }
+      none => result is none
+    }
   }
 
   claim if self is :either and (a == true_value or b == true_value) { result == true_value }
