@@ -65,6 +65,15 @@ test "--report replaces the model's outcomes, and all that's unaffected is liste
   })
 }
 
+test "a second --force or --report is refused, so the first is never dropped" with scenarios {
+  with_tool(() => {
+    expect run_command("shop --force bonus=1 --force drivers=5")
+      == CommandResult { exit_code: 2, stderr: "rerun: --force was given twice (see --help)\n" }
+    expect run_command("shop --report wait --report drivers")
+      == CommandResult { exit_code: 2, stderr: "rerun: --report was given twice (see --help)\n" }
+  })
+}
+
 test "a mistake in an option is shown in that option" with scenarios {
   with_tool(() => {
     expect run_command(`shop --observe rain --observe 'wait = 4' --force bonus=1`).stderr
