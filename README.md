@@ -41,7 +41,7 @@ Not downstream of bonus, so the same in both runs:
 
 A change can travel several paths on one day, so their counts overlap. The standard error measures only the noise of sampling, and not whether the model is right.
 
-Options ask other questions of the same model. `--observe` adds an observation, while `--force` and `--report` replace the model's own. `--help` lists the rest.
+Options ask other questions of the same model. `--observe` adds an observation, while `--force` and `--report` replace the model's own. Only `--observe` can be given more than once. `--help` lists the rest.
 
 ```
 out/rerun examples/bonus.model --force 'price = 1.2 * price' --report requests,wait

@@ -78,7 +78,7 @@ fn answer(options: Options, model: Source) -> Answer uses nothing {
 }
 
 fn main() -> u8 {
-  options = cli.read<Options>("rerun") catch e { return cli.report(e) }
+  options = cli.read<Options>("rerun", reject_repeats: true) catch e { return cli.report(e) }
   model = read_model(options.model) catch e { return io.report(exit_mistake, "rerun: {e}") }
   found = answer(options, model) catch mistake {
     io.print_error("rerun: {mistake.describe(sources_of(options, model))}")
