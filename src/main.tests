@@ -83,6 +83,12 @@ test "a mistake in an option is shown in that option" with scenarios {
   })
 }
 
+test "an observation after a comment and a lone carriage return still counts" with scenarios {
+  with_tool(() => {
+    expect run_command("-", input: "x = 1  # note\robserve x > 5\nforce x = 2").exit_code == 1
+  })
+}
+
 test "if no sample fits, there's no estimate" with scenarios {
   expected = """
     Sampled 10 days with seed 1, and 0 survived the observations.
