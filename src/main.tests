@@ -89,6 +89,19 @@ test "an observation after a comment and a lone carriage return still counts" wi
   })
 }
 
+test "a model means the same, however any one of its lines ends" with scenarios {
+  model = each(shop, shop + "\nreport missing")
+  ending = each("", "  # note") + each("\n", "\r\n", "\r")
+  with_tool(() => {
+    expected = run_command("- -n 9", input: model)
+    for at, byte in model.bytes {
+      if byte == '\n' {
+        expect run_command("- -n 9", input: model[..at] + ending + model[at + 1..]) == expected
+      }
+    }
+  })
+}
+
 test "if no sample fits, there's no estimate" with scenarios {
   expected = """
     Sampled 10 days with seed 1, and 0 survived the observations.
