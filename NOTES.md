@@ -25,4 +25,5 @@
 - If there are more paths than `--paths`, those listed are found by following the busiest links first, and needn't be the very commonest. The report says that there are more.
 - With fewer than 30 survivors the report has a warning, and with one it has no standard error.
 - Poisson and binomial counts with a variance above 10,000 come from a series, which on rare draws is off by one.
+- A line ends with LF, CR LF or a lone CR.
 - A formula can nest 1,000 levels deep, where each `else if` is a level.

@@ -43,7 +43,10 @@ fn Options.statement_options(self) -> List<(Option, Text)> {
 
 fn read_model(model: cli.FileOrDash) -> Source {
   contents = io.reader_or_stdin(model.path()).read_all()
-  Source { name: model.text(), text: contents.utf8_lossy().trim_prefix("\u{feff}") }
+
+  // The parser only ends a line or a comment at LF, but an editor ends one at a lone CR too.
+  text = contents.utf8_lossy().replace("\r\n", "\n").replace("\r", "\n")
+  Source { name: model.text(), text: text.trim_prefix("\u{feff}") }
 }
 
 data Answer { text: Text, has_estimate: Bool }
