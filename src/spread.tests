@@ -60,3 +60,7 @@ test "causes that are both needed, or that are each enough, share the credit" {
   expect causes_of("a > 1 and b > 10") == "a b"
   expect causes_of("a > 1 or b > 10") == "a b"
 }
+
+test "luck gets no credit when no trials and no chance each settle a count" {
+  expect causes_of("binomial_at(1 / (2 + x), 80 - 40 * a, 1 - b / 20)") == "a b"
+}
