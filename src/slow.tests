@@ -185,24 +185,35 @@ fn Tree.causes(self, pair: Pair) -> List<Text> {
   if self is :name(name) { return [name] }
   :call(operator, operands) = self else panic("a constant can't change")
 
-  var changed = List<Tree>(), needed = List<Tree>()
+  var changed = List<Tree>(), needed = List<Tree>(), enough = List<Tree>()
   for at, operand in operands {
     is_skipped = operator == "if" and at == if operands[0].value(pair.rerun) == 1.0 { 2 } else { 1 }
     if is_skipped or not operand.changes(pair) { continue }
 
-    var taken_back = copy operands
-    taken_back[at] = match operand.value(pair.actual) {
-      some(number) => :number(number)
-      none => :call("ln", [:number(0.0)])
+    changed.push(operand)
+    if mixed(operator, operands, pair, other => other != at) != @value(pair.rerun) {
+      needed.push(operand)
     }
 
-    changed.push(operand)
-    if Tree.call(operator, taken_back).value(pair.rerun) != @value(pair.rerun) {
-      needed.push(operand)
+    if mixed(operator, operands, pair, other => other == at) == @value(pair.rerun) {
+      enough.push(operand)
     }
   }
 
-  (if needed.is_empty() { changed } else { needed }).flat_map(operand => operand.causes(pair))
+  credited = if not needed.is_empty() { needed } else if enough.size > 1 { enough } else { changed }
+  credited.flat_map(operand => operand.causes(pair))
+}
+
+// An operator's result if only some of its operands have their values from the rerun.
+fn mixed(operator: Str, operands: [Tree], pair: Pair, is_new: fn(Int) -> Bool) -> F64? {
+  fixed = List<Tree>.filled_by(operands.size, at => {
+    match operands[at].value(if is_new(at) { pair.rerun } else { pair.actual }) {
+      some(number) => :number(number)
+      none => :call("ln", [:number(0.0)])
+    }
+  })
+
+  Tree.call(operator, fixed).value(Run())
 }
 
 fn Tree.changes(self, pair: Pair) -> Bool { @value(pair.actual) != @value(pair.rerun) }

@@ -67,12 +67,31 @@ spec fn Runs.taken_back(self, slot: Slot, operand: Slot) -> Value {
   value_at(if operand == slot { @actual } else { @rerun }, operand)
 }
 
+// Whether a slot's change alone would have given the rerun's result.
+spec fn Runs.is_enough(self, operator: Operator, operands: [Slot; 3], slot: Slot) -> Bool {
+  [a, b, c] = operands
+  operator.apply(@made_alone(slot, a), @made_alone(slot, b), @made_alone(slot, c))
+    == operator.apply(value_at(@rerun, a), value_at(@rerun, b), value_at(@rerun, c))
+}
+
+spec fn Runs.made_alone(self, slot: Slot, operand: Slot) -> Value {
+  value_at(if operand == slot { @rerun } else { @actual }, operand)
+}
+
+spec fn Runs.is_bystander(self, operator: Operator, operands: [Slot; 3], slot: Slot) -> Bool {
+  opaque
+
+  every other in operands { @is_enough(operator, operands, other) == (other != slot) }
+}
+
 spec fn Runs.passes(self, operator: Operator, operands: [Slot; 3], slot: Slot) -> Bool {
   none_matters = every other in operands {
     not (@could_pass(operator, operands, other) and @matters(operator, operands, other))
   }
 
-  @could_pass(operator, operands, slot) and (@matters(operator, operands, slot) or none_matters)
+  is_alone = every other in operands { other == slot or not @could_pass(operator, operands, other) }
+  has_a_share = none_matters and (is_alone or not @is_bystander(operator, operands, slot))
+  @could_pass(operator, operands, slot) and (@matters(operator, operands, slot) or has_a_share)
 }
 
 spec fn Runs.passes_into(self, step: Step, slot: Slot) -> Bool {
@@ -134,8 +153,8 @@ pub fn Spread.record(edit self, day: Size, circuit: Circuit, actual: [Value], re
 
 // Marks the operands that account for a changed result. One does if taking back its change would
 // alter the rerun's result, which isn't so for the loser of a `max`. If none does alone, as when
-// both sides of an `or` became true, all that changed share the credit. A branch that the rerun
-// didn't take never gets any.
+// both sides of an `or` became true, they share the credit. A branch that the rerun didn't take
+// never gets any.
 fn mark_causes(
   edit carries: [Bool],
   operator: Operator,
@@ -162,13 +181,18 @@ fn mark_causes(
 
   spec runs = Runs { actual, rerun }
   changed = changed_operands(operator, operands, actual, rerun)
-  if changed is [only] {
+  if changed is [only, ..] and changed.all(slot => slot == only) {
     carries[only] = true
     return
   }
 
   needed = needed_operands(changed, operator, operands, actual, rerun)
-  causes = if needed.is_empty() { changed[..] } else { needed[..] }
+  causes = if needed.is_empty() {
+    changed.filter(slot => not is_bystander(slot, operator, operands, actual, rerun))
+  } else {
+    needed
+  }
+
   prove every slot: Slot { causes.has(slot) == runs.passes(operator, operands, slot) }
   for at, cause in causes {
     invariant carries.size == (old carries).size
@@ -215,5 +239,23 @@ fn needed_operands(
   changed.filter(taken_back => {
     values = operands.map(slot => if slot == taken_back { actual[slot] } else { rerun[slot] })
     operator.apply(values[0], values[1], values[2]) != outcome
+  })
+}
+
+// Whether an operand's change isn't enough by itself, while each of the others' is.
+fn is_bystander(
+  slot: Slot,
+  operator: Operator,
+  operands: [Slot; 3],
+  actual: [Value],
+  rerun: [Value],
+) -> Bool {
+  claim result == Runs { actual, rerun }.is_bystander(operator, operands, slot)
+
+  [a, b, c] = operands
+  outcome = operator.apply(rerun[a], rerun[b], rerun[c])
+  operands.all(alone => {
+    values = operands.map(each => if each == alone { rerun[each] } else { actual[each] })
+    (operator.apply(values[0], values[1], values[2]) == outcome) == (alone != slot)
   })
 }
