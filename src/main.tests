@@ -144,6 +144,19 @@ test "no path runs through a surge that the rerun doesn't have" with scenarios {
   })
 }
 
+test "no path runs through a capped ratio just because it used to be undefined" with scenarios {
+  model = """
+    drivers = 0
+    requests = 100 + drivers
+    surge = if drivers > 0 then min(3, requests / drivers) else 1
+    force drivers = 4
+    """
+  with_tool(() => {
+    paths = run_command("- -n 9", input: model).stdout.lines().filter(line => line.contains("->"))
+    expect paths == ["  9  drivers -> surge"]
+  })
+}
+
 test "the first pairs are shown one by one" with scenarios {
   expected = """
     The first pairs:
