@@ -95,3 +95,34 @@ test "whatever the rule, a changed result has a cause, and each cause can alter 
     }
   }
 }
+
+// Some of these let a change in `_` through, and some block it.
+const surroundings: List<Text> = [
+  "_",
+  "_ + a",
+  "0 * _",
+  "min(3, _)",
+  "max(3, _)",
+  "_ > 5",
+  "_ > 15",
+  "floor(_ / 100)",
+  "_ - _",
+  "_ * (2 - a)",
+  "_ > 15 or a > 1",
+  "if _ > 5 then a else b",
+]
+
+test "a part that was undefined passes other changes just as it would if it had been defined" {
+  // Each of these is undefined if D is 0.
+  var formula: Text =
+    each("b / D", "b / D / D", "ln(D) + b", "b * sqrt(2 * D - 1)", "poisson_at(D / 2, b)")
+  for _ in 0..2 { formula = each(surroundings).replace("_", "({formula})") }
+  guard = each("if x == 0 then -7 else _", "x > 0 and _ < 15", "x == 0 or _ < 15")
+  formula = guard.replace("_", "({formula})")
+
+  was_undefined = causes_of(formula.replace("D", "x"))
+  was_defined = causes_of(formula.replace("D", "1"))
+  for name in ["a", "b"] {
+    expect was_undefined.contains(name) == was_defined.contains(name)
+  }
+}
