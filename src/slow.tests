@@ -170,7 +170,8 @@ pub fn Case.paths_to(self, name: Str, pair: Pair) -> List<Text> {
   if pair.actual[name] == pair.rerun[name] { return [] }
   if name == @force.name { return [name] }
 
-  causes = Set.of(@formula_of(name).causes(pair)).keys()
+  formula = @formula_of(name)
+  causes = Set.of(formula.causes(pair) + formula.repairing_causes(pair)).keys()
   causes.flat_map(cause => @paths_to(cause, pair)).map(path => "{path} {name}")
 }
 
@@ -179,44 +180,76 @@ pub fn Case.formula_of(self, name: Str) -> read Tree {
   equation.formula
 }
 
-// The names through which a change passed into this formula.
+// The names through which a change passed into this formula's value.
 fn Tree.causes(self, pair: Pair) -> List<Text> {
-  if not @changes(pair) { return [] }
+  if @stand_in(pair) == @value(pair.rerun) { return [] }
   if self is :name(name) { return [name] }
   :call(operator, operands) = self else panic("a constant can't change")
 
-  var changed = List<Tree>(), needed = List<Tree>(), enough = List<Tree>()
-  for at, operand in operands {
-    is_skipped = operator == "if" and at == if operands[0].value(pair.rerun) == 1.0 { 2 } else { 1 }
-    if is_skipped or not operand.changes(pair) { continue }
-
-    changed.push(operand)
-    if mixed(operator, operands, pair, other => other != at) != @value(pair.rerun) {
-      needed.push(operand)
-    }
-
-    if mixed(operator, operands, pair, other => other == at) == @value(pair.rerun) {
-      enough.push(operand)
-    }
-  }
-
-  credited = if not needed.is_empty() { needed } else if enough.size > 1 { enough } else { changed }
-  credited.flat_map(operand => operand.causes(pair))
+  change = Change(operator, operands, pair, operand => operand.stand_in(pair))
+  change.credited().flat_map(at => operands[at].causes(pair))
 }
 
-// An operator's result if only some of its operands have their values from the rerun.
-fn mixed(operator: Str, operands: [Tree], pair: Pair, is_new: fn(Int) -> Bool) -> F64? {
-  fixed = List<Tree>.filled_by(operands.size, at => {
-    match operands[at].value(if is_new(at) { pair.rerun } else { pair.actual }) {
-      some(number) => :number(number)
-      none => :call("ln", [:number(0.0)])
-    }
+// The names through which a change made a part of this formula defined.
+fn Tree.repairing_causes(self, pair: Pair) -> List<Text> {
+  if @value(pair.actual) == @value(pair.rerun) { return [] }
+  :call(operator, operands) = self else return []
+
+  credited = Change(operator, operands, pair, operand => operand.value(pair.actual)).credited()
+  deeper = credited.flat_map(at => operands[at].repairing_causes(pair))
+  if @value(pair.actual) is not none { return deeper }
+
+  repairs = Change(operator, operands, pair, operand => operand.stand_in(pair)).repairs()
+  deeper + credited.filter(at => repairs.has(at)).flat_map(at => operands[at].causes(pair))
+}
+
+// The value on the day as it happened, or what stands in for it if only the rerun has one.
+fn Tree.stand_in(self, pair: Pair) -> F64? {
+  if @value(pair.actual) is not none or @value(pair.rerun) is none { return @value(pair.actual) }
+  :call(operator, operands) = self else panic("a pair has no undefined name")
+
+  change = Change(operator, operands, pair, operand => operand.stand_in(pair))
+  change.result_with(change.repairs())
+}
+
+// One operator, with its operands' values in both runs.
+data Change { operator: Text, positions: List<Int>, before: List<F64?>, after: List<F64?> }
+
+fn Change.new(operator: Str, operands: [Tree], pair: Pair, before: fn(Tree) -> F64?) -> Change {
+  Change {
+    operator,
+    positions: List.filled_by(operands.size, at => at),
+    before: operands.map(before),
+    after: operands.map(operand => operand.value(pair.rerun)),
+  }
+}
+
+// The result if only the operands at these positions have their new values.
+fn Change.result_with(self, new: [Int]) -> F64? {
+  operands = @positions.map(at => match if new.has(at) { @after[at] } else { @before[at] } {
+    some(number) => Tree.number(number)
+    none => Tree.call("ln", [:number(0.0)])
   })
 
-  Tree.call(operator, fixed).value(Run())
+  Tree.call(@operator, operands).value(Run())
 }
 
-fn Tree.changes(self, pair: Pair) -> Bool { @value(pair.actual) != @value(pair.rerun) }
+fn Change.result_without(self, at: Int) -> F64? {
+  @result_with(@positions.filter(other => other != at))
+}
+
+fn Change.credited(self) -> List<Int> {
+  skipped = if @operator != "if" { -1 } else if @after[0] == 1.0 { 2 } else { 1 }
+  changed = @positions.filter(at => at != skipped and @before[at] != @after[at])
+  needed = changed.filter(at => @result_without(at) != @result_with(@positions))
+  enough = changed.filter(at => @result_with([at]) == @result_with(@positions))
+  if not needed.is_empty() { needed } else if enough.size > 1 { enough } else { changed }
+}
+
+fn Change.repairs(self) -> List<Int> {
+  needed = @positions.filter(at => @result_without(at) is none)
+  if @result_with(needed) is none { @positions } else { needed }
+}
 
 // Whether working out this formula looks a name up.
 pub fn Tree.looks_up(self, name: Str, run: Run) -> Bool {

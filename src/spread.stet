@@ -1,5 +1,6 @@
 // Records which links between variables carried the change on each day.
 import bitset { BitSet }
+import ./baseline { Baseline, mixed }
 import ./circuit { Circuit, Slot, Step }
 import ./operators { Operator, Value, true_value }
 import ./question { Question }
@@ -112,7 +113,22 @@ pub spec fn Runs.carries(self, steps: [Step], variables: [Slot], slot: Slot) -> 
   }
 }
 
-// Works back from each variable that changed, through its formula, to the reads that changed it.
+// Whether a slot carried the change, given some stand-ins for what was undefined. It may stop short
+// of a variable at a slot, such as a repair, that carried the change without them.
+pub spec fn Runs.credits(self, steps: [Step], variables: [Slot], slot: Slot) -> Bool {
+  opaque
+
+  @carries(steps, variables, slot) or any compared: Baseline {
+    baseline.only_fills_in(compared.values, @actual)
+      and compared.repairs.all(repair => @carries(steps, variables, repair))
+      and Runs { actual: compared.values, rerun: @rerun }.carries(
+        steps,
+        variables + compared.repairs,
+        slot,
+      )
+  }
+}
+
 // `day` is the pair's position among the kept days.
 pub fn Spread.record(edit self, day: Size, circuit: Circuit, actual: [Value], rerun: [Value]) {
   // A link gains this day only if one of its reads carried the change, and gains no other day.
@@ -123,19 +139,51 @@ pub fn Spread.record(edit self, day: Size, circuit: Circuit, actual: [Value], re
       if link.days.has(n) and not before.days.has(n) {
         n == day
           and link.slots.any(
-            slot => Runs { actual, rerun }.carries(circuit.steps, @downstream_slots, slot)
+            slot => Runs { actual, rerun }.credits(circuit.steps, @downstream_slots, slot)
           )
       }
     }
   }
 
+  is_credited = credited_slots(circuit, @downstream_slots, actual, rerun)
+  for edit link in @links {
+    if link.slots.any(slot => is_credited[slot]) { link.days.add(day) }
+  }
+}
+
+fn credited_slots(
+  circuit: Circuit,
+  variables: [Slot],
+  actual: [Value],
+  rerun: [Value],
+) -> List<Bool> {
+  claim every slot, is_credited in result {
+    if is_credited {
+      Runs { actual, rerun }.credits(circuit.steps, variables, slot)
+    }
+  }
+
+  carries = carriers(circuit, variables, actual, rerun)
+  if not any slot, value in actual { value is none and carries[slot] } { return carries }
+
+  var compared = Baseline(circuit.steps, actual, rerun)
+  compared.repairs.retain(slot => carries[slot])
+  carriers(circuit, variables + compared.repairs, compared.values, rerun)
+}
+
+// Works back from each of `ends` that changed, through its formula, to the reads that changed it.
+fn carriers(circuit: Circuit, ends: [Slot], actual: [Value], rerun: [Value]) -> List<Bool> {
+  claim every slot, does_carry in result {
+    if does_carry { Runs { actual, rerun }.carries(circuit.steps, ends, slot) }
+  }
+
   steps = circuit.steps
   spec runs = Runs { actual, rerun }
   var carries = List.filled(steps.size, false)
-  for slot in @downstream_slots { carries[slot] = actual[slot] != rerun[slot] }
+  for slot in ends { carries[slot] = actual[slot] != rerun[slot] }
   for slot in reverse 0..steps.size {
     invariant every other in 0..steps.size {
-      if carries[other] { runs.carries(steps, @downstream_slots, other) }
+      if carries[other] { runs.carries(steps, ends, other) }
     }
 
     if not carries[slot] { continue }
@@ -146,9 +194,7 @@ pub fn Spread.record(edit self, day: Size, circuit: Circuit, actual: [Value], re
     }
   }
 
-  for edit link in @links {
-    if link.slots.any(slot => carries[slot]) { link.days.add(day) }
-  }
+  carries
 }
 
 // Marks the operands that account for a changed result. One does if taking back its change would
@@ -236,10 +282,7 @@ fn needed_operands(
 
   [a, b, c] = operands
   outcome = operator.apply(rerun[a], rerun[b], rerun[c])
-  changed.filter(taken_back => {
-    values = operands.map(slot => if slot == taken_back { actual[slot] } else { rerun[slot] })
-    operator.apply(values[0], values[1], values[2]) != outcome
-  })
+  changed.filter(slot => mixed(operator, operands, actual, rerun, each => each != slot) != outcome)
 }
 
 // Whether an operand's change isn't enough by itself, while each of the others' is.
@@ -255,7 +298,7 @@ fn is_bystander(
   [a, b, c] = operands
   outcome = operator.apply(rerun[a], rerun[b], rerun[c])
   operands.all(alone => {
-    values = operands.map(each => if each == alone { rerun[each] } else { actual[each] })
-    (operator.apply(values[0], values[1], values[2]) == outcome) == (alone != slot)
+    is_enough = mixed(operator, operands, actual, rerun, each => each == alone) == outcome
+    is_enough == (alone != slot)
   })
 }

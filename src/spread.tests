@@ -96,6 +96,14 @@ test "whatever the rule, a changed result has a cause, and each cause can alter 
   }
 }
 
+test "a change spreads through what made a part defined, if the rerun needs that part" {
+  expect causes_of("if x == 0 then 3 else b / (a - 1)") == "x b a"
+  expect causes_of("if x == 0 then 3 else 0 * (b / (a - 1))") == "x a"
+  expect causes_of("if x == 0 then 3 else (a - 1) ^ (b / 5 - 3)") == "x a"
+  expect causes_of("if x == 0 then 3 else (2 * a - 2) ^ (b / 5 - 3)") == "x a b"
+  expect causes_of("if x == 0 then 3 else if x == 1 then 1 / x else b / (a - 1)") == "x"
+}
+
 // Some of these let a change in `_` through, and some block it.
 const surroundings: List<Text> = [
   "_",

@@ -79,7 +79,7 @@ spec fn Estimate.has_true_links(self, question: Question) -> Bool {
     every at: Int {
       if link.days.has(at) {
         @pairs.get(at) is some(pair) and link.slots.any(slot => {
-          Runs { actual: pair.actual, rerun: pair.rerun }.carries(
+          Runs { actual: pair.actual, rerun: pair.rerun }.credits(
             steps, @spread.downstream_slots, slot,
           )
         })
