@@ -209,6 +209,20 @@ test "a path's count is its own days, and the commonest comes first" with scenar
   })
 }
 
+test "many rare paths don't crowd the commonest one out of the list" with scenarios {
+  var model = "random u ~ uniform(0, 1)\nbonus = 0\ndrivers = bonus\nforce bonus = 1\n"
+  for zone in 0..25 {
+    model += "zone{zone} = drivers * (floor(25 * u) == {zone})\n"
+  }
+
+  model += "wait = (u < 0.95) * bonus"
+  for zone in 0..25 { model += " + zone{zone}" }
+  with_tool(() => {
+    lines = run_command("- -n 999", input: model).stdout.lines()
+    expect lines.filter(line => line.contains("->"))[0].ends_with("  bonus -> wait")
+  })
+}
+
 test "an undefined value exits with 2 and prints no estimate" with scenarios {
   model = "random rain ~ bernoulli(0.5)\nx = 1\ny = 1 / (x - rain)\nforce x = 2"
   with_tool(() => {
