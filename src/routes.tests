@@ -70,7 +70,8 @@ test "matches trying every path on every day" (masks: [u8; 10], limit: Limit) {
   expect found.listed.all(
     route => expected.has(route) and found.listed.count(each => each == route) == 1
   )
-  expect found.listed.map(route => -route.day_count).is_sorted()
+  expect found.listed.map(route => -route.day_count)
+    == expected.map(route => -route.day_count).sorted().first_items(limit)
 }
 
 test "a model with 2 to the 98th paths is searched quickly" {
