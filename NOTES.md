@@ -23,7 +23,7 @@
 - If a mean or its error would overflow a float, the command stops with exit code 2.
 - A change never passes through a branch that the rerun didn't take. It passes through any other operand if taking it back would alter that operator's result in the rerun. If none of those matters alone, as when both sides of an `or` became true, it passes through all of them that changed, except a third that isn't enough by itself when each of the other two is.
 - A rerun can use a part of a formula that was undefined on the actual day, such as a guarded `requests / drivers` with no drivers. The change passes through whatever made it defined, here `drivers`. For everything else, the part is compared with a stand-in, here the old `requests` over the new `drivers`.
-- If there are more paths than `--paths`, those listed are found by following the busiest links first, and needn't be the very commonest. The report says that there are more.
+- If there are more paths than `--paths`, the commonest are listed, and the report says that there are more. The search tries at most 200 paths beyond those that it lists. If that leaves it unsure, the report says that some of the others may be commoner.
 - With fewer than 30 survivors the report has a warning, and with one it has no standard error.
 - Poisson and binomial counts with a variance above 10,000 come from a series, which on rare draws is off by one.
 - A line ends with LF, CR LF or a lone CR.

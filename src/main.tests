@@ -223,6 +223,20 @@ test "many rare paths don't crowd the commonest one out of the list" with scenar
   })
 }
 
+test "the report says so if the search for the commonest paths gave up" with scenarios {
+  // The change goes one of two ways at each of 20 stages, so hardly any two days share a path.
+  var model = "v0 = 0\nforce v0 = 1\n"
+  for n in 1..=20 {
+    model += "random u{n} ~ bernoulli(0.5)\nleft{n} = v{n - 1}\n"
+    model += "v{n} = if u{n} then left{n} else v{n - 1}\n"
+  }
+
+  with_tool(() => {
+    expect run_command("- -n 220", input: model).stdout.contains("There are more, which a higher")
+    expect run_command("- -n 999", input: model).stdout.contains("some may be commoner than these")
+  })
+}
+
 test "an undefined value exits with 2 and prints no estimate" with scenarios {
   model = "random rain ~ bernoulli(0.5)\nx = 1\ny = 1 / (x - rain)\nforce x = 2"
   with_tool(() => {

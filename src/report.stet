@@ -115,7 +115,9 @@ fn describe_paths(question: Question, estimate: Estimate, outcome: Size, limit: 
     text += "  {route.day_count.with_commas().pad_start(width)}  {names}\n"
   }
 
-  if found.has_more {
+  if found.gave_up {
+    text += "  There are more, and some may be commoner than these. A higher --paths will show them.\n"
+  } else if found.has_more {
     text += "  There are more, which a higher --paths will show.\n"
   }
 

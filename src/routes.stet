@@ -5,10 +5,18 @@ import ./spread { Link }
 // Every link of this path carried the change on each of `day_count` days.
 pub data Route { variables: List<Size>, day_count: Size }
 
-pub data Routes { listed: List<Route>, has_more: Bool }
+// If the search gave up, a path that isn't listed may be commoner than one that is.
+pub data Routes { listed: List<Route>, has_more: Bool, gave_up: Bool }
+
+// A model can have exponentially many paths, so the search only tries this many more than it lists.
+const spare_paths = 200
 
 // A way on from a variable, and the days on which the change went that way and reached the outcome.
 data Branch { variable: Size, days: BitSet }
+
+// A branch that's still to be followed. It leaves a path that was found, from position `at`, and
+// no path that takes it can have more days than `day_count`.
+data Turn { path: Size, at: Size, variable: Size, day_count: Size }
 
 spec fn is_linked(links: [Link], cause: Size, effect: Size, day: Int) -> Bool {
   links.any(link => link.cause == cause and link.effect == effect and link.days.has(day))
@@ -25,13 +33,6 @@ spec fn Route.is_real(self, links: [Link], start: Size, outcome: Size) -> Bool {
     and any day: Size { was_traveled(links, @variables, day) }
 }
 
-// Whether the change traveled a trail and then this branch, on each of the branch's days.
-spec fn Branch.continues(self, links: [Link], trail: [Size]) -> Bool {
-  every day: Int {
-    if @days.has(day) { was_traveled(links, trail + [@variable], day) }
-  }
-}
-
 spec fn Branch.has_a_day(self) -> Bool {
   any day: Size { @days.has(day) }
 }
@@ -42,57 +43,118 @@ spec fn Branch.leaves(self, links: [Link], cause: Size) -> Bool {
   }
 }
 
-spec fn are_ways_on(pending: [(Size, Branch)], links: [Link], trail: [Size]) -> Bool {
-  every at, (length, branch) in pending {
-    1 <= length <= trail.size
-      and branch.has_a_day()
-      and branch.continues(links, trail[..length])
-      and every below in 0..at { pending[below].0 <= length }
-  }
-}
-
-// Lists at most `limit` paths, commonest first. A model can have exponentially many, so the search
-// takes the busiest branch first, never enters a dead end, and stops at the limit.
-pub fn find(links: [Link], start: Size, outcome: Size, limit: Size) -> Routes {
+// Lists at most `limit` paths, commonest first. The search keeps following the busiest turn that's
+// left, until none could lead to a path that belongs in the list.
+pub fn find(
+  links: [Link],
+  start: Size,
+  outcome: Size,
+  limit: Size,
+  spare: Size = spare_paths,
+) -> Routes {
   claim result.listed.size <= limit
   claim every route in result.listed { route.is_real(links, start, outcome) }
 
   onward = branches_toward(links, outcome)
-  var listed = List<Route>(), trail: List<Size> = [start]
-  var pending = List<(Size, Branch)>()  // Each has the length of the trail that leads to it.
-  if onward.get(start) is some(first) { push_branches(edit pending, 1, copy first) }
-  while listed.size < limit and pending.pop() is some((length, branch)) {
-    invariant trail.first() == start and listed.size <= limit
-    invariant are_ways_on(pending, links, trail)
-    invariant every route in listed { route.is_real(links, start, outcome) }
+  var found = List<Route>(), turns = Heap<Turn>(), gave_up = false
+  if onward.has(start) {
+    found.push(follow(proof_only(links), onward, [start], outcome, 0, edit turns))
+  }
 
-    trail.truncate(length)
-    trail.push(branch.variable)
-    if branch.variable == outcome {
-      listed.push(Route { variables: trail, day_count: branch.days.count() })
-    } else {
-      next =
-        onward[branch.variable].map(each => Branch { ..each, days: common(each.days, branch.days) })
-      push_branches(edit pending, trail.size, next)
+  while turns.peek() is some(turn) {
+    invariant every route in found { route.is_real(links, start, outcome) }
+
+    if found.size >= limit and found.count(route => route.day_count >= turn.day_count) >= limit {
+      break
+    }
+
+    gave_up = found.size >= limit + spare
+    if gave_up { break }
+
+    beginning = found[turn.path].variables[..turn.at + 1] + [turn.variable]
+    turns.pop(is_sooner)
+    found.push(follow(proof_only(links), onward, beginning, outcome, found.size, edit turns))
+  }
+
+  has_more = found.size > limit or not turns.is_empty()
+  found.sort_by(route => -route.day_count)
+  found.truncate(limit)
+  Routes { listed: found, has_more, gave_up }
+}
+
+// Ties keep paths that begin alike together, in the order of their variables.
+fn is_sooner(a: Turn, b: Turn) -> Bool {
+  (a.day_count, a.path, a.at, b.variable) > (b.day_count, b.path, b.at, a.variable)
+}
+
+// Goes through `beginning`, and then takes the busiest branch each time. The branches that it
+// passes up become turns from the path with this index.
+fn follow(
+  links: ProofOnly<[Link]>,
+  onward: Map<Size, List<Branch>>,
+  beginning: [Size],
+  outcome: Size,
+  path: Size,
+  edit turns: Heap<Turn>,
+) -> Route {
+  proved require every cause, ways in onward { ways.all(branch => branch.leaves(links, cause)) }
+  claim beginning.first() is some(start) and result.is_real(links, start, outcome)
+
+  var trail: List<Size> = [beginning[0]], days: BitSet? = none
+  loop {
+    invariant trail.first() == beginning.first() and trail.size > 0
+    invariant match days {
+      some(traveled) => every day: Int {
+        if traveled.has(day) { was_traveled(links, trail, day) }
+      }
+      none => trail.size == 1
+    }
+
+    at = trail.size - 1
+    var ways = ways_on(onward[trail[at]], days, beginning.get(at + 1))
+    busiest = ways.find_max_by(way => (way.days.count(), -way.variable))
+      else panic("each of a branch's days goes on to the outcome")
+    taken = ways.swap_remove(busiest)
+    for way in ways {
+      turns.push(Turn { path, at, variable: way.variable, day_count: way.days.count() }, is_sooner)
+    }
+
+    trail.push(taken.variable)
+    if taken.variable == outcome {
+      return Route { variables: trail, day_count: taken.days.count() }
+    }
+
+    days = taken.days
+  }
+}
+
+// The branches that the change took, narrowed to some days or to one variable if those are given.
+fn ways_on(branches: [Branch], days: BitSet?, variable: Size?) -> List<Branch> {
+  claim every way in result {
+    way.has_a_day() and any branch in branches {
+      branch.variable == way.variable and every day: Int {
+        if way.days.has(day) {
+          branch.days.has(day) and if days is some(given) { given.has(day) }
+        }
+      }
     }
   }
 
-  listed.sort_by(route => -route.day_count)
-  Routes { listed, has_more: not pending.is_empty() }
-}
-
-fn push_branches(edit pending: List<(Size, Branch)>, length: Size, take branches: List<Branch>) {
-  claim (old pending).size <= pending.size
-  claim every at in 0..(old pending).size { identical(pending[at], (old pending)[at]) }
-  claim every at in (old pending).size..pending.size {
-    pending[at].0 == length
-      and pending[at].1.has_a_day()
-      and any given in old branches { identical(given, pending[at].1) }
+  wanted = if variable is some(only) {
+    at = branches.partition_point(branch => branch.variable > only)
+    branches[at..at + 1]
+  } else {
+    branches
   }
 
-  branches.retain(branch => branch.is_taken())
-  branches.sort_by_int(branch => branch.days.count())
-  for branch in take branches { pending.push((length, branch)) }
+  var ways = List<Branch>()
+  for branch in wanted {
+    var way = branch
+    if days is some(given) { way.days.retain_all(given) }
+    if way.is_taken() { ways.push(way) }
+  }
+
+  ways
 }
 
 // The prover knows what `first_from` returns, and not what `is_empty` does.
@@ -102,7 +164,7 @@ fn Branch.is_taken(self) -> Bool {
   @days.first_from(0) is not none
 }
 
-// The branches from each variable that leads to the outcome.
+// The branches from each variable from which the change reached the outcome, latest effect first.
 fn branches_toward(links: [Link], outcome: Size) -> Map<Size, List<Branch>> {
   claim every cause, ways in result { ways.all(branch => branch.leaves(links, cause)) }
 
@@ -117,6 +179,7 @@ fn branches_toward(links: [Link], outcome: Size) -> Map<Size, List<Branch>> {
       common(link.days, days_to_outcome.get(link.effect) else continue)
     }
 
+    if days.is_empty() { continue }
     days_to_outcome.get_or_insert(link.cause, BitSet()).add_all(days)
     branches.get_or_insert(link.cause, []).push(Branch { variable: link.effect, days })
   }

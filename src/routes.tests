@@ -7,8 +7,8 @@ test "links that carried the change on different days don't make a path" {
   expect find(links, 0, 2, 9).listed == [Route { variables: [0, 2], day_count: 2 }]
 }
 
-test "when only some paths are listed, the busiest links are followed first" {
-  // 1 is the busiest way out of 0, and 4 is the busiest way out of 1.
+test "when only some paths are listed, they're the commonest" {
+  // 1 is the busiest way out of 0, but the commonest path goes through 2.
   links = [
     link(0, 1, [0, 1, 2, 3, 4]),
     link(0, 2, [0, 1, 2, 3]),
@@ -21,21 +21,21 @@ test "when only some paths are listed, the busiest links are followed first" {
     link(4, 5, [2, 3, 4]),
   ]
   listed = [1, 2, 3, 4].map(limit => find(links, 0, 5, limit).listed.map(route => route.variables))
-  expect listed[0] == [[0, 1, 4, 5]]
-  expect listed[1] == [[0, 1, 4, 5], [0, 1, 3, 5]]
-  expect listed[2] == [[0, 1, 4, 5], [0, 1, 3, 5], [0, 1, 5]]
+  expect listed[0] == [[0, 2, 5]]
+  expect listed[1] == [[0, 2, 5], [0, 1, 4, 5]]
+  expect listed[2] == [[0, 2, 5], [0, 1, 4, 5], [0, 1, 3, 5]]
   expect listed[3] == [[0, 2, 5], [0, 1, 4, 5], [0, 1, 3, 5], [0, 1, 5]]
 }
 
 test "a link is only as busy as the days on which the change went on to the outcome" {
   links = [link(0, 1, [0, 1, 2]), link(0, 2, [0, 1]), link(1, 3, [0]), link(2, 3, [0, 1])]
-  expect find(links, 0, 3, 1).listed == [Route { variables: [0, 2, 3], day_count: 2 }]
+  expect find(links, 0, 3, 1, spare: 0).listed == [Route { variables: [0, 2, 3], day_count: 2 }]
 }
 
 type Limit = Size where it <= 9
 
 // Five variables have ten possible links. Bit d of a link's mask says that it carried on day d.
-test "matches trying every path on every day" (masks: [u8; 10], limit: Limit) {
+test "matches trying every path on every day" (masks: [u8; 10], limit: Limit, spare: Limit) {
   var links = List<Link>()
   for effect in 1..5 {
     for cause in 0..effect {
@@ -64,14 +64,22 @@ test "matches trying every path on every day" (masks: [u8; 10], limit: Limit) {
     }
   }
 
-  found = find(links, 0, 4, limit)
+  found = find(links, 0, 4, limit, spare)
   expect found.listed.size == min(limit, expected.size)
   expect found.has_more == (expected.size > limit)
   expect found.listed.all(
     route => expected.has(route) and found.listed.count(each => each == route) == 1
   )
-  expect found.listed.map(route => -route.day_count)
-    == expected.map(route => -route.day_count).sorted().first_items(limit)
+
+  counts = found.listed.map(route => -route.day_count)
+  commonest = expected.map(route => -route.day_count).sorted()
+  expect find(links, 0, 4, limit).listed.map(route => -route.day_count)
+    == commonest.first_items(limit)
+  if found.gave_up {
+    expect counts.is_sorted() and expected.size > limit + spare
+  } else {
+    expect counts == commonest.first_items(limit)
+  }
 }
 
 test "a model with 2 to the 98th paths is searched quickly" {
@@ -81,5 +89,5 @@ test "a model with 2 to the 98th paths is searched quickly" {
   }
 
   found = find(links, 0, 99, 5)
-  expect found.listed.size == 5 and found.has_more
+  expect found.listed.size == 5 and found.has_more and not found.gave_up
 }

@@ -9,7 +9,7 @@ import ./question { Question }
 pub data Link { cause: Size, effect: Size, slots: List<Slot>, days: BitSet = BitSet() }
 
 pub type Spread {
-  pub readonly links: List<Link>,  // The links into a variable come before those out of it.
+  pub readonly links: List<Link>,  // They're sorted by effect, and causes come before effects.
   pub readonly downstream_slots: List<Slot>,
 }
 

@@ -25,6 +25,14 @@ awk 'BEGIN {
 test "$(grep -c ' -> v100$' out)" = 20
 grep -q 'There are more' out
 
+# 200,000 paths that all leave one variable, and are all listed.
+awk 'BEGIN {
+  for (i = 1; i <= 200000; i++) print "y" i " = x"
+  printf "x = 0\ntotal = 0"; for (i = 1; i <= 200000; i++) printf " + y" i
+}' > hub
+timeout 20 "$PROGRAM" hub --force 'x = 1' -n 1 --paths 200000 > out
+test "$(grep -c ' -> total$' out)" = 200000
+
 # The deepest formula that's allowed, and one that's far deeper.
 nested() {
   awk -v n="$1" 'BEGIN {
