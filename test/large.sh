@@ -13,6 +13,11 @@ awk 'BEGIN { print "x = 0"; for (i = 1; i <= 5000; i++) print "y" i " = x * " i 
 "$PROGRAM" fan --force 'x = 1' -n 100 > out
 test "$(grep -c '^  100  x -> y' out)" = 5000
 
+# 200,000 outcomes take about a second, unless each of them looks at every link.
+awk 'BEGIN { print "x = 0"; for (i = 1; i <= 200000; i++) print "y" i " = x * " i }' > fan
+timeout 20 "$PROGRAM" fan --force 'x = 1' -n 1 > out
+test "$(grep -c '^  1  x -> y' out)" = 200000
+
 # 2^100 paths, of which each day takes different ones.
 awk 'BEGIN {
   print "v0 = 0"
