@@ -13,10 +13,18 @@ awk 'BEGIN { print "x = 0"; for (i = 1; i <= 5000; i++) print "y" i " = x * " i 
 "$PROGRAM" fan --force 'x = 1' -n 100 > out
 test "$(grep -c '^  100  x -> y' out)" = 5000
 
-# 200,000 outcomes take about a second, unless each of them looks at every link.
-awk 'BEGIN { print "x = 0"; for (i = 1; i <= 200000; i++) print "y" i " = x * " i }' > fan
-timeout 20 "$PROGRAM" fan --force 'x = 1' -n 1 > out
-test "$(grep -c '^  1  x -> y' out)" = 200000
+# 200,000 copies of any kind of statement take a second or two, unless each looks at all the others.
+repeated() {
+  seq 200000 | sed "s/.*/$1/" | tr ';' '\n' > wide
+  echo 'x = 0' >> wide
+  timeout 20 "$PROGRAM" wide --force 'x = 1' -n 1 > out
+  test "$(grep -c "$2" out)" = 200000
+}
+repeated 'y& = x * &' '^  1  x -> y'
+repeated 'y& = x * &;z& = y&;report z&' '^  1  x -> y[0-9]* -> z'
+repeated 'y& = 0 * x' 'no change traveled it'
+repeated 'random u& ~ normal(0, 1);report u&' 'no path from x to u'
+repeated 'observe x < &' '^  x < [0-9]*  *1$'
 
 # 2^100 paths, of which each day takes different ones.
 awk 'BEGIN {
