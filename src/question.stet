@@ -83,8 +83,7 @@ pub fn Question.new(statements: Statements) -> Question {
     fail Mistake { place: force.name.place, message }
   }
 
-  var outcomes = List<Size>()
-  for name in statements.reported { outcomes.push_unique(model.find(name)) }
+  var outcomes = Set.of(statements.reported.map(name => model.find(name))).keys()
   if outcomes.is_empty() { outcomes = final_effects(model.variables, intervention) }
 
   Question {

@@ -170,9 +170,10 @@ fn branches_toward(links: [Link], outcome: Size) -> Map<Size, List<Branch>> {
 
   var branches = Map<Size, List<Branch>>()
   var days_to_outcome = Map<Size, BitSet>()
-  for link in reverse links {
+  for at in reverse links_toward(links, outcome) {
     invariant every cause, ways in branches { ways.all(branch => branch.leaves(links, cause)) }
 
+    link = links[at]
     days = if link.effect == outcome {
       link.days
     } else {
@@ -185,6 +186,21 @@ fn branches_toward(links: [Link], outcome: Size) -> Map<Size, List<Branch>> {
   }
 
   branches
+}
+
+// The positions of the links that lead to the outcome, in order. It looks at no others, since a
+// model can have very many outcomes.
+fn links_toward(links: [Link], outcome: Size) -> List<Int> {
+  var positions = List<Int>(), seen = Set<Size>(), pending: List<Size> = [outcome]
+  while pending.pop() is some(effect) {
+    first = links.partition_point(link => link.effect < effect)
+    for at in first..links.partition_point(link => link.effect <= effect) {
+      positions.push(at)
+      if seen.add(links[at].cause) { pending.push(links[at].cause) }
+    }
+  }
+
+  positions.sorted()
 }
 
 fn common(first: BitSet, second: BitSet) -> BitSet {
