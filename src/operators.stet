@@ -60,6 +60,15 @@ pub fn Operator.apply(self, a: Value, b: Value, c: Value) -> Value {
   claim if self is :either and (a == true_value or b == true_value) { result == true_value }
   claim if self is :both and (a == false_value or b == false_value) { result == false_value }
 
+  // If neither side settles it, both have to be defined.
+  claim if self is :either and a != true_value and b != true_value and (a is none or b is none) {
+    result is none
+  }
+
+  claim if self is :both and a != false_value and b != false_value and (a is none or b is none) {
+    result is none
+  }
+
   // No other operator hides an undefined operand.
   claim if self is not :choose | :either | :both {
     if a is none or (@arity > 1 and b is none) or (@arity > 2 and c is none) { result is none }

@@ -31,7 +31,7 @@ pub data Study {
   estimate: Estimate?,
 }
 
-// Whether every observation is true of a day. Only claims use this and the next two.
+// Whether every observation is true of a day. Only claims use this and the next three.
 fn day_fits(question: Question, seed: u64, number: Size) -> Bool {
   all_are_true(question.observations, question.intervention.circuit.run(Day { seed, number }))
 }
@@ -45,6 +45,14 @@ pub fn all_are_true(observations: [Reading], values: [Value]) -> Bool {
 fn day_meets(question: Question, observation: Reading, seed: u64, number: Size) -> Bool {
   values = question.intervention.circuit.run(Day { seed, number })
   values.get(observation.slot) is some(value) and value == true_value
+}
+
+fn is_day_in_doubt(question: Question, seed: u64, number: Size) -> Bool {
+  values = question.intervention.circuit.run(Day { seed, number })
+  not all_are_true(question.observations, values)
+    and not question.observations.any(
+      observation => values.get(observation.slot) is some(value) and value == false_value
+    )
 }
 
 spec fn are_fit_counts(counts: [Size], question: Question, seed: u64, day_count: Size) -> Bool {
@@ -104,6 +112,11 @@ pub fn run(question: Question, sampling: Sampling) -> Study {
     }
   }
 
+  // A day is only dropped for an observation that's false, and never for one that's undefined.
+  claim if succeeds {
+    every number in 0..sampling.day_count { not is_day_in_doubt(question, sampling.seed, number) }
+  }
+
   // Its pairs are those very days, once each, and every row takes in all of them.
   claim if succeeds and result.estimate is some(estimate) {
     estimate.pairs.map(pair => pair.day.number)
@@ -133,6 +146,7 @@ pub fn run(question: Question, sampling: Sampling) -> Study {
     invariant estimate.pairs.all(pair => pair.day.seed == sampling.seed and pair.answers(question))
     invariant estimate.rows.all(row => row.summarizes(question, estimate.pairs))
     invariant estimate.has_rows_for(question.outcomes) and estimate.has_true_links(question)
+    invariant every done in 0..number { not is_day_in_doubt(question, sampling.seed, done) }
     invariant are_fit_counts(fit_counts, question, sampling.seed, number)
 
     day = Day { seed: sampling.seed, number }
