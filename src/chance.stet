@@ -63,7 +63,12 @@ fn Distribution.draw(self, bits: u64) -> F64? {
 
 pub type Input { name_hash: u64, distribution: Distribution }
 
+// Whether the input's luck comes from the whole of this name.
+pub fn Input.is_named(self, name: Str) -> Bool { @name_hash == fnv.hash_64(name.bytes) }
+
 pub fn Input.new(name: Str, distribution: Distribution) -> Input {
+  claim result.is_named(name)
+
   Input { name_hash: fnv.hash_64(name.bytes), distribution }
 }
 

@@ -47,7 +47,7 @@ pub spec fn Layout.has_formula(self, formula: Formula, last: Int) -> Bool {
 pub spec fn Layout.has_definition(self, definition: Definition) -> Bool {
   slot = @slot_of(definition.name.text) else return false
   slot < @steps.size and match definition.body {
-    :random(_, _, _) => @steps[slot] is :random(_)
+    :random(_, _, _) => @steps[slot] is :random(input) and input.is_named(definition.name.text)
     :equation(formula) =>
       @steps[slot] is :same_as(source) and source == slot - 1 and @has_formula(formula, source)
   }
