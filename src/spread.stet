@@ -129,6 +129,15 @@ pub spec fn Runs.credits(self, steps: [Step], variables: [Slot], slot: Slot) -> 
   }
 }
 
+// Whether a slot carried the change, on a day that needs no stand-ins.
+pub spec fn Runs.must_credit(self, steps: [Step], variables: [Slot], slot: Slot) -> Bool {
+  opaque
+
+  slot < steps.size and @carries(steps, variables, slot) and every other: Slot {
+    if @carries(steps, variables, other) { value_at(@actual, other) is not none }
+  }
+}
+
 // `day` is the pair's position among the kept days.
 pub fn Spread.record(edit self, day: Size, circuit: Circuit, actual: [Value], rerun: [Value]) {
   // A link gains this day only if one of its reads carried the change, and gains no other day.
@@ -143,6 +152,18 @@ pub fn Spread.record(edit self, day: Size, circuit: Circuit, actual: [Value], re
           )
       }
     }
+  }
+
+  // It loses no day, and doesn't miss this one.
+  claim every index, link in @links {
+    every n: Int {
+      if (old @links)[index].days.has(n) { link.days.has(n) }
+    }
+      and every slot in link.slots {
+        if Runs { actual, rerun }.must_credit(circuit.steps, @downstream_slots, slot) {
+          link.days.has(day)
+        }
+      }
   }
 
   is_credited = credited_slots(circuit, @downstream_slots, actual, rerun)
@@ -163,6 +184,12 @@ fn credited_slots(
     }
   }
 
+  claim every slot: Slot {
+    if Runs { actual, rerun }.must_credit(circuit.steps, variables, slot) {
+      slot < result.size and result[slot]
+    }
+  }
+
   carries = carriers(circuit, variables, actual, rerun)
   if not any slot, value in actual { value is none and carries[slot] } { return carries }
 
@@ -173,8 +200,9 @@ fn credited_slots(
 
 // Works back from each of `ends` that changed, through its formula, to the reads that changed it.
 fn carriers(circuit: Circuit, ends: [Slot], actual: [Value], rerun: [Value]) -> List<Bool> {
+  claim result.size == circuit.steps.size
   claim every slot, does_carry in result {
-    if does_carry { Runs { actual, rerun }.carries(circuit.steps, ends, slot) }
+    does_carry == Runs { actual, rerun }.carries(circuit.steps, ends, slot)
   }
 
   steps = circuit.steps
@@ -184,6 +212,16 @@ fn carriers(circuit: Circuit, ends: [Slot], actual: [Value], rerun: [Value]) -> 
   for slot in reverse 0..steps.size {
     invariant every other in 0..steps.size {
       if carries[other] { runs.carries(steps, ends, other) }
+    }
+
+    invariant every end in ends {
+      if runs.has_changed(end) { end < carries.size and carries[end] }
+    }
+
+    invariant every later in slot..steps.size {
+      carries[later] == runs.carries(steps, ends, later) and every other in 0..later {
+        if carries[later] and runs.passes_into(steps[later], other) { carries[other] }
+      }
     }
 
     if not carries[slot] { continue }

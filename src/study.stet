@@ -96,6 +96,18 @@ spec fn Estimate.has_true_links(self, question: Question) -> Bool {
   }
 }
 
+spec fn Estimate.misses_no_credit(self, question: Question) -> Bool {
+  steps = question.intervention.circuit.steps
+  every link in @spread.links {
+    every at, pair in @pairs {
+      runs = Runs { actual: pair.actual, rerun: pair.rerun }
+      every slot in link.slots {
+        if runs.must_credit(steps, @spread.downstream_slots, slot) { link.days.has(at) }
+      }
+    }
+  }
+}
+
 spec fn is_at(values: [Value], slot: Size, number: F64) -> Bool {
   slot < values.size and values[slot] is some(value) and identical(value, number)
 }
@@ -130,7 +142,9 @@ pub fn run(question: Question, sampling: Sampling) -> Study {
     estimate.has_rows_for(question.outcomes)
   }
 
-  claim if succeeds and result.estimate is some(estimate) { estimate.has_true_links(question) }
+  claim if succeeds and result.estimate is some(estimate) {
+    estimate.has_true_links(question) and estimate.misses_no_credit(question)
+  }
 
   claim if succeeds {
     are_fit_counts(result.fit_counts, question, sampling.seed, sampling.day_count)
@@ -146,6 +160,7 @@ pub fn run(question: Question, sampling: Sampling) -> Study {
     invariant estimate.pairs.all(pair => pair.day.seed == sampling.seed and pair.answers(question))
     invariant estimate.rows.all(row => row.summarizes(question, estimate.pairs))
     invariant estimate.has_rows_for(question.outcomes) and estimate.has_true_links(question)
+    invariant estimate.misses_no_credit(question)
     invariant every done in 0..number { not is_day_in_doubt(question, sampling.seed, done) }
     invariant are_fit_counts(fit_counts, question, sampling.seed, number)
 
@@ -237,8 +252,9 @@ fn Estimate.add(
   rerun: [Value],
 ) {
   proved require @rows.all(row => row.summarizes(question, @pairs))
-  proved require @has_true_links(question)
+  proved require @has_true_links(question), @misses_no_credit(question)
   claim @has_true_links(question)
+  claim @misses_no_credit(question)
   claim @day_count == old @day_count + 1
   claim identical(@pairs, old @pairs + [Pair { day, actual, rerun }])
   claim @rows.all(row => row.summarizes(question, @pairs))
