@@ -72,7 +72,7 @@ fn Maker.number(edit self, depth: Int) -> Tree {
 
   a = @number(@rng.below(depth))
   b = @number(@rng.below(depth))
-  match @rng.below(12) {
+  match @rng.below(13) {
     0..=3 => :call(@pick(["+", "-", "*", "min", "max"]), [a, b])
     4 | 5 => :call(@pick(["/", "^"]), [a, b])
     6 => :call(@pick(["-", "abs", "sqrt", "exp", "ln", "floor", "ceil", "round"]), [a])
@@ -80,6 +80,11 @@ fn Maker.number(edit self, depth: Int) -> Tree {
     8 => {
       trials = Tree.call("ceil", [:call("abs", [a])])
       :call("binomial_at", [@luck(), trials, :call("min", [:number(1.0), :call("abs", [b])])])
+    }
+    9 => {
+      // A guarded division, which one run may use though it's undefined in the other.
+      inside = Tree.call(@pick(["+", "*", "min", "max"]), [:call("/", [@name(), b]), a])
+      :call("if", [:call("!=", [b, :number(0.0)]), inside, @number(0)])
     }
     else => :call("if", [@condition(depth - 1), a, b])
   }
