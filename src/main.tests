@@ -1,6 +1,7 @@
 // These tests run the real main on a simulated machine.
 import tasks
 import server/scenarios { CommandResult, run_command, start_command }
+import ./cases
 
 const shop = """
   random rain ~ bernoulli(0.5)
@@ -257,6 +258,48 @@ test "mistakes exit with 2 and print no report" with scenarios {
       == CommandResult { exit_code: 2, stderr: "rerun: \"x\": no such file or folder\n" }
     expect run_command("shop -n 0").exit_code == 2
     expect run_command("--help").stdout.contains("usage")
+  })
+}
+
+// Checks the exit code and the printed counts, with every observation given as an option.
+fn compare_report(seed: u64) {
+  case = cases.make(seed)
+  lines = cases.text_of(case).lines()
+  observed = lines.filter_map(line => line.strip_prefix("observe "))
+  options = observed.map(text => " --observe '{text}'").join("")
+  model = lines[observed.size..].join("\n")
+  printed = run_command("- -n 12 --paths 999 --seed {seed}{options}", input: model)
+
+  expected = case.study(seed, 12)
+  is_refused =
+    case.is_condition(:name(case.force.name)) and not case.is_condition(case.force.formula)
+  if is_refused or expected.undefined is not none {
+    expect printed.exit_code == 2 and printed.stdout == ""
+    return
+  }
+
+  rows = printed.stdout.lines().map(line => line.words().list().join(" "))
+  for at, text in observed { expect rows[2 + at] == "{text} {expected.fit_counts[at]}" }
+  if expected.pairs.is_empty() {
+    expect printed.exit_code == 1 and not printed.stdout.contains("Reran")
+    return
+  }
+
+  expect printed.exit_code == 0 and printed.stdout.contains("Reran {expected.pairs.size} day")
+  var paths = Map<Text, Int>()
+  for name in case.outcomes().filter(each => each != case.force.name) {
+    for pair in expected.pairs {
+      for path in case.paths_to(name, pair) { paths.increment(path.replace(" ", " -> ")) }
+    }
+  }
+
+  expect rows.filter(row => row.contains(" -> ")).sorted()
+    == paths.map((path, count) => "{count} {path}").sorted()
+}
+
+test "the reports of 300 made-up models agree with the slow interpreter" with scenarios {
+  with_tool(() => {
+    for n in 0..300 { compare_report(u64.max_value() - u64(n)) }
   })
 }
 
