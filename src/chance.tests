@@ -22,6 +22,20 @@ test "each distribution has its textbook mean and variance" {
   expect_moments(:binomial(40.0, 0.25), 10.0, 7.5)
 }
 
+fn expect_shares(distribution: Distribution, share_below: fn(F64) -> F64) {
+  values = draws("x", distribution)
+  for limit in [0.0, 0.5, 1.0, 2.0, 3.0, 4.0] {
+    share = F64(values.count(x => x < limit)) / F64(day_count)
+    expect (share - share_below(limit)).abs() < 2.0 / F64(day_count).sqrt()
+  }
+}
+
+test "each continuous distribution has its textbook shape" {
+  expect_shares(:uniform(0.0, 4.0), x => x / 4.0)
+  expect_shares(:normal(2.0, 1.0), x => 0.5 * ((2.0 - x) / 2.0.sqrt()).erfc())
+  expect_shares(:exponential(2.0), x => 1.0 - (-x / 2.0).exp())
+}
+
 fn are_uncorrelated(xs: [F64], ys: [F64]) -> Bool {
   average(List.filled_by(xs.size, at => xs[at] * ys[at])).abs() < 4.0 / F64(xs.size).sqrt()
 }

@@ -33,7 +33,7 @@ test "poisson inverts its distribution, on both sides of the switch to a series"
 
 test "binomial inverts its distribution, on both sides of the switch to a series" {
   trials = each(1, 7, 500, 48_000)
-  chance = each(0.01, 0.3, 0.5, 0.999)
+  chance = each(0.01, 0.3, 0.5, 0.7, 0.999)
   n = F64(trials)
   expect_inverse(
     trials,
