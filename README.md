@@ -48,7 +48,7 @@ out/rerun examples/bonus.model --force 'price = 1.2 * price' --report requests,w
 out/rerun examples/bonus.model --observe 'drivers < 250' --samples 200000 --seed 7
 ```
 
-It exits with 0 for an estimate, 1 if no sample fits, 2 for a mistake in the model or the command, and 3 if its output couldn't be written.
+It exits with 0 for an estimate, 1 if no sample fits, 2 for a mistake in the model or the command, and 3 if its output couldn't be written. A pipe that closes early, as with `| head`, ends it with 141.
 
 ## The language
 ```
@@ -82,15 +82,15 @@ These hold for every parsed model, in terms of its own names and formulas, whene
 - Both runs of a day have the same value for each random input, whichever branches they take.
 - Forcing a variable changes nothing that isn't downstream of it.
 - Every equation holds on the day as it happened. In the rerun, the forced variable has the value that its new formula had on that day, and every other equation still holds.
-- The survivors are exactly the sampled days on which every observation is true, and there's an estimate just when there are some. Each observation's own count is exact too.
-- Each row's means, standard error and lower, same and higher counts take in every survivor's pair of runs once, and nothing else. That the running formulas for the means and the error match the textbook ones is only tested.
+- The survivors are exactly the sampled days on which every observation is true, and there's an estimate just when there are some. A day is only dropped for an observation that's false, and never for one that's undefined. Each observation's own count is exact too.
+- Each row's means, the spread of its differences and its lower, same and higher counts take in every survivor's pair of runs once, and nothing else. Turning that spread into a standard error is only tested, and so is that the running formulas match the textbook ones.
 
 These are proved of one part, and stop where they say:
-- **Fresh days.** An input never draws from the same 64 random bits on two days of a study. Its values can still coincide. That they're independent and have the right distribution is only tested.
-- **Paths.** All the links of a listed path were credited on one day. A link is credited only on a day when the change passed from one of its mentions, by the rule in NOTES.md, as far as a variable that changed. So it never passes through an operand that stayed the same, or a branch that the rerun didn't take. It's only tested that each link has the right mentions and ends at that variable, that no path is missed, and that the paths' counts and order are right.
-- **Undefined values.** An `if` ignores the branch that it doesn't take, one side can settle an `and` or `or`, and no other operator hides an undefined operand. What the operators compute otherwise is only tested, and the proofs above take it as given.
+- **Fresh days.** An input's luck comes from a hash of its whole name, and it never draws from the same 64 random bits on two days of a study. Its values can still coincide. That they're independent and have the right distribution is only tested.
+- **Paths.** All the links of a listed path were credited on one day. A link is credited on just those days when the change passed from one of its mentions, by the rule in NOTES.md, as far as a variable that changed. So it never passes through an operand that stayed the same, or a branch that the rerun didn't take. If some part of a formula was undefined on the actual day, the proof allows any stand-in for it, and a link may be missed if the rerun needs that part, so those days rely on tests. It's also only tested that every link is there, has the right mentions and ends at that variable, that no path is missed, that those listed are the commonest, and that their counts are right.
+- **Undefined values.** An `if` ignores the branch that it doesn't take, one side can settle an `and` or `or`, and nothing else hides an undefined operand. What the operators compute otherwise is only tested, and the proofs above take it as given.
 
-No proof says that a study finishes, or that it doesn't panic.
+No proof says that a study finishes, that it doesn't panic, or that a good model isn't refused.
 
 ### Checked
 The compiler checks that working out an answer reads no clock, file or other outside state, so the same model, question and seed give the same answer. As a model is translated, it's checked at run time that no name gets two variables and that each step reads only earlier ones.
@@ -98,4 +98,4 @@ The compiler checks that working out an answer reads no clock, file or other out
 ### Only tested
 Besides what's named above: parsing and the options, which models are refused, that each random input gets the distribution that was written, which variables are outcomes, the first pairs, when a study stops with an error, the exit codes and the printed report.
 
-The tests compare whole studies of over 5,000 made-up models with a separate slow interpreter, down to each path's count. Those models use every operator and distribution, forced formulas, up to three observations and undefined values. The interpreter shares the random draws and the quantiles of counts with the code, and those are tested against published values and formulas. Scripts run the built command on models of up to 50,000 equations, and on 5 million days.
+The tests compare whole studies of over 5,000 made-up models with a separate slow interpreter, down to each path's count. Those models use every operator and distribution, forced formulas, up to three observations and undefined values. The interpreter shares the random draws and the quantiles of counts with the code, and those are tested against published values and formulas. The exit codes, observation counts and paths of 300 printed reports are compared too. Scripts run the built command on models of up to 400,000 equations, and on 5 million days.

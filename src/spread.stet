@@ -138,7 +138,7 @@ pub spec fn Runs.must_credit(self, steps: [Step], variables: [Slot], slot: Slot)
   }
 }
 
-// `day` is the pair's position among the kept days.
+// `day` is the pair's position among the kept days. Every variable has to be defined in both runs.
 pub fn Spread.record(edit self, day: Size, circuit: Circuit, actual: [Value], rerun: [Value]) {
   // A link gains this day only if one of its reads carried the change, and gains no other day.
   claim @links.size == (old @links).size and @downstream_slots == old @downstream_slots
