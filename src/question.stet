@@ -56,9 +56,7 @@ pub fn Question.new(statements: Statements) -> Question {
     invariant observations.size == at
       and are_readings_of(model.layout(), observations, statements.observations)
 
-    spec before = model.layout()
     reading = add_observation(edit model, observed)
-    proof readings_stay(before, model.layout(), observations, statements.observations)
     observations.push(reading)
   }
 

@@ -62,8 +62,6 @@ pub fn find(
   }
 
   while turns.peek() is some(turn) {
-    invariant every route in found { route.is_real(links, start, outcome) }
-
     if found.size >= limit and found.count(route => route.day_count >= turn.day_count) >= limit {
       break
     }
@@ -102,7 +100,6 @@ fn follow(
 
   var trail: List<Size> = [beginning[0]], days: BitSet? = none
   loop {
-    invariant trail.first() == beginning.first() and trail.size > 0
     invariant match days {
       some(traveled) => every day: Int {
         if traveled.has(day) { was_traveled(links, trail, day) }

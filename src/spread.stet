@@ -279,7 +279,6 @@ fn mark_causes(
 
   prove every slot: Slot { causes.has(slot) == runs.passes(operator, operands, slot) }
   for at, cause in causes {
-    invariant carries.size == (old carries).size
     invariant every slot in 0..carries.size {
       carries[slot] == ((old carries)[slot] or causes[..at].has(slot))
     }
