@@ -87,7 +87,7 @@ These hold for every parsed model, in terms of its own names and formulas, whene
 
 These are proved of one part, and stop where they say:
 - **Fresh days.** An input's luck comes from a hash of its whole name, and it never draws from the same 64 random bits on two days of a study. Its values can still coincide. That they're independent and have the right distribution is only tested.
-- **Paths.** All the links of a listed path were credited on one day. A link is credited on just those days when the change passed from one of its mentions, by the rule in NOTES.md, as far as a variable that changed. So it never passes through an operand that stayed the same, or a branch that the rerun didn't take. If some part of a formula was undefined on the actual day, the proof allows any stand-in for it, and a link may be missed if the rerun needs that part, so those days rely on tests. It's also only tested that every link is there, has the right mentions and ends at that variable, that no path is missed, that those listed are the commonest, and that their counts are right.
+- **Paths.** All the links of a listed path were credited on one day. A link is credited on just those days when the change passed from one of its mentions, by the rule in NOTES.md, as far as a variable that changed. So it never passes through an operand that stayed the same, or a branch that the rerun didn't take. That includes days on which the rerun needs a part of a formula that was undefined: the proof fixes its stand-in, and which operands made it defined. It's only tested that every link is there, has the right mentions and ends at that variable, that no path is missed, that those listed are the commonest, and that their counts are right.
 - **Undefined values.** An `if` ignores the branch that it doesn't take, one side can settle an `and` or `or`, and nothing else hides an undefined operand. What the operators compute otherwise is only tested, and the proofs above take it as given.
 
 No proof says that a study finishes, that it doesn't panic, or that a good model isn't refused.

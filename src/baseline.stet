@@ -1,29 +1,136 @@
 // What a rerun is compared with when a change is traced. That's the day as it happened, except that
 // a rerun can use a part of a formula that was undefined then, such as a guarded `requests /
 // drivers` with no drivers. Every number differs from undefined, so that part needs a stand-in.
-import ./circuit { Slot, Step }
+import ./circuit { Circuit, Slot, Step }
 import ./operators { Operator, Value }
 
 // `repairs` are the operands whose new values made an undefined part defined, as `drivers` does.
 pub data Baseline { values: List<Value>, repairs: List<Slot> }
 
-pub spec fn only_fills_in(values: [Value], actual: [Value]) -> Bool {
-  values.size == actual.size
-    and every slot, value in actual { value is none or identical(values[slot], value) }
+// The claims put the rule of NOTES.md in other words. This is one operator, with what its operands
+// are compared with and their values in the rerun.
+spec data Part { operator: Operator, operands: [Slot; 3], before: [Value; 3], after: [Value; 3] }
+
+spec fn part_of(operator: Operator, operands: [Slot; 3], before: [Value], after: [Value]) -> Part {
+  [a, b, c] = operands
+  Part {
+    operator,
+    operands,
+    before: [value_at(before, a), value_at(before, b), value_at(before, c)],
+    after: [value_at(after, a), value_at(after, b), value_at(after, c)],
+  }
+}
+
+spec fn Part.result_with(self, is_new: [Bool; 3]) -> Value {
+  @operator.apply(
+    if is_new[0] { @after[0] } else { @before[0] },
+    if is_new[1] { @after[1] } else { @before[1] },
+    if is_new[2] { @after[2] } else { @before[2] },
+  )
+}
+
+// Whether an operand's old value would leave the part undefined.
+spec fn Part.needs(self, slot: Slot) -> Bool {
+  [a, b, c] = @operands
+  @result_with([a != slot, b != slot, c != slot]) is none
+}
+
+spec fn Part.is_repaired_by(self, slot: Slot) -> Bool {
+  opaque
+
+  [a, b, c] = @operands
+  (slot == a or slot == b or slot == c)
+    and (@needs(slot) or @result_with([@needs(a), @needs(b), @needs(c)]) is none)
+}
+
+spec fn Part.stand_in(self) -> Value {
+  opaque
+
+  [a, b, c] = @operands
+  @result_with([@is_repaired_by(a), @is_repaired_by(b), @is_repaired_by(c)])
+}
+
+pub spec fn value_at(values: [Value], slot: Int) -> Value {
+  if 0 <= slot < values.size { values[slot] } else { none }
+}
+
+// The part in a slot, if only the rerun has a value for it.
+spec fn repaired_part(steps: [Step], actual: [Value], rerun: [Value], slot: Int) -> Part? {
+  decreases (slot, 0)
+
+  if value_at(actual, slot) is not none or value_at(rerun, slot) is none { return none }
+  :apply(operator, a, b, c) = try steps.get(slot) else return none
+  if a >= slot or b >= slot or c >= slot { return none }
+  Part {
+    operator,
+    operands: [a, b, c],
+    before: [
+      compared_value(steps, actual, rerun, a),
+      compared_value(steps, actual, rerun, b),
+      compared_value(steps, actual, rerun, c),
+    ],
+    after: [value_at(rerun, a), value_at(rerun, b), value_at(rerun, c)],
+  }
+}
+
+// A slot's value on the day as it happened, or the one stand-in that the rule gives it.
+pub spec fn compared_value(steps: [Step], actual: [Value], rerun: [Value], slot: Int) -> Value {
+  decreases (slot, 1)
+
+  part = repaired_part(steps, actual, rerun, slot) else return value_at(actual, slot)
+  part.stand_in()
+}
+
+// Whether a slot's new value made some undefined part defined.
+pub spec fn is_repair(steps: [Step], actual: [Value], rerun: [Value], slot: Slot) -> Bool {
+  any later in 0..steps.size {
+    repaired_part(steps, actual, rerun, later) is some(part) and part.is_repaired_by(slot)
+  }
 }
 
 // A stand-in has the rerun's values for its repairs, and the old ones for its other operands.
-pub fn Baseline.new(steps: [Step], actual: [Value], rerun: [Value]) -> Baseline {
-  claim only_fills_in(result.values, actual)
+pub fn Baseline.new(circuit: Circuit, actual: [Value], rerun: [Value]) -> Baseline {
+  claim result.values.size == actual.size and every slot, value in result.values {
+    identical(value, compared_value(circuit.steps, actual, rerun, slot))
+  }
 
+  claim every slot: Slot {
+    result.repairs.has(slot) == is_repair(circuit.steps, actual, rerun, slot)
+  }
+
+  // Whatever the rule, nothing that was defined is replaced.
+  claim every slot, value in actual { value is none or identical(result.values[slot], value) }
+
+  steps = circuit.steps
   var values = copy actual, repairs = List<Slot>()
   for slot, step in steps {
-    if actual[slot] is not none or rerun[slot] is none { continue }
+    invariant values.size == actual.size and every other, value in values {
+      identical(
+        value,
+        if other < slot { compared_value(steps, actual, rerun, other) } else { actual[other] },
+      )
+    }
+
+    invariant every other: Slot {
+      repairs.has(other) == any done in 0..slot {
+        repaired_part(steps, actual, rerun, done) is some(part) and part.is_repaired_by(other)
+      }
+    }
+
+    if actual[slot] is not none or rerun[slot] is none {
+      prove repaired_part(steps, actual, rerun, slot) is none
+      continue
+    }
 
     :apply(operator, a, b, c) = step else panic("every variable of a kept day is defined")
     operands = [a, b, c]
+    spec part = part_of(operator, operands, values, rerun)
+    prove a < slot and b < slot and c < slot
+    prove repaired_part(steps, actual, rerun, slot) is some(found) and identical(found, part)
     kept = repairs_of(operator, operands, values, rerun)
     values[slot] = mixed(operator, operands, values, rerun, operand => kept.has(operand))
+    prove identical(values[slot], part.stand_in())
+    prove identical(values[slot], compared_value(steps, actual, rerun, slot))
     repairs.append(kept)
   }
 
@@ -38,8 +145,16 @@ fn repairs_of(
   before: [Value],
   rerun: [Value],
 ) -> List<Slot> {
+  claim every slot: Slot {
+    result.has(slot) == part_of(operator, operands, before, rerun).is_repaired_by(slot)
+  }
+
   needed =
     operands.filter(slot => mixed(operator, operands, before, rerun, each => each != slot) is none)
+  prove every slot in operands {
+    needed.has(slot) == part_of(operator, operands, before, rerun).needs(slot)
+  }
+
   is_defined = mixed(operator, operands, before, rerun, each => needed.has(each)) is not none
   if is_defined { needed } else { copy operands[..] }
 }

@@ -1,6 +1,6 @@
 // Records which links between variables carried the change on each day.
 import bitset { BitSet }
-import ./baseline { Baseline, mixed }
+import ./baseline { Baseline, mixed, value_at }
 import ./circuit { Circuit, Slot, Step }
 import ./operators { Operator, Value, true_value }
 import ./question { Question }
@@ -34,10 +34,6 @@ pub fn Spread.new(question: Question) -> Spread {
 
 // A day's two runs, for the claims below, which put the rule of NOTES.md in other words.
 pub spec data Runs { actual: List<Value>, rerun: List<Value> }
-
-spec fn value_at(values: [Value], slot: Slot) -> Value {
-  if slot < values.size { values[slot] } else { none }
-}
 
 spec fn Runs.has_changed(self, slot: Slot) -> Bool {
   value_at(@actual, slot) != value_at(@rerun, slot)
@@ -113,57 +109,73 @@ pub spec fn Runs.carries(self, steps: [Step], variables: [Slot], slot: Slot) -> 
   }
 }
 
-// Whether a slot carried the change, given some stand-ins for what was undefined. It may stop short
-// of a variable at a slot, such as a repair, that carried the change without them.
+// Whether a slot gets credit for the change. If that passed through something undefined, it's
+// traced again from the stand-ins, as far as a variable or a repair that carried it.
 pub spec fn Runs.credits(self, steps: [Step], variables: [Slot], slot: Slot) -> Bool {
   opaque
 
-  @carries(steps, variables, slot) or any compared: Baseline {
-    baseline.only_fills_in(compared.values, @actual)
-      and compared.repairs.all(repair => @carries(steps, variables, repair))
-      and Runs { actual: compared.values, rerun: @rerun }.carries(
-        steps,
-        variables + compared.repairs,
-        slot,
-      )
+  if not @needs_stand_ins(steps, variables) { return @carries(steps, variables, slot) }
+  @with_stand_ins(steps).carries(steps, variables + @used_repairs(steps, variables), slot)
+}
+
+spec fn Runs.needs_stand_ins(self, steps: [Step], variables: [Slot]) -> Bool {
+  any slot in 0..steps.size {
+    value_at(@actual, slot) is none and @carries(steps, variables, slot)
   }
 }
 
-// Whether a slot carried the change, on a day that needs no stand-ins.
-pub spec fn Runs.must_credit(self, steps: [Step], variables: [Slot], slot: Slot) -> Bool {
-  opaque
+spec fn Runs.with_stand_ins(self, steps: [Step]) -> Runs {
+  compared =
+    range_list(0, @actual.size).map(slot => baseline.compared_value(steps, @actual, @rerun, slot))
+  Runs { actual: compared, rerun: @rerun }
+}
 
-  slot < steps.size and @carries(steps, variables, slot) and every other: Slot {
-    if @carries(steps, variables, other) { value_at(@actual, other) is not none }
+spec fn Runs.used_repairs(self, steps: [Step], variables: [Slot]) -> List<Slot> {
+  slots_below(steps.size).filter(
+    slot => baseline.is_repair(steps, @actual, @rerun, slot) and @carries(steps, variables, slot)
+  )
+}
+
+spec fn slots_below(count: Int) -> List<Slot> {
+  claim every slot: Slot { result.has(slot) == (slot < count) }
+
+  if count <= 0 { return [] }
+  slots_below(count - 1) + if Slot.of(count - 1) is some(last) { [last] } else { [] }
+}
+
+proof fn only_membership_matters(
+  runs: Runs,
+  steps: [Step],
+  ends: [Slot],
+  others: [Slot],
+  slot: Slot,
+) {
+  require every end: Slot { ends.has(end) == others.has(end) }
+  decreases steps.size - slot
+
+  claim runs.carries(steps, ends, slot) == runs.carries(steps, others, slot)
+
+  prove every later in slot + 1..steps.size {
+    runs.carries(steps, ends, later) == runs.carries(steps, others, later)
+  } by {
+    only_membership_matters(runs, steps, ends, others, later)
   }
 }
 
 // `day` is the pair's position among the kept days. Every variable has to be defined in both runs.
 pub fn Spread.record(edit self, day: Size, circuit: Circuit, actual: [Value], rerun: [Value]) {
-  // A link gains this day only if one of its reads carried the change, and gains no other day.
+  proved require actual.size == circuit.steps.size
+
+  // A link gains this day just when one of its reads gets credit, and its other days stay.
   claim @links.size == (old @links).size and @downstream_slots == old @downstream_slots
   claim every index, link in @links {
     before = (old @links)[index]
-    link.slots == before.slots and every n: Int {
-      if link.days.has(n) and not before.days.has(n) {
-        n == day
-          and link.slots.any(
-            slot => Runs { actual, rerun }.credits(circuit.steps, @downstream_slots, slot)
-          )
-      }
-    }
-  }
+    has_credit =
+      link.slots.any(slot => Runs { actual, rerun }.credits(circuit.steps, @downstream_slots, slot))
 
-  // It loses no day, and doesn't miss this one.
-  claim every index, link in @links {
-    every n: Int {
-      if (old @links)[index].days.has(n) { link.days.has(n) }
+    link.slots == before.slots and every n: Int {
+      link.days.has(n) == (before.days.has(n) or (n == day and has_credit))
     }
-      and every slot in link.slots {
-        if Runs { actual, rerun }.must_credit(circuit.steps, @downstream_slots, slot) {
-          link.days.has(day)
-        }
-      }
   }
 
   is_credited = credited_slots(circuit, @downstream_slots, actual, rerun)
@@ -178,23 +190,39 @@ fn credited_slots(
   actual: [Value],
   rerun: [Value],
 ) -> List<Bool> {
+  proved require actual.size == circuit.steps.size
+  claim result.size == circuit.steps.size
   claim every slot, is_credited in result {
-    if is_credited {
-      Runs { actual, rerun }.credits(circuit.steps, variables, slot)
-    }
+    is_credited == Runs { actual, rerun }.credits(circuit.steps, variables, slot)
   }
 
-  claim every slot: Slot {
-    if Runs { actual, rerun }.must_credit(circuit.steps, variables, slot) {
-      slot < result.size and result[slot]
-    }
+  // Whatever the stand-ins, nothing that kept its value gets credit.
+  claim every slot, is_credited in result {
+    if is_credited and actual[slot] is not none { Runs { actual, rerun }.has_changed(slot) }
   }
 
+  spec runs = Runs { actual, rerun }
   carries = carriers(circuit, variables, actual, rerun)
-  if not any slot, value in actual { value is none and carries[slot] } { return carries }
+  if not any slot, value in actual { value is none and carries[slot] } {
+    prove not runs.needs_stand_ins(circuit.steps, variables)
+    return carries
+  }
 
-  var compared = Baseline(circuit.steps, actual, rerun)
+  prove runs.needs_stand_ins(circuit.steps, variables)
+  var compared = Baseline(circuit, actual, rerun)
   compared.repairs.retain(slot => carries[slot])
+  spec ends = variables + compared.repairs
+  spec filled = runs.with_stand_ins(circuit.steps)
+  spec used = runs.used_repairs(circuit.steps, variables)
+  prove identical(filled.actual, compared.values)
+  prove identical(filled, Runs { actual: compared.values, rerun })
+  prove every slot: Slot { compared.repairs.has(slot) == used.has(slot) }
+  prove every slot in 0..circuit.steps.size {
+    filled.carries(circuit.steps, ends, slot) == runs.credits(circuit.steps, variables, slot)
+  } by {
+    only_membership_matters(filled, circuit.steps, ends, variables + used, slot)
+  }
+
   carriers(circuit, variables + compared.repairs, compared.values, rerun)
 }
 

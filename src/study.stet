@@ -80,30 +80,17 @@ spec fn Estimate.has_rows_for(self, variables: [Size]) -> Bool {
   variables.all(variable => @rows.map(row => row.variable).has(variable))
 }
 
-// Whether each link is only credited with pairs in which one of its reads carried the change.
+// Whether each link has just those pairs in which one of its reads gets credit for the change.
 spec fn Estimate.has_true_links(self, question: Question) -> Bool {
   steps = question.intervention.circuit.steps
   every link in @spread.links {
     every at: Int {
-      if link.days.has(at) {
-        @pairs.get(at) is some(pair) and link.slots.any(slot => {
+      link.days.has(at)
+        == (@pairs.get(at) is some(pair) and link.slots.any(slot => {
           Runs { actual: pair.actual, rerun: pair.rerun }.credits(
             steps, @spread.downstream_slots, slot,
           )
-        })
-      }
-    }
-  }
-}
-
-spec fn Estimate.misses_no_credit(self, question: Question) -> Bool {
-  steps = question.intervention.circuit.steps
-  every link in @spread.links {
-    every at, pair in @pairs {
-      runs = Runs { actual: pair.actual, rerun: pair.rerun }
-      every slot in link.slots {
-        if runs.must_credit(steps, @spread.downstream_slots, slot) { link.days.has(at) }
-      }
+        }))
     }
   }
 }
@@ -142,9 +129,7 @@ pub fn run(question: Question, sampling: Sampling) -> Study {
     estimate.has_rows_for(question.outcomes)
   }
 
-  claim if succeeds and result.estimate is some(estimate) {
-    estimate.has_true_links(question) and estimate.misses_no_credit(question)
-  }
+  claim if succeeds and result.estimate is some(estimate) { estimate.has_true_links(question) }
 
   claim if succeeds {
     are_fit_counts(result.fit_counts, question, sampling.seed, sampling.day_count)
@@ -160,7 +145,6 @@ pub fn run(question: Question, sampling: Sampling) -> Study {
     invariant estimate.pairs.all(pair => pair.day.seed == sampling.seed and pair.answers(question))
     invariant estimate.rows.all(row => row.summarizes(question, estimate.pairs))
     invariant estimate.has_rows_for(question.outcomes) and estimate.has_true_links(question)
-    invariant estimate.misses_no_credit(question)
     invariant every done in 0..number { not is_day_in_doubt(question, sampling.seed, done) }
     invariant are_fit_counts(fit_counts, question, sampling.seed, number)
 
@@ -252,9 +236,8 @@ fn Estimate.add(
   rerun: [Value],
 ) {
   proved require @rows.all(row => row.summarizes(question, @pairs))
-  proved require @has_true_links(question), @misses_no_credit(question)
+  proved require @has_true_links(question), actual.size == question.intervention.circuit.steps.size
   claim @has_true_links(question)
-  claim @misses_no_credit(question)
   claim @day_count == old @day_count + 1
   claim identical(@pairs, old @pairs + [Pair { day, actual, rerun }])
   claim @rows.all(row => row.summarizes(question, @pairs))
