@@ -90,7 +90,7 @@ pub spec fn is_repair(steps: [Step], actual: [Value], rerun: [Value], slot: Slot
 
 // A stand-in has the rerun's values for its repairs, and the old ones for its other operands.
 pub fn Baseline.new(circuit: Circuit, actual: [Value], rerun: [Value]) -> Baseline {
-  claim result.values.size == actual.size and every slot, value in result.values {
+  claim result.values.size == circuit.steps.size and every slot, value in result.values {
     identical(value, compared_value(circuit.steps, actual, rerun, slot))
   }
 
@@ -99,12 +99,14 @@ pub fn Baseline.new(circuit: Circuit, actual: [Value], rerun: [Value]) -> Baseli
   }
 
   // Whatever the rule, nothing that was defined is replaced.
-  claim every slot, value in actual { value is none or identical(result.values[slot], value) }
+  claim every slot, value in result.values {
+    actual[slot] is none or identical(value, actual[slot])
+  }
 
   steps = circuit.steps
-  var values = copy actual, repairs = List<Slot>()
+  var values = copy actual[..steps.size], repairs = List<Slot>()
   for slot, step in steps {
-    invariant values.size == actual.size and every other, value in values {
+    invariant values.size == steps.size and every other, value in values {
       identical(
         value,
         if other < slot { compared_value(steps, actual, rerun, other) } else { actual[other] },

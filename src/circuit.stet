@@ -43,21 +43,34 @@ pub spec fn Circuit.holds_at(self, slot: Int, day: Day, values: [Value]) -> Bool
   }
 }
 
+// Whether the values begin with a run of this circuit, as those of one that extends it do.
 pub spec fn Circuit.is_run(self, day: Day, values: [Value]) -> Bool {
-  values.size == @steps.size and every slot in 0..@steps.size { @holds_at(slot, day, values) }
+  values.size >= @steps.size and every slot in 0..@steps.size { @holds_at(slot, day, values) }
 }
 
-// Whether a slot is `source`, or reads it through some chain of steps.
-pub spec fn Circuit.is_downstream(self, slot: Slot, source: Slot) -> Bool {
+pub spec fn Circuit.extends(self, shorter: Circuit) -> Bool {
+  shorter.steps.size <= @steps.size
+    and every slot, step in shorter.steps { identical(@steps[slot], step) }
+}
+
+// In a rerun, the slot `target` gets the value that `source` had on the day as it happened.
+pub data Forcing { target: Slot, source: Slot }
+
+pub spec fn is_target(forcings: [Forcing], slot: Int) -> Bool {
+  forcings.any(forcing => forcing.target == slot)
+}
+
+// Whether a slot is a target, or reads one through some chain of steps.
+pub spec fn Circuit.is_downstream(self, slot: Slot, forcings: [Forcing]) -> Bool {
   decreases slot
 
-  if slot == source { return true }
+  if is_target(forcings, slot) { return true }
   if slot >= @steps.size { return false }
   match @steps[slot] {
     :constant(_) | :random(_) => false
-    :same_as(a) => @is_downstream(a, source)
+    :same_as(a) => @is_downstream(a, forcings)
     :apply(_, a, b, c) =>
-      @is_downstream(a, source) or @is_downstream(b, source) or @is_downstream(c, source)
+      @is_downstream(a, forcings) or @is_downstream(b, forcings) or @is_downstream(c, forcings)
   }
 }
 
@@ -72,7 +85,7 @@ fn Step.evaluate(self, day: Day, values: [Value]) -> Value {
 
 // Works out every step, including both branches of each `if`.
 pub fn Circuit.run(self, day: Day) -> List<Value> {
-  claim @is_run(day, result)
+  claim @is_run(day, result) and result.size == @steps.size
 
   var values = List<Value>.filled(@steps.size, none)
   for slot, step in @steps {
@@ -84,27 +97,48 @@ pub fn Circuit.run(self, day: Day) -> List<Value> {
   values
 }
 
-// A circuit in which one slot, which isn't a random input, is to be forced.
+// A circuit in which some slots are to be forced together. Their sources may lie past its end, so a
+// rerun doesn't pay for the formulas that only the day as it happened needs.
 pub type Intervention {
-  pub readonly circuit: Circuit,
-  pub readonly target: Slot,
+  pub readonly circuit: Frozen<Circuit>,
+  pub readonly forcings: List<Forcing>,
+  pub readonly is_forced: List<Bool>,
   pub readonly is_affected: List<Bool>,
 }
-  claim @target < @circuit.steps.size and @circuit.steps[@target] is not :random(_)
-  claim @is_affected.size == @circuit.steps.size
+  claim @circuit.allows(@forcings)
+  claim @is_forced.size == @circuit.steps.size and @is_affected.size == @circuit.steps.size
+  claim every slot, is_forced in @is_forced { is_forced == is_target(@forcings, slot) }
   claim every slot, is_affected in @is_affected {
-    is_affected == @circuit.is_downstream(slot, @target)
+    is_affected == @circuit.is_downstream(slot, @forcings)
   }
 
-// Returns none if the target is a random input.
-pub fn Intervention.of(take circuit: Circuit, target: Slot) -> Intervention? {
-  require target < circuit.steps.size
-  claim (result is none) == ((old circuit).steps[target] is :random(_))
+// Whether no target is a random input, and none is forced twice.
+pub spec fn Circuit.allows(self, forcings: [Forcing]) -> Bool {
+  every at, forcing in forcings {
+    forcing.target < @steps.size
+      and @steps[forcing.target] is not :random(_)
+      and every earlier in 0..at { forcings[earlier].target != forcing.target }
+  }
+}
+
+pub fn Intervention.of(
+  take circuit: Frozen<Circuit>,
+  take forcings: List<Forcing>,
+) -> Intervention? {
+  claim (result is not none) == (old circuit).allows(old forcings)
   claim if result is some(made) {
-    made.target == target and identical(made.circuit, old circuit)
+    made.forcings == old forcings and identical(made.circuit, old circuit)
   }
 
-  if circuit.steps[target] is :random(_) { return none }
+  var is_forced = List.filled(circuit.steps.size, false)
+  for at, forcing in forcings {
+    invariant circuit.allows(forcings[..at])
+    invariant every slot, is_set in is_forced { is_set == is_target(forcings[..at], slot) }
+
+    if circuit.steps[forcing.target] is :random(_) or is_forced[forcing.target] { return none }
+    is_forced[forcing.target] = true
+  }
+
   var is_affected = List<Bool>()
   for slot, step in circuit.steps {
     reads_affected = match step {
@@ -113,28 +147,33 @@ pub fn Intervention.of(take circuit: Circuit, target: Slot) -> Intervention? {
       :apply(_, a, b, c) => is_affected[a] or is_affected[b] or is_affected[c]
     }
 
-    is_affected.push(slot == target or reads_affected)
+    is_affected.push(is_forced[slot] or reads_affected)
   }
 
-  Intervention { circuit, target, is_affected }
+  Intervention { circuit, forcings, is_forced, is_affected }
 }
 
 // Whether two runs are a day and its rerun. This gathers what `run` and `rerun` claim.
 pub spec fn Intervention.is_pair(self, day: Day, actual: [Value], rerun: [Value]) -> Bool {
   @circuit.is_run(day, actual)
-    and rerun.size == actual.size
+    and rerun.size == @circuit.steps.size
+    and every forcing in @forcings { forcing.holds(actual, rerun) }
     and every slot, step in @circuit.steps {
-      (slot == @target or @circuit.holds_at(slot, day, rerun))
-        and if step is :random(_) or not @circuit.is_downstream(slot, @target) {
+      (is_target(@forcings, slot) or @circuit.holds_at(slot, day, rerun))
+        and if step is :random(_) or not @circuit.is_downstream(slot, @forcings) {
           identical(rerun[slot], actual[slot])
         }
     }
 }
 
-// Replays a day whose run was `actual`, with the target forced to a value.
-pub fn Intervention.rerun(self, day: Day, actual: [Value], forced: Value) -> List<Value> {
+spec fn Forcing.holds(self, actual: [Value], rerun: [Value]) -> Bool {
+  @target < rerun.size and @source < actual.size and identical(rerun[@target], actual[@source])
+}
+
+// Replays a day whose run was `actual`, with all of the targets forced.
+pub fn Intervention.rerun(self, day: Day, actual: [Value]) -> List<Value> {
   proved require @circuit.is_run(day, actual)
-  claim result.size == actual.size
+  claim result.size == @circuit.steps.size
   claim @is_pair(day, actual, result)
 
   // Paired runs share the value of each random input.
@@ -142,33 +181,36 @@ pub fn Intervention.rerun(self, day: Day, actual: [Value], forced: Value) -> Lis
     if step is :random(_) { identical(result[slot], actual[slot]) }
   }
 
-  // Nothing changes unless it's downstream of the target.
-  claim every slot in 0..actual.size {
-    if not @circuit.is_downstream(slot, @target) { identical(result[slot], actual[slot]) }
+  // Nothing changes unless it's downstream of a target.
+  claim every slot in 0..result.size {
+    if not @circuit.is_downstream(slot, @forcings) { identical(result[slot], actual[slot]) }
   }
 
-  // The target has its new value, and every other equation still holds.
-  claim identical(result[@target], forced)
-  claim every slot in 0..actual.size {
-    if slot != @target { @circuit.holds_at(slot, day, result) }
+  // Each target has its new value, and every other equation still holds.
+  claim every forcing in @forcings { forcing.holds(actual, result) }
+  claim every slot in 0..result.size {
+    if not is_target(@forcings, slot) { @circuit.holds_at(slot, day, result) }
   }
 
-  var values = copy actual
+  var values = copy actual[..@circuit.steps.size]
+  for at, forcing in @forcings {
+    invariant every slot, value in values { @is_forced[slot] or identical(value, actual[slot]) }
+    invariant every done in 0..at { @forcings[done].holds(actual, values) }
+
+    values[forcing.target] = actual[forcing.source]
+  }
+
   for slot, step in @circuit.steps {
-    invariant every other in 0..actual.size {
+    invariant every other in 0..values.size {
       if not @is_affected[other] { identical(values[other], actual[other]) }
     }
 
-    invariant if slot > @target { identical(values[@target], forced) }
+    invariant every forcing in @forcings { forcing.holds(actual, values) }
     invariant every done in 0..slot {
-      if done != @target { @circuit.holds_at(done, day, values) }
+      if not @is_forced[done] { @circuit.holds_at(done, day, values) }
     }
 
-    if slot == @target {
-      values[slot] = forced
-    } else if @is_affected[slot] {
-      values[slot] = step.evaluate(day, values)
-    }
+    if @is_affected[slot] and not @is_forced[slot] { values[slot] = step.evaluate(day, values) }
   }
 
   values

@@ -9,18 +9,43 @@ fn switched_circuit() -> Circuit {
   circuit
 }
 
+// Each pair is a target and its source. Slots 5 and 6, past the circuit's end, will hold 0 and 9.
+fn forcing(pairs: [(Slot, Slot)]) -> Intervention? {
+  forcings = pairs.map(((target, source)) => Forcing { target, source })
+  Intervention.of(Frozen.of(switched_circuit()), forcings)
+}
+
+fn run_of(day: Day) -> List<Value> {
+  var circuit = switched_circuit()
+  _ = circuit.add(:constant(0.0))
+  _ = circuit.add(:constant(9.0))
+  circuit.run(day)
+}
+
 test "a rerun that takes the other branch meets the same chance events" (day: Day) {
-  intervention = Intervention.of(switched_circuit(), 0) else panic("a constant can be forced")
-  actual = intervention.circuit.run(day)
+  intervention = forcing([(0, 5)]) else panic("a constant can be forced")
+  actual = run_of(day)
   expect actual[3] == actual[1]
-  expect intervention.rerun(day, actual, 0.0) == [0.0, actual[1], actual[2], actual[2], actual[4]]
+  expect intervention.rerun(day, actual) == [0.0, actual[1], actual[2], actual[2], actual[4]]
   expect intervention.is_affected == [true, false, false, true, false]
 }
 
 test "forcing an effect leaves its causes alone" (day: Day) {
-  intervention = Intervention.of(switched_circuit(), 3) else panic("a choice can be forced")
-  actual = intervention.circuit.run(day)
-  expect intervention.rerun(day, actual, 9.0) == [1.0, actual[1], actual[2], 9.0, actual[4]]
+  intervention = forcing([(3, 6)]) else panic("a choice can be forced")
+  actual = run_of(day)
+  expect intervention.rerun(day, actual) == [1.0, actual[1], actual[2], 9.0, actual[4]]
 }
 
-test "a random input can't be forced" { expect Intervention.of(switched_circuit(), 1) is none }
+test "slots that are forced together take their values from the day as it happened" (day: Day) {
+  actual = run_of(day)
+  swap = forcing([(3, 4), (4, 3)]) else panic("both can be forced")
+  expect swap.rerun(day, actual) == [1.0, actual[1], actual[2], actual[4], actual[3]]
+  hold = forcing([(0, 5), (3, 3)]) else panic("both can be forced")
+  expect hold.rerun(day, actual) == [0.0, actual[1], actual[2], actual[3], actual[4]]
+}
+
+test "a random input can't be forced" {
+  expect forcing([(1, 5)]) is none and forcing([(0, 5), (1, 5)]) is none
+}
+
+test "a slot can't be forced twice" { expect forcing([(0, 5), (3, 5), (0, 6)]) is none }

@@ -154,7 +154,7 @@ pub proof fn fitting_means_observed(
   day: Day,
   values: [Value],
 ) {
-  require question.asks(statements), question.intervention.circuit.is_run(day, values)
+  require question.asks(statements), question.circuit.is_run(day, values)
 
   claim study.all_are_true(question.observations, values)
     == every observed in statements.observations {

@@ -1,5 +1,5 @@
 // A model together with what was observed, what is forced and what is to be reported.
-import ./circuit { Intervention, Slot }
+import ./circuit { Circuit, Forcing, Intervention, Slot }
 import ./layout { Layout }
 import ./model { Model, Variable }
 import ./source { Mistake, Place }
@@ -9,17 +9,19 @@ import ./statements { Force, Quoted, Statements }
 pub data Reading { slot: Slot, text: Text, place: Place }
 
 // `forced` and `outcomes` are indexes into `variables`.
-pub data Question {
-  intervention: Intervention,
-  variables: List<Variable>,
-  observations: List<Reading>,
-  forced: Size,
-  forced_value: Reading,
-  outcomes: List<Size>,
+pub type Question {
+  pub readonly circuit: Circuit,  // It has the definitions, and then the readings.
+  pub readonly intervention: Intervention,
+  pub readonly variables: List<Variable>,
+  pub readonly observations: List<Reading>,
+  pub readonly forced: Size,
+  pub readonly forced_value: Reading,
+  pub readonly outcomes: List<Size>,
 }
+  claim @circuit.extends(@intervention.circuit.value)
 
 pub spec fn Question.layout(self) -> Layout {
-  Layout { steps: @intervention.circuit.steps, variables: @variables }
+  Layout { steps: @circuit.steps, variables: @variables }
 }
 
 // Whether the circuit has just these variables, and is to observe and force what the statements
@@ -29,8 +31,11 @@ pub spec fn Question.asks(self, statements: Statements) -> Bool {
   @layout().has_just(statements.definitions)
     and are_readings_of(@layout(), @observations, statements.observations)
     and @observations.size == statements.observations.size
-    and @layout().slot_of(force.name.text) == @intervention.target
-    and @variables.get(@forced)?.slot == @intervention.target
+    and @variables.all(variable => variable.slot < @intervention.circuit.steps.size)
+    and @intervention.forcings is [forcing]
+    and @layout().slot_of(force.name.text) == forcing.target
+    and @variables.get(@forced)?.slot == forcing.target
+    and @forced_value.slot == forcing.source
     and @layout().has_formula(force.value.formula, @forced_value.slot)
 }
 
@@ -49,6 +54,7 @@ pub fn Question.new(statements: Statements) -> Question {
   claim if succeeds { result.asks(statements) }
 
   var model = Model(statements.definitions)
+  equations = Frozen.of(model.circuit)
   spec defined = model.layout()
   var observations = List<Reading>()
   for at, observed in statements.observations {
@@ -75,7 +81,8 @@ pub fn Question.new(statements: Statements) -> Question {
     layout.definitions_stay(defined, model.layout(), definition)
   }
 
-  intervention = Intervention.of(model.circuit, model.variables[forced].slot) else {
+  forcing = Forcing { target: model.variables[forced].slot, source: forced_value.slot }
+  intervention = Intervention.of(equations, [forcing]) else {
     message = "`{force.name.text}` is a random input, which both runs of a day share; "
       + "copy it to a variable with an equation, and force that"
     fail Mistake { place: force.name.place, message }
@@ -85,6 +92,7 @@ pub fn Question.new(statements: Statements) -> Question {
   if outcomes.is_empty() { outcomes = final_effects(model.variables, intervention) }
 
   Question {
+    circuit: model.circuit,
     intervention,
     variables: model.variables,
     observations,

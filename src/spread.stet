@@ -126,7 +126,7 @@ spec fn Runs.needs_stand_ins(self, steps: [Step], variables: [Slot]) -> Bool {
 
 spec fn Runs.with_stand_ins(self, steps: [Step]) -> Runs {
   compared =
-    range_list(0, @actual.size).map(slot => baseline.compared_value(steps, @actual, @rerun, slot))
+    range_list(0, steps.size).map(slot => baseline.compared_value(steps, @actual, @rerun, slot))
   Runs { actual: compared, rerun: @rerun }
 }
 
@@ -164,8 +164,6 @@ proof fn only_membership_matters(
 
 // `day` is the pair's position among the kept days. Every variable has to be defined in both runs.
 pub fn Spread.record(edit self, day: Size, circuit: Circuit, actual: [Value], rerun: [Value]) {
-  proved require actual.size == circuit.steps.size
-
   // A link gains this day just when one of its reads gets credit, and its other days stay.
   claim @links.size == (old @links).size and @downstream_slots == old @downstream_slots
   claim every index, link in @links {
@@ -190,7 +188,6 @@ fn credited_slots(
   actual: [Value],
   rerun: [Value],
 ) -> List<Bool> {
-  proved require actual.size == circuit.steps.size
   claim result.size == circuit.steps.size
   claim every slot, is_credited in result {
     is_credited == Runs { actual, rerun }.credits(circuit.steps, variables, slot)
@@ -198,12 +195,14 @@ fn credited_slots(
 
   // Whatever the stand-ins, nothing that kept its value gets credit.
   claim every slot, is_credited in result {
-    if is_credited and actual[slot] is not none { Runs { actual, rerun }.has_changed(slot) }
+    if is_credited and value_at(actual, slot) is not none {
+      Runs { actual, rerun }.has_changed(slot)
+    }
   }
 
   spec runs = Runs { actual, rerun }
   carries = carriers(circuit, variables, actual, rerun)
-  if not any slot, value in actual { value is none and carries[slot] } {
+  if not any slot, does_carry in carries { does_carry and actual[slot] is none } {
     prove not runs.needs_stand_ins(circuit.steps, variables)
     return carries
   }

@@ -7,10 +7,10 @@ fn causes_of(formula: Str) -> Text {
   text = "x = 0\na = 1 + x\nb = 10 + 10 * x\nforce x = 1\ny = {formula}"
   question = Question(statements.parse(text, 0))
   day = Day { seed: 1, number: 0 }
-  actual = question.intervention.circuit.run(day)
-  rerun = question.intervention.rerun(day, actual, 1.0)
+  actual = question.circuit.run(day)
+  rerun = question.intervention.rerun(day, actual)
   var spread = Spread(question)
-  spread.record(0, question.intervention.circuit, actual, rerun)
+  spread.record(0, question.intervention.circuit.value, actual, rerun)
   carriers = spread.links.filter(link => question.name_of(link.effect) == "y" and link.days.has(0))
   carriers.map(link => question.name_of(link.cause)).join(" ")
 }

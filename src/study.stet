@@ -33,7 +33,7 @@ pub data Study {
 
 // Whether every observation is true of a day. Only claims use this and the next three.
 fn day_fits(question: Question, seed: u64, number: Size) -> Bool {
-  all_are_true(question.observations, question.intervention.circuit.run(Day { seed, number }))
+  all_are_true(question.observations, question.circuit.run(Day { seed, number }))
 }
 
 pub fn all_are_true(observations: [Reading], values: [Value]) -> Bool {
@@ -43,12 +43,12 @@ pub fn all_are_true(observations: [Reading], values: [Value]) -> Bool {
 }
 
 fn day_meets(question: Question, observation: Reading, seed: u64, number: Size) -> Bool {
-  values = question.intervention.circuit.run(Day { seed, number })
+  values = question.circuit.run(Day { seed, number })
   values.get(observation.slot) is some(value) and value == true_value
 }
 
 fn is_day_in_doubt(question: Question, seed: u64, number: Size) -> Bool {
-  values = question.intervention.circuit.run(Day { seed, number })
+  values = question.circuit.run(Day { seed, number })
   not all_are_true(question.observations, values)
     and not question.observations.any(
       observation => values.get(observation.slot) is some(value) and value == false_value
@@ -63,8 +63,7 @@ spec fn are_fit_counts(counts: [Size], question: Question, seed: u64, day_count:
 
 // Whether a pair is a day as it happened, and the same day with the forced value.
 pub spec fn Pair.answers(self, question: Question) -> Bool {
-  question.intervention.is_pair(@day, @actual, @rerun)
-    and identical(@rerun.get(question.intervention.target), @actual.get(question.forced_value.slot))
+  question.circuit.is_run(@day, @actual) and question.intervention.is_pair(@day, @actual, @rerun)
 }
 
 // Whether a row's statistics are those of its variable in all of these pairs, and in no others.
@@ -149,7 +148,7 @@ pub fn run(question: Question, sampling: Sampling) -> Study {
     invariant are_fit_counts(fit_counts, question, sampling.seed, number)
 
     day = Day { seed: sampling.seed, number }
-    actual = question.intervention.circuit.run(day)
+    actual = question.circuit.run(day)
     for index, observation in question.observations {
       invariant fit_counts.size == question.observations.size
       invariant every at, each in question.observations {
@@ -162,8 +161,8 @@ pub fn run(question: Question, sampling: Sampling) -> Study {
     }
 
     if not is_kept(question, day, actual) { continue }
-    forced = actual[question.forced_value.slot] else fail undefined(question.forced_value, day)
-    rerun = question.intervention.rerun(day, actual, forced)
+    if actual[question.forced_value.slot] is none { fail undefined(question.forced_value, day) }
+    rerun = question.intervention.rerun(day, actual)
     check_variables(question, rerun, "in the rerun of", day)
     if estimate.day_count < sampling.example_count {
       estimate.examples.append(examples_of(question, day, actual, rerun))
@@ -236,7 +235,7 @@ fn Estimate.add(
   rerun: [Value],
 ) {
   proved require @rows.all(row => row.summarizes(question, @pairs))
-  proved require @has_true_links(question), actual.size == question.intervention.circuit.steps.size
+  proved require @has_true_links(question)
   claim @has_true_links(question)
   claim @day_count == old @day_count + 1
   claim identical(@pairs, old @pairs + [Pair { day, actual, rerun }])
@@ -249,7 +248,7 @@ fn Estimate.add(
     row.effect.add(defined(actual[slot]), defined(rerun[slot]))
   }
 
-  @spread.record(@day_count, question.intervention.circuit, actual, rerun)
+  @spread.record(@day_count, question.intervention.circuit.value, actual, rerun)
   @day_count += 1
 }
 

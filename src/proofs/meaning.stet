@@ -1,15 +1,12 @@
 // The inductions behind the rules about names.
 part of meaning
 
-// Whether each slot but the forced one has the value that its step gives, as in either run of a
-// day.
-spec fn follows_steps(question: Question, day: Day, values: [Value]) -> Bool {
-  intervention = question.intervention
-  values.size == intervention.circuit.steps.size
-    and question.variables.any(variable => variable.slot == intervention.target)
-    and every slot in 0..values.size {
-      slot == intervention.target or intervention.circuit.holds_at(slot, day, values)
-    }
+// Whether each slot but a variable's own has the value that its step gives, as in any run of a day.
+spec fn follows_steps(question: Question, day: Day, values: [Value], last: Int) -> Bool {
+  last < values.size and last < question.circuit.steps.size and every slot in 0..=last {
+    question.variables.any(variable => variable.slot == slot)
+      or question.circuit.holds_at(slot, day, values)
+  }
 }
 
 proof fn formula_has_its_value(
@@ -19,7 +16,7 @@ proof fn formula_has_its_value(
   formula: Formula,
   last: Int,
 ) {
-  require follows_steps(question, day, values), question.layout().has_formula(formula, last)
+  require follows_steps(question, day, values, last), question.layout().has_formula(formula, last)
 
   claim identical(values[last], World { layout: question.layout(), values }.value_of(formula))
 
@@ -34,7 +31,7 @@ proof fn node_has_its_value(
   first: Int,
   at: Int,
 ) {
-  require follows_steps(question, day, values), 0 <= at < formula.size
+  require follows_steps(question, day, values, first + formula.size - 1), 0 <= at < formula.size
   require question.layout().has_formula(formula, first + formula.size - 1)
   decreases at
 
@@ -52,7 +49,7 @@ proof fn node_has_its_value(
 
 spec fn is_affected(question: Question, slot: Int) -> Bool {
   Slot.of(slot) is some(known)
-    and question.intervention.circuit.is_downstream(known, question.intervention.target)
+    and question.intervention.circuit.is_downstream(known, question.intervention.forcings)
 }
 
 proof fn name_is_unaffected(
