@@ -109,7 +109,8 @@ fn compare_paths(case: Case, question: Question, estimate: Estimate, outcome: Si
     for path in case.paths_to(question.name_of(outcome), pair) { expected.increment(path) }
   }
 
-  paths = routes.find(estimate.spread.links, question.forced, outcome, 999).listed
+  paths =
+    routes.find_each(estimate.spread.links, [question.forced], outcome, 999)[0]?.listed else []
   counts = Map.of(paths, path => {
     (path.variables.map(variable => question.name_of(variable)).join(" "), Int(path.day_count))
   })

@@ -99,11 +99,8 @@ fn examples_table(question: Question, examples: [Example]) -> Text {
 
 fn describe_paths(question: Question, estimate: Estimate, outcome: Size, limit: Size) -> Text {
   ends = "from {question.name_of(question.forced)} to {question.name_of(outcome)}"
-  if not question.intervention.is_affected[question.variables[outcome].slot] {
-    return "The model has no path {ends}.\n"
-  }
-
-  found = routes.find(estimate.spread.links, question.forced, outcome, limit)
+  found = routes.find_each(estimate.spread.links, [question.forced], outcome, limit)[0]
+    else return "The model has no path {ends}.\n"
   if found.listed.is_empty() and not found.has_more {
     return "The model has a path {ends}, but no change traveled it.\n"
   }

@@ -43,22 +43,50 @@ spec fn Branch.leaves(self, links: [Link], cause: Size) -> Bool {
   }
 }
 
-// Lists at most `limit` paths, commonest first. The search keeps following the busiest turn that's
-// left, until none could lead to a path that belongs in the list.
-pub fn find(
+// The paths to the outcome from each start, or none for a start from which no links lead there.
+pub fn find_each(
   links: [Link],
-  start: Size,
+  starts: [Size],
   outcome: Size,
   limit: Size,
   spare: Size = spare_paths,
+) -> List<Routes?> {
+  claim result.size == starts.size and every at, each in result {
+    if each is some(routes) {
+      routes.listed.size <= limit
+        and routes.listed.all(route => route.is_real(links, starts[at], outcome))
+    }
+  }
+
+  (positions, upstream) = links_toward(links, outcome)
+  onward = branches_toward(links, positions, outcome)
+  var found = List<Routes?>.filled(starts.size, none)
+  for at, start in starts {
+    if upstream.has(start) {
+      found[at] = search(proof_only(links), onward, start, outcome, limit, spare)
+    }
+  }
+
+  found
+}
+
+// Lists at most `limit` paths, commonest first. The search keeps following the busiest turn that's
+// left, until none could lead to a path that belongs in the list.
+fn search(
+  links: ProofOnly<[Link]>,
+  onward: Map<Size, List<Branch>>,
+  start: Size,
+  outcome: Size,
+  limit: Size,
+  spare: Size,
 ) -> Routes {
+  proved require every cause, ways in onward { ways.all(branch => branch.leaves(links, cause)) }
   claim result.listed.size <= limit
   claim every route in result.listed { route.is_real(links, start, outcome) }
 
-  onward = branches_toward(links, outcome)
   var found = List<Route>(), turns = Heap<Turn>(), gave_up = false
   if onward.has(start) {
-    found.push(follow(proof_only(links), onward, [start], outcome, 0, edit turns))
+    found.push(follow(links, onward, [start], outcome, 0, edit turns))
   }
 
   while turns.peek() is some(turn) {
@@ -71,7 +99,7 @@ pub fn find(
 
     beginning = found[turn.path].variables[..turn.at + 1] + [turn.variable]
     turns.pop(is_sooner)
-    found.push(follow(proof_only(links), onward, beginning, outcome, found.size, edit turns))
+    found.push(follow(links, onward, beginning, outcome, found.size, edit turns))
   }
 
   has_more = found.size > limit or not turns.is_empty()
@@ -162,12 +190,12 @@ fn Branch.is_taken(self) -> Bool {
 }
 
 // The branches from each variable from which the change reached the outcome, latest effect first.
-fn branches_toward(links: [Link], outcome: Size) -> Map<Size, List<Branch>> {
+fn branches_toward(links: [Link], positions: [Int], outcome: Size) -> Map<Size, List<Branch>> {
   claim every cause, ways in result { ways.all(branch => branch.leaves(links, cause)) }
 
   var branches = Map<Size, List<Branch>>()
   var days_to_outcome = Map<Size, BitSet>()
-  for at in reverse links_toward(links, outcome) {
+  for at in reverse positions {
     invariant every cause, ways in branches { ways.all(branch => branch.leaves(links, cause)) }
 
     link = links[at]
@@ -185,9 +213,9 @@ fn branches_toward(links: [Link], outcome: Size) -> Map<Size, List<Branch>> {
   branches
 }
 
-// The positions of the links that lead to the outcome, in order. It looks at no others, since a
-// model can have very many outcomes.
-fn links_toward(links: [Link], outcome: Size) -> List<Int> {
+// The positions of the links that lead to the outcome, in order, and their causes. It looks at no
+// others, since a model can have very many outcomes.
+fn links_toward(links: [Link], outcome: Size) -> (List<Int>, Set<Size>) {
   var positions = List<Int>(), seen = Set<Size>(), pending: List<Size> = [outcome]
   while pending.pop() is some(effect) {
     first = links.partition_point(link => link.effect < effect)
@@ -197,7 +225,7 @@ fn links_toward(links: [Link], outcome: Size) -> List<Int> {
     }
   }
 
-  positions.sorted()
+  (positions.sorted(), seen)
 }
 
 fn common(first: BitSet, second: BitSet) -> BitSet {

@@ -2,6 +2,24 @@ fn link(cause: Size, effect: Size, days: [Size]) -> Link {
   Link { cause, effect, slots: [], days: BitSet.of(days) }
 }
 
+fn find(
+  links: [Link],
+  start: Size,
+  outcome: Size,
+  limit: Size,
+  spare: Size = spare_paths,
+) -> Routes {
+  find_each(links, [start], outcome, limit, spare)[0] else panic("some links lead to the outcome")
+}
+
+test "each start has its own paths, or links that carried nothing, or no links at all" {
+  links = [link(0, 1, []), link(1, 5, [0, 1]), link(2, 5, [1]), link(3, 6, [0])]
+  found = find_each(links, [2, 3, 0, 1, 4], 5, 9)
+  expect found.map(routes => routes?.listed.size) == [1, none, 0, 1, none]
+  expect found[0]?.listed == [Route { variables: [2, 5], day_count: 1 }]
+  expect found[3]?.listed == [Route { variables: [1, 5], day_count: 2 }]
+}
+
 test "links that carried the change on different days don't make a path" {
   links = [link(0, 1, [0]), link(0, 2, [0, 1]), link(1, 2, [1])]
   expect find(links, 0, 2, 9).listed == [Route { variables: [0, 2], day_count: 2 }]
