@@ -77,7 +77,7 @@ fn answer(options: Options, model: Source) -> Answer uses nothing {
 
   findings = study.run(question, sampling)
   text = report.write(question, findings, options.paths)
-  Answer { text, has_estimate: findings.estimate is not none }
+  Answer { text, has_estimate: not findings.estimates.is_empty() }
 }
 
 fn main() -> u8 {

@@ -1,6 +1,6 @@
 // The rules that a user relies on, stated for a model's own names and formulas and not for slots.
-// Each holds of any question that `Question.new` makes, and any pair behind `study.run`'s estimate.
-// Nothing here runs.
+// Each holds of any question that `Question.new` makes, and any pair behind one of `study.run`'s
+// estimates. A scenario is given by its position, `at`. Nothing here runs.
 part proofs/meaning
 
 import ./chance { Day }
@@ -9,7 +9,7 @@ import ./formulas { Formula }
 import ./layout { Layout, operand }
 import ./operators { Value, false_value, true_value }
 import ./question { Question }
-import ./statements { Definition, Statements }
+import ./statements { Definition, Scenario, Statements }
 import ./study { Pair }
 
 // One run of a day, read by name.
@@ -63,65 +63,78 @@ spec fn is_unchanged(question: Question, pair: Pair, name: Text) -> Bool {
   identical(rerun_of(question, pair).value_named(name), actual_of(question, pair).value_named(name))
 }
 
-spec fn is_forced(statements: Statements, name: Text) -> Bool {
-  statements.force is some(force) and force.name.text == name
+spec fn is_forced(scenario: Scenario, name: Text) -> Bool {
+  scenario.forces.any(force => force.name.text == name)
+}
+
+// Whether a pair is a day and its rerun in the scenario at this position.
+spec fn is_pair_of(statements: Statements, question: Question, at: Size, pair: Pair) -> Bool {
+  question.asks(statements)
+    and at < question.plans.size
+    and pair.answers(question, question.plans[at])
 }
 
 // Rule 1: both runs of a day get the same value for each random input.
-pub proof fn random_inputs_are_shared(statements: Statements, question: Question, pair: Pair) {
-  require question.asks(statements), pair.answers(question)
+pub proof fn random_inputs_are_shared(
+  statements: Statements,
+  question: Question,
+  at: Size,
+  pair: Pair,
+) {
+  require is_pair_of(statements, question, at, pair)
 
   claim every definition in statements.definitions {
     if definition.body is :random(_, _, _) { is_unchanged(question, pair, definition.name.text) }
   }
 }
 
-// Whether these names include the forced one, and each whose equation mentions one of them. The
+// Whether these names include the forced ones, and each whose equation mentions one of them. The
 // names that are downstream are the fewest that do.
-spec fn covers_downstream(names: [Text], statements: Statements) -> Bool {
-  statements.force is some(force)
-    and names.has(force.name.text)
-    and every definition in statements.definitions {
-      if definition.body is :equation(formula) and mentions_any(formula, names) {
-        names.has(definition.name.text)
-      }
+spec fn covers_downstream(names: [Text], definitions: [Definition], scenario: Scenario) -> Bool {
+  scenario.forces.all(force => names.has(force.name.text)) and every definition in definitions {
+    if definition.body is :equation(formula) and mentions_any(formula, names) {
+      names.has(definition.name.text)
     }
+  }
 }
 
 spec fn mentions_any(formula: Formula, names: [Text]) -> Bool {
   formula.any(node => node.term is :name(name) and names.has(name))
 }
 
-// Rule 2: forcing a variable never changes anything that isn't downstream of it.
+// Rule 2: a scenario changes nothing but what it forces and what's downstream of that.
 pub proof fn only_downstream_changes(
   statements: Statements,
   question: Question,
+  at: Size,
   pair: Pair,
   downstream: [Text],
   name: Text,
 ) {
-  require question.asks(statements), pair.answers(question)
-  require covers_downstream(downstream, statements), not downstream.has(name)
+  require is_pair_of(statements, question, at, pair), not downstream.has(name)
+  require covers_downstream(downstream, statements.definitions, statements.scenarios[at])
 
   claim is_unchanged(question, pair, name)
 
   if question.layout().slot_of(name) is some(slot) {
-    name_is_unaffected(statements, question, downstream, name, slot)
+    name_is_unaffected(statements, question, at, downstream, name, slot)
   }
 }
 
-// Rule 3: every equation holds on the day as it happened, and all but the forced one in its rerun.
+// Rule 3: every equation holds on the day as it happened, and all but the forced ones in its rerun.
 pub proof fn equations_hold(
   statements: Statements,
   question: Question,
+  at: Size,
   pair: Pair,
   definition: Definition,
 ) {
-  require question.asks(statements), pair.answers(question)
+  require is_pair_of(statements, question, at, pair)
   require statements.definitions.any(each => identical(each, definition))
 
   claim actual_of(question, pair).obeys(definition)
-  claim is_forced(statements, definition.name.text) or rerun_of(question, pair).obeys(definition)
+  claim is_forced(statements.scenarios[at], definition.name.text)
+    or rerun_of(question, pair).obeys(definition)
 
   if definition.body is :equation(formula)
       and question.layout().slot_of(definition.name.text) is some(slot) {
@@ -130,20 +143,26 @@ pub proof fn equations_hold(
   }
 }
 
-// Rule 3 again: the forced variable has the value that its new formula had on the actual day.
-pub proof fn the_force_holds(statements: Statements, question: Question, pair: Pair) {
-  require question.asks(statements), pair.answers(question)
+// Rule 3 again: each forced variable has the value that its new formula had on the actual day.
+pub proof fn the_forces_hold(
+  statements: Statements,
+  question: Question,
+  at: Size,
+  pair: Pair,
+  position: Size,
+) {
+  require is_pair_of(statements, question, at, pair)
 
-  claim statements.force is some(force)
-    and identical(
+  claim if statements.scenarios[at].forces.get(position) is some(force) {
+    identical(
       rerun_of(question, pair).value_named(force.name.text),
       actual_of(question, pair).value_of(force.value.formula),
     )
+  }
 
-  if statements.force is some(force) {
-    formula_has_its_value(
-      question, pair.day, pair.actual, force.value.formula, question.forced_value.slot,
-    )
+  if statements.scenarios[at].forces.get(position) is some(force) {
+    source = question.plans[at].intervention.forcings[position].source
+    formula_has_its_value(question, pair.day, pair.actual, force.value.formula, source)
   }
 }
 

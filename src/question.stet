@@ -1,24 +1,29 @@
 // A model together with what was observed, what is forced and what is to be reported.
 import ./circuit { Circuit, Forcing, Intervention, Slot }
+import ./formulas { Name }
 import ./layout { Layout }
 import ./model { Model, Variable }
 import ./source { Mistake, Place }
-import ./statements { Force, Quoted, Statements }
+import ./statements { Force, Quoted, Scenario, Statements }
 
 // A formula that's worked out on the day as it happened.
 pub data Reading { slot: Slot, text: Text, place: Place }
 
-// `forced` and `outcomes` are indexes into `variables`.
+// `variable` is an index into the question's variables.
+pub data Forced { variable: Size, value: Reading }
+
+// A scenario that's ready to be run.
+pub data Plan { name: Name?, forced: List<Forced>, intervention: Intervention }
+
 pub type Question {
   pub readonly circuit: Circuit,  // It has the definitions, and then the readings.
-  pub readonly intervention: Intervention,
   pub readonly variables: List<Variable>,
   pub readonly observations: List<Reading>,
-  pub readonly forced: Size,
-  pub readonly forced_value: Reading,
-  pub readonly outcomes: List<Size>,
+  pub readonly plans: List<Plan>,
+  pub readonly outcomes: List<Size>,  // These are indexes into `variables`.
 }
-  claim @circuit.extends(@intervention.circuit.value)
+  claim @plans.size > 0
+  claim every plan in @plans { @circuit.extends(plan.intervention.circuit.value) }
 
 pub spec fn Question.layout(self) -> Layout {
   Layout { steps: @circuit.steps, variables: @variables }
@@ -27,16 +32,29 @@ pub spec fn Question.layout(self) -> Layout {
 // Whether the circuit has just these variables, and is to observe and force what the statements
 // say.
 pub spec fn Question.asks(self, statements: Statements) -> Bool {
-  force = statements.force else return false
   @layout().has_just(statements.definitions)
     and are_readings_of(@layout(), @observations, statements.observations)
     and @observations.size == statements.observations.size
-    and @variables.all(variable => variable.slot < @intervention.circuit.steps.size)
-    and @intervention.forcings is [forcing]
-    and @layout().slot_of(force.name.text) == forcing.target
-    and @variables.get(@forced)?.slot == forcing.target
-    and @forced_value.slot == forcing.source
-    and @layout().has_formula(force.value.formula, @forced_value.slot)
+    and @plans.size == statements.scenarios.size
+    and every at, plan in @plans { plan.follows(@layout(), statements.scenarios[at]) }
+}
+
+// Whether a plan reruns every variable, and forces just what the scenario says.
+pub spec fn Plan.follows(self, laid_out: Layout, scenario: Scenario) -> Bool {
+  forcings = @intervention.forcings
+  laid_out.variables.all(variable => variable.slot < @intervention.circuit.steps.size)
+    and forcings.size == scenario.forces.size
+    and @forced.size == scenario.forces.size
+    and every at, force in scenario.forces {
+      translates_force(laid_out, force, @forced[at], forcings[at])
+    }
+}
+
+spec fn translates_force(laid_out: Layout, force: Force, forced: Forced, forcing: Forcing) -> Bool {
+  laid_out.slot_of(force.name.text) == forcing.target
+    and laid_out.variables.get(forced.variable)?.slot == forcing.target
+    and forced.value.slot == forcing.source
+    and laid_out.has_formula(force.value.formula, forcing.source)
 }
 
 spec fn are_readings_of(laid_out: Layout, readings: [Reading], written: [Quoted]) -> Bool {
@@ -66,14 +84,15 @@ pub fn Question.new(statements: Statements) -> Question {
     observations.push(reading)
   }
 
-  force = statements.force else {
+  if statements.scenarios.is_empty() {
     message = "nothing is forced: add a line `force NAME = VALUE`, or pass --force"
     fail Mistake { place: none, message }
   }
 
-  forced = model.find(force.name)
   spec unforced = model.layout()
-  forced_value = add_forced_value(edit model, force, forced)
+  var plans = List<Plan>()
+  for scenario in statements.scenarios { plans.push(add_plan(edit model, equations, scenario)) }
+
   proof readings_stay(unforced, model.layout(), observations, statements.observations)
   prove every definition in statements.definitions {
     model.layout().has_definition(definition)
@@ -81,25 +100,10 @@ pub fn Question.new(statements: Statements) -> Question {
     layout.definitions_stay(defined, model.layout(), definition)
   }
 
-  forcing = Forcing { target: model.variables[forced].slot, source: forced_value.slot }
-  intervention = Intervention.of(equations, [forcing]) else {
-    message = "`{force.name.text}` is a random input, which both runs of a day share; "
-      + "copy it to a variable with an equation, and force that"
-    fail Mistake { place: force.name.place, message }
-  }
-
   var outcomes = Set.of(statements.reported.map(name => model.find(name))).keys()
-  if outcomes.is_empty() { outcomes = final_effects(model.variables, intervention) }
+  if outcomes.is_empty() { outcomes = final_effects(model.variables, plans) }
 
-  Question {
-    circuit: model.circuit,
-    intervention,
-    variables: model.variables,
-    observations,
-    forced,
-    forced_value,
-    outcomes,
-  }
+  Question { circuit: model.circuit, variables: model.variables, observations, plans, outcomes }
 }
 
 fn add_observation(edit model: Model, observed: Quoted) -> Reading {
@@ -111,36 +115,66 @@ fn add_observation(edit model: Model, observed: Quoted) -> Reading {
   Reading { slot: condition.slot, text: observed.text, place: observed.place }
 }
 
-fn add_forced_value(edit model: Model, force: Force, forced: Size) -> Reading {
+fn add_plan(edit model: Model, equations: Frozen<Circuit>, scenario: Scenario) -> Plan {
+  var forced = List<Forced>(), forcings = List<Forcing>()
+  for force in scenario.forces {
+    added = add_forced(edit model, force)
+    forcings.push(Forcing {
+      target: model.variables[added.variable].slot,
+      source: added.value.slot,
+    })
+
+    forced.push(added)
+  }
+
+  intervention = Intervention.of(equations, forcings)
+    else panic("no forced variable is random, and the parser refuses one that's forced twice")
+  Plan { name: scenario.name, forced, intervention }
+}
+
+fn add_forced(edit model: Model, force: Force) -> Forced {
+  variable = model.find(force.name)
   value = model.add_formula(force.value.formula)
-  if model.variables[forced].kind is :condition and value.kind is :number {
+  if model.variables[variable].kind is :condition and value.kind is :number {
     message = "`{force.name.text}` is a condition, so force it to true or false"
     fail Mistake { place: force.value.place, message }
   }
 
-  Reading { slot: value.slot, text: force.value.text, place: force.value.place }
+  if model.circuit.steps[model.variables[variable].slot] is :random(_) {
+    message = "`{force.name.text}` is a random input, which both runs of a day share; "
+      + "copy it to a variable with an equation, and force that"
+    fail Mistake { place: force.name.place, message }
+  }
+
+  Forced {
+    variable,
+    value: Reading { slot: value.slot, text: force.value.text, place: force.value.place },
+  }
 }
 
-// The downstream variables that no equation reads.
-fn final_effects(variables: [Variable], intervention: Intervention) -> List<Size> {
+// The variables that no equation reads, and that some plan forces or has downstream.
+fn final_effects(variables: [Variable], plans: [Plan]) -> List<Size> {
   var is_read = List.filled(variables.size, false)
   for variable in variables {
     for read in variable.reads { is_read[read.variable] = true }
   }
 
-  affected(variables, intervention).filter(index => not is_read[index])
+  affected(variables, slot => plans.any(plan => plan.intervention.is_affected[slot]))
+    .filter(index => not is_read[index])
 }
 
-fn affected(variables: [Variable], intervention: Intervention) -> List<Size> {
+fn affected(variables: [Variable], is_affected: fn(Slot) -> Bool) -> List<Size> {
   var indexes = List<Size>()
   for index, variable in variables {
-    if intervention.is_affected[variable.slot] { indexes.push(index) }
+    if is_affected(variable.slot) { indexes.push(index) }
   }
 
   indexes
 }
 
-// The forced variable and those downstream of it, with causes before their effects.
-pub fn Question.downstream(self) -> List<Size> { affected(@variables, @intervention) }
+// The variables that a plan forces and those downstream of them, with causes before their effects.
+pub fn Question.downstream(self, plan: Plan) -> List<Size> {
+  affected(@variables, slot => plan.intervention.is_affected[slot])
+}
 
 pub fn Question.name_of(self, variable: Size) -> Str { @variables[variable].name.text }

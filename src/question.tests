@@ -16,7 +16,7 @@ fn refusal(lines: Str) -> Text {
 
 test "a copy is downstream of its original, and not the other way around" {
   question = asked("force b = 5")
-  expect names(question, question.downstream()) == "b c"
+  expect names(question, question.downstream(question.plans[0])) == "b c"
 }
 
 test "the outcomes are those that are named, or else the final effects" {

@@ -26,7 +26,7 @@ fn compare(seed: u64) -> Ending {
   }
 
   expect not is_mismatched
-  expect names_of(question, question.downstream()) == case.downstream().sorted()
+  expect names_of(question, question.downstream(question.plans[0])) == case.downstream().sorted()
   expect names_of(question, question.outcomes) == case.outcomes().sorted()
 
   expected = case.study(seed, day_count)
@@ -47,8 +47,8 @@ fn compare(seed: u64) -> Ending {
 
   expect expected.undefined is none
   expect found.fit_counts == expected.fit_counts
-  expect (found.estimate is none) == expected.pairs.is_empty()
-  estimate = found.estimate else return :no_estimate
+  expect found.estimates.is_empty() == expected.pairs.is_empty()
+  estimate = found.estimates.first() else return :no_estimate
 
   expect estimate.day_count == expected.pairs.size
   expect names_of(question, estimate.rows.map(row => row.variable))
@@ -57,7 +57,7 @@ fn compare(seed: u64) -> Ending {
   check_links_were_read(case, question, estimate, expected.pairs)
   for row in estimate.rows {
     compare_effect(row.effect, question.name_of(row.variable), expected.pairs)
-    if row.variable != question.forced {
+    if row.variable != question.plans[0].forced[0].variable {
       compare_paths(case, question, estimate, row.variable, expected.pairs)
     }
   }
@@ -109,8 +109,12 @@ fn compare_paths(case: Case, question: Question, estimate: Estimate, outcome: Si
     for path in case.paths_to(question.name_of(outcome), pair) { expected.increment(path) }
   }
 
-  paths =
-    routes.find_each(estimate.spread.links, [question.forced], outcome, 999)[0]?.listed else []
+  paths = routes.find_each(
+    estimate.spread.links,
+    [question.plans[0].forced[0].variable],
+    outcome,
+    999,
+  )[0]?.listed else []
   counts = Map.of(paths, path => {
     (path.variables.map(variable => question.name_of(variable)).join(" "), Int(path.day_count))
   })

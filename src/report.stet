@@ -1,21 +1,25 @@
 // Writes a study up for a reader.
 import printf
 import unicode { Align }
-import ./question { Question }
-import ./routes
+import ./question { Plan, Question }
+import ./routes { Routes }
 import ./study { Estimate, Example, Study }
 
 // With fewer days than this, a standard error is itself unreliable.
 const few_days = 30
 
 pub fn write(question: Question, study: Study, max_paths: Size) -> Text {
-  findings = match study.estimate {
-    some(estimate) => describe_estimate(question, estimate, max_paths)
-    none => "No sample fits the observations, so there's no estimate.\n"
-      + "Widen an observation, or raise --samples.\n"
+  var text = describe_sampling(question, study)
+  if study.estimates.is_empty() {
+    text += "\nNo sample fits the observations, so there's no estimate.\n"
+    text += "Widen an observation, or raise --samples.\n"
   }
 
-  "{describe_sampling(question, study)}\n{findings}"
+  for at, estimate in study.estimates {
+    text += "\n{describe_estimate(question, question.plans[at], estimate, max_paths)}"
+  }
+
+  text
 }
 
 fn describe_sampling(question: Question, study: Study) -> Text {
@@ -29,13 +33,13 @@ fn describe_sampling(question: Question, study: Study) -> Text {
     rows.push([observation.text, study.fit_counts[index].with_commas()])
   }
 
-  survivors = study.estimate?.day_count else 0
+  survivors = study.estimates.first()?.day_count else 0
   "{sampled}, and {survivors.with_commas()} survived the observations.\n{table_of(rows)}"
 }
 
-fn describe_estimate(question: Question, estimate: Estimate, max_paths: Size) -> Text {
-  forced = question.name_of(question.forced)
-  var text = "Reran {days(estimate.day_count)} with {forced} = {question.forced_value.text}.\n"
+fn describe_estimate(question: Question, plan: Plan, estimate: Estimate, max_paths: Size) -> Text {
+  equations = plan.forced.map(each => "{question.name_of(each.variable)} = {each.value.text}")
+  var text = "Reran {days(estimate.day_count)} with {equations.join(", ")}.\n"
   if estimate.day_count < few_days {
     text += "Careful: that's too few to trust the means and their errors.\n"
   }
@@ -46,14 +50,19 @@ fn describe_estimate(question: Question, estimate: Estimate, max_paths: Size) ->
     text += "\nThe first pairs:\n{examples_table(question, estimate.examples)}"
   }
 
+  starts = plan.forced.map(each => each.variable)
   for outcome in question.outcomes {
-    if outcome != question.forced {
-      text += "\n{describe_paths(question, estimate, outcome, max_paths)}"
+    if plan.intervention.is_forced[question.variables[outcome].slot] { continue }
+
+    for at, found in routes.find_each(estimate.spread.links, starts, outcome, max_paths) {
+      ends = "from {question.name_of(starts[at])} to {question.name_of(outcome)}"
+      text += "\n{describe_paths(question, ends, found, estimate.day_count)}"
     }
   }
 
-  unaffected = question.variables.filter(each => not question.intervention.is_affected[each.slot])
+  unaffected = question.variables.filter(each => not plan.intervention.is_affected[each.slot])
   if not unaffected.is_empty() {
+    forced = starts.map(variable => question.name_of(variable)).join(" or ")
     text += "\nNot downstream of {forced}, so the same in both runs:\n"
     text += "  {unaffected.map(variable => variable.name.text).join(", ")}\n"
   }
@@ -97,16 +106,14 @@ fn examples_table(question: Question, examples: [Example]) -> Text {
   table_of(rows)
 }
 
-fn describe_paths(question: Question, estimate: Estimate, outcome: Size, limit: Size) -> Text {
-  ends = "from {question.name_of(question.forced)} to {question.name_of(outcome)}"
-  found = routes.find_each(estimate.spread.links, [question.forced], outcome, limit)[0]
-    else return "The model has no path {ends}.\n"
+fn describe_paths(question: Question, ends: Str, paths: Routes?, day_count: Size) -> Text {
+  found = paths else return "The model has no path {ends}.\n"
   if found.listed.is_empty() and not found.has_more {
     return "The model has a path {ends}, but no change traveled it.\n"
   }
 
   var text = "Paths {ends}, and the days on which the change traveled each:\n"
-  width = estimate.day_count.with_commas().size
+  width = day_count.with_commas().size
   for route in found.listed {
     names = route.variables.map(variable => question.name_of(variable)).join(" -> ")
     text += "  {route.day_count.with_commas().pad_start(width)}  {names}\n"

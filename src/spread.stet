@@ -3,7 +3,7 @@ import bitset { BitSet }
 import ./baseline { Baseline, mixed, value_at }
 import ./circuit { Circuit, Slot, Step }
 import ./operators { Operator, Value, true_value }
-import ./question { Question }
+import ./question { Plan, Question }
 
 // The equation of the variable `effect` reads `cause` in these slots.
 pub data Link { cause: Size, effect: Size, slots: List<Slot>, days: BitSet = BitSet() }
@@ -13,15 +13,15 @@ pub type Spread {
   pub readonly downstream_slots: List<Slot>,
 }
 
-pub fn Spread.new(question: Question) -> Spread {
+pub fn Spread.new(question: Question, plan: Plan) -> Spread {
   claim result.links.all(link => every day: Int { not link.days.has(day) })
 
-  downstream = question.downstream()
+  downstream = question.downstream(plan)
   var links = List<Link>()
   for effect in downstream {
     var slots_by_cause = Map<Size, List<Slot>>()
     for read in question.variables[effect].reads {
-      if question.intervention.is_affected[read.slot] {
+      if plan.intervention.is_affected[read.slot] {
         slots_by_cause.get_or_insert(read.variable, []).push(read.slot)
       }
     }

@@ -6,11 +6,12 @@ import ./statements
 fn causes_of(formula: Str) -> Text {
   text = "x = 0\na = 1 + x\nb = 10 + 10 * x\nforce x = 1\ny = {formula}"
   question = Question(statements.parse(text, 0))
+  plan = question.plans[0]
   day = Day { seed: 1, number: 0 }
   actual = question.circuit.run(day)
-  rerun = question.intervention.rerun(day, actual)
-  var spread = Spread(question)
-  spread.record(0, question.intervention.circuit.value, actual, rerun)
+  rerun = plan.intervention.rerun(day, actual)
+  var spread = Spread(question, plan)
+  spread.record(0, plan.intervention.circuit.value, actual, rerun)
   carriers = spread.links.filter(link => question.name_of(link.effect) == "y" and link.days.has(0))
   carriers.map(link => question.name_of(link.cause)).join(" ")
 }

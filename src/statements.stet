@@ -10,10 +10,13 @@ pub data Definition { name: Name, body: Body }
 pub data Quoted { formula: Formula, text: Text, place: Place }
 pub data Force { name: Name, value: Quoted }
 
+// Equations that are replaced together. A `force` is a scenario with no name and one of them.
+pub data Scenario { name: Name?, forces: List<Force> }
+
 pub data Statements {
   definitions: List<Definition> = [],
   observations: List<Quoted> = [],
-  force: Force? = none,
+  scenarios: List<Scenario> = [],
   reported: List<Name> = [],
 }
 
@@ -36,7 +39,7 @@ pub fn Statements.apply_option(edit self, option: Option, text: Str, source: Siz
   var parser = Parser(text, source)
   match option {
     :observe => @observations.push(read_quoted(edit parser))
-    :force => @force = read_force(edit parser)
+    :force => @scenarios = [Scenario { name: none, forces: [read_force(edit parser)] }]
     :report => @reported = read_names(edit parser)
   }
 
@@ -50,11 +53,11 @@ fn Statements.read_statement(edit self, edit parser: Parser) {
     @observations.push(read_quoted(edit parser))
   } else if parser.eat("force") {
     force = read_force(edit parser)
-    if @force is not none {
+    if not @scenarios.is_empty() {
       fail Mistake { place: force.name.place, message: "only one variable can be forced" }
     }
 
-    @force = force
+    @scenarios.push(Scenario { name: none, forces: [force] })
   } else if parser.eat("report") {
     @reported.append(read_names(edit parser))
   } else {

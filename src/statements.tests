@@ -18,7 +18,9 @@ test "every kind of statement is read, and may run over several lines" {
   statements = parse(text.replace("\n", each("\n", "\r\n")), 0)
   expect statements.definitions.map(definition => definition.name.text) == ["luck", "wait"]
   expect statements.observations.map(observation => observation.text) == ["wait > 2"]
-  expect statements.force is some(force) and force.value.text == "2 * wait"
+  expect statements.scenarios is [only]
+    and only.forces is [force]
+    and force.value.text == "2 * wait"
   expect statements.reported.map(name => name.text) == ["wait", "luck"]
 }
 

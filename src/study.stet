@@ -1,8 +1,8 @@
-// Samples days, keeps those that fit the observations, and reruns each of them.
+// Samples days, keeps those that fit the observations, and reruns each of them once for each plan.
 import ./chance { Day }
 import ./effect { Effect }
 import ./operators { Value, false_value, true_value }
-import ./question { Question, Reading }
+import ./question { Plan, Question, Reading }
 import ./source { Mistake }
 import ./spread { Runs, Spread }
 
@@ -15,7 +15,7 @@ pub data Example { day: Day, variable: Size, actual: F64, rerun: F64 }
 // A kept day, with the value of every slot in both of its runs.
 pub spec data Pair { day: Day, actual: List<Value>, rerun: List<Value> }
 
-// What the kept days say. It has a row for each downstream variable and each outcome.
+// What the kept days say of one plan. It has a row for each downstream variable and each outcome.
 pub type Estimate {
   pub readonly day_count: Size = 0,
   pub readonly rows: List<Row>,
@@ -27,8 +27,8 @@ pub type Estimate {
 
 pub data Study {
   sampling: Sampling,
-  fit_counts: List<Size>,  // For each observation, the number of days that fit it.
-  estimate: Estimate?,
+  fit_counts: List<Size>,     // For each observation, the number of days that fit it.
+  estimates: List<Estimate>,  // There's one for each plan, unless no day fits.
 }
 
 // Whether every observation is true of a day. Only claims use this and the next three.
@@ -61,9 +61,9 @@ spec fn are_fit_counts(counts: [Size], question: Question, seed: u64, day_count:
   }
 }
 
-// Whether a pair is a day as it happened, and the same day with the forced value.
-pub spec fn Pair.answers(self, question: Question) -> Bool {
-  question.circuit.is_run(@day, @actual) and question.intervention.is_pair(@day, @actual, @rerun)
+// Whether a pair is a day as it happened, and the same day with a plan's forced values.
+pub spec fn Pair.answers(self, question: Question, plan: Plan) -> Bool {
+  question.circuit.is_run(@day, @actual) and plan.intervention.is_pair(@day, @actual, @rerun)
 }
 
 // Whether a row's statistics are those of its variable in all of these pairs, and in no others.
@@ -80,8 +80,8 @@ spec fn Estimate.has_rows_for(self, variables: [Size]) -> Bool {
 }
 
 // Whether each link has just those pairs in which one of its reads gets credit for the change.
-spec fn Estimate.has_true_links(self, question: Question) -> Bool {
-  steps = question.intervention.circuit.steps
+spec fn Estimate.has_true_links(self, plan: Plan) -> Bool {
+  steps = plan.intervention.circuit.steps
   every link in @spread.links {
     every at: Int {
       link.days.has(at)
@@ -98,16 +98,35 @@ spec fn is_at(values: [Value], slot: Size, number: F64) -> Bool {
   slot < values.size and values[slot] is some(value) and identical(value, number)
 }
 
+// Whether an estimate's pairs are these days, once each and rerun by this plan, and all of its rows
+// and links take in just those pairs. No outcome is left without a row.
+spec fn Estimate.covers(self, question: Question, plan: Plan, days: [Day]) -> Bool {
+  @pairs.size == days.size
+    and every at, pair in @pairs { pair.day == days[at] and pair.answers(question, plan) }
+    and @rows.all(row => row.summarizes(question, @pairs))
+    and @has_rows_for(question.outcomes)
+    and @has_true_links(plan)
+}
+
+spec fn fitting_days(question: Question, seed: u64, day_count: Size) -> List<Day> {
+  range_list(0, day_count)
+    .filter(number => day_fits(question, seed, number))
+    .map(number => Day { seed, number })
+}
+
 // Fails if a value is undefined on a day that no observation rules out. Skipping such a day would
 // bias the estimate without anyone having asked for that.
 pub fn run(question: Question, sampling: Sampling) -> Study {
-  // The days that count are exactly those that fit. If there are none, there's no estimate.
+  // Every plan has an estimate if some day fits, and none has if no day does.
   claim if succeeds {
-    fitting = range_list(0, sampling.day_count).count(n => day_fits(question, sampling.seed, n))
-    match result.estimate {
-      some(estimate) => estimate.day_count == fitting and fitting > 0
-      none => fitting == 0
-    }
+    is_empty = fitting_days(question, sampling.seed, sampling.day_count).size == 0
+    result.estimates.size == if is_empty { 0 } else { question.plans.size }
+  }
+
+  // The days that count are exactly those that fit, and so they're the same for every plan.
+  claim if succeeds {
+    days = fitting_days(question, sampling.seed, sampling.day_count)
+    every at, estimate in result.estimates { estimate.covers(question, question.plans[at], days) }
   }
 
   // A day is only dropped for an observation that's false, and never for one that's undefined.
@@ -115,35 +134,17 @@ pub fn run(question: Question, sampling: Sampling) -> Study {
     every number in 0..sampling.day_count { not is_day_in_doubt(question, sampling.seed, number) }
   }
 
-  // Its pairs are those very days, once each, and every row takes in all of them.
-  claim if succeeds and result.estimate is some(estimate) {
-    estimate.pairs.map(pair => pair.day.number)
-        == range_list(0, sampling.day_count).filter(n => day_fits(question, sampling.seed, n))
-      and estimate.pairs.all(pair => pair.day.seed == sampling.seed and pair.answers(question))
-      and estimate.rows.all(row => row.summarizes(question, estimate.pairs))
-  }
-
-  // No outcome is left without a row.
-  claim if succeeds and result.estimate is some(estimate) {
-    estimate.has_rows_for(question.outcomes)
-  }
-
-  claim if succeeds and result.estimate is some(estimate) { estimate.has_true_links(question) }
-
   claim if succeeds {
     are_fit_counts(result.fit_counts, question, sampling.seed, sampling.day_count)
   }
 
-  var estimate = Estimate(question)
+  var estimates = question.plans.map(plan => Estimate(question, plan))
   var fit_counts = List<Size>.filled(question.observations.size, 0)
   for number in 0..sampling.day_count {
-    invariant estimate.day_count
-      == range_list(0, number).count(n => day_fits(question, sampling.seed, n))
-    invariant estimate.pairs.map(pair => pair.day.number)
-      == range_list(0, number).filter(n => day_fits(question, sampling.seed, n))
-    invariant estimate.pairs.all(pair => pair.day.seed == sampling.seed and pair.answers(question))
-    invariant estimate.rows.all(row => row.summarizes(question, estimate.pairs))
-    invariant estimate.has_rows_for(question.outcomes) and estimate.has_true_links(question)
+    invariant estimates.size == question.plans.size and every at, estimate in estimates {
+      estimate.covers(question, question.plans[at], fitting_days(question, sampling.seed, number))
+    }
+
     invariant every done in 0..number { not is_day_in_doubt(question, sampling.seed, done) }
     invariant are_fit_counts(fit_counts, question, sampling.seed, number)
 
@@ -161,18 +162,32 @@ pub fn run(question: Question, sampling: Sampling) -> Study {
     }
 
     if not is_kept(question, day, actual) { continue }
-    if actual[question.forced_value.slot] is none { fail undefined(question.forced_value, day) }
-    rerun = question.intervention.rerun(day, actual)
-    check_variables(question, rerun, "in the rerun of", day)
-    if estimate.day_count < sampling.example_count {
-      estimate.examples.append(examples_of(question, day, actual, rerun))
-    }
+    for at, plan in question.plans {
+      rerun = checked_rerun(question, plan, day, actual)
+      edit estimate = estimates[at]
+      if estimate.day_count < sampling.example_count {
+        estimate.examples.append(examples_of(question, day, actual, rerun))
+      }
 
-    estimate.add(question, proof_only(day), actual, rerun)
+      estimate.add(question, plan, proof_only(day), actual, rerun)
+    }
   }
 
-  estimate.check_for_overflow(question)
-  Study { sampling, fit_counts, estimate: if estimate.day_count > 0 { estimate } else { none } }
+  for estimate in estimates { estimate.check_for_overflow(question) }
+  Study { sampling, fit_counts, estimates: if estimates[0].day_count > 0 { estimates } else { [] } }
+}
+
+fn checked_rerun(question: Question, plan: Plan, day: Day, actual: [Value]) -> List<Value> {
+  proved require plan.intervention.circuit.is_run(day, actual)
+  claim if succeeds { plan.intervention.is_pair(day, actual, result) }
+
+  for forced in plan.forced {
+    if actual[forced.value.slot] is none { fail undefined(forced.value, day) }
+  }
+
+  rerun = plan.intervention.rerun(day, actual)
+  check_variables(question, rerun, "in the rerun of", day)
+  rerun
 }
 
 fn is_kept(question: Question, day: Day, actual: [Value]) -> Bool {
@@ -216,27 +231,26 @@ fn examples_of(question: Question, day: Day, actual: [Value], rerun: [Value]) ->
   })
 }
 
-fn Estimate.new(question: Question) -> Estimate {
-  claim result.day_count == 0 and result.pairs.size == 0
-  claim result.rows.all(row => row.effect.pairs.size == 0)
-  claim result.has_rows_for(question.outcomes) and result.has_true_links(question)
+fn Estimate.new(question: Question, plan: Plan) -> Estimate {
+  claim result.covers(question, plan, [])
 
-  var variables = Set.of(question.downstream())
+  var variables = Set.of(question.downstream(plan))
   variables.extend(question.outcomes)
   rows = variables.keys().map(variable => Row { variable, effect: Effect() })
-  Estimate { rows, spread: Spread(question) }
+  Estimate { rows, spread: Spread(question, plan) }
 }
 
 fn Estimate.add(
   edit self,
   question: Question,
+  plan: Plan,
   day: ProofOnly<Day>,
   actual: [Value],
   rerun: [Value],
 ) {
   proved require @rows.all(row => row.summarizes(question, @pairs))
-  proved require @has_true_links(question)
-  claim @has_true_links(question)
+  proved require @has_true_links(plan)
+  claim @has_true_links(plan)
   claim @day_count == old @day_count + 1
   claim identical(@pairs, old @pairs + [Pair { day, actual, rerun }])
   claim @rows.all(row => row.summarizes(question, @pairs))
@@ -248,7 +262,7 @@ fn Estimate.add(
     row.effect.add(defined(actual[slot]), defined(rerun[slot]))
   }
 
-  @spread.record(@day_count, question.intervention.circuit.value, actual, rerun)
+  @spread.record(@day_count, plan.intervention.circuit.value, actual, rerun)
   @day_count += 1
 }
 

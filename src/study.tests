@@ -6,7 +6,7 @@ fn studied(text: Str, day_count: Size = 4000) -> Study {
 }
 
 fn last_effect(text: Str) -> Effect {
-  estimate = studied(text).estimate else panic("some day fits")
+  estimate = studied(text).estimates.first() else panic("some day fits")
   estimate.rows[estimate.rows.size - 1].effect
 }
 
@@ -48,7 +48,7 @@ test "the probability of necessity matches the one worked out by hand" {
 
 test "the last days of a long study count as much as the first" {
   model = "random u ~ uniform(0, 1)\nx = 1\ny = x * u\nobserve u < 0.9\nforce x = 3"
-  estimate = studied(model, 100_000).estimate else panic("most days fit")
+  estimate = studied(model, 100_000).estimates.first() else panic("most days fit")
   input = Input("u", :uniform(0.0, 1.0))
   kept = List
     .filled_by(100_000, number => input.value_on(Day { seed: 1, number }) else panic("no draw"))
@@ -66,7 +66,8 @@ test "the last days of a long study count as much as the first" {
 }
 
 test "a difference that comes only from rounding counts as a change" {
-  estimate = studied("x = 0.3\ny = x\nforce x = 0.1 + 0.2", 5).estimate else panic("all days fit")
+  estimate =
+    studied("x = 0.3\ny = x\nforce x = 0.1 + 0.2", 5).estimates.first() else panic("all days fit")
   expect estimate.rows.map(row => row.effect.higher) == [5, 5]
   expect estimate.spread.links.map(link => link.days.count()) == [5]
 }
@@ -77,7 +78,7 @@ test "a forced value is worked out on the day as it happened" {
 
 test "observations that no day fits together give no estimate" {
   study = studied("random u ~ uniform(0, 1)\nx = u\nobserve x < 0.5\nobserve x > 0.5\nforce x = 0")
-  expect study.estimate is none
+  expect study.estimates.is_empty()
   expect study.fit_counts.sum() == 4000 and study.fit_counts.all(count => count > 1800)
 }
 

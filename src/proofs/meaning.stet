@@ -47,34 +47,31 @@ proof fn node_has_its_value(
   }
 }
 
-spec fn is_affected(question: Question, slot: Int) -> Bool {
+spec fn is_affected(question: Question, plan: Size, slot: Int) -> Bool {
   Slot.of(slot) is some(known)
-    and question.intervention.circuit.is_downstream(known, question.intervention.forcings)
+    and question.plans.get(plan) is some(found)
+    and found.intervention.circuit.is_downstream(known, found.intervention.forcings)
 }
 
 proof fn name_is_unaffected(
   statements: Statements,
   question: Question,
+  plan: Size,
   downstream: [Text],
   name: Text,
   slot: Slot,
 ) {
-  require question.asks(statements), covers_downstream(downstream, statements)
+  require question.asks(statements), plan < question.plans.size
+  require covers_downstream(downstream, statements.definitions, statements.scenarios[plan])
   require not downstream.has(name), question.layout().slot_of(name) == slot
   decreases slot
 
-  claim not is_affected(question, slot)
+  claim not is_affected(question, plan, slot)
 
   if statements.definitions.first_where(each => each.name.text == name) is some(definition) {
     if definition.body is :equation(formula) {
-      node_is_unaffected(
-        statements,
-        question,
-        downstream,
-        formula,
-        slot - formula.size,
-        formula.size - 1,
-      )
+      first = slot - formula.size
+      node_is_unaffected(statements, question, plan, downstream, formula, first, formula.size - 1)
     }
   }
 }
@@ -82,27 +79,30 @@ proof fn name_is_unaffected(
 proof fn node_is_unaffected(
   statements: Statements,
   question: Question,
+  plan: Size,
   downstream: [Text],
   formula: Formula,
   first: Int,
   at: Int,
 ) {
-  require question.asks(statements), covers_downstream(downstream, statements)
+  require question.asks(statements), plan < question.plans.size
+  require covers_downstream(downstream, statements.definitions, statements.scenarios[plan])
   require not mentions_any(formula, downstream), 0 <= at < formula.size
   require question.layout().has_formula(formula, first + formula.size - 1)
   decreases first + at
 
-  claim not is_affected(question, first + at)
+  claim not is_affected(question, plan, first + at)
 
   match formula[at].term {
     :number(_) | :truth(_) => {}
     :name(name) => if question.layout().slot_of(name) is some(slot) {
-      name_is_unaffected(statements, question, downstream, name, slot)
+      name_is_unaffected(statements, question, plan, downstream, name, slot)
     }
     :apply(_, operands) => {
-      node_is_unaffected(statements, question, downstream, formula, first, operand(operands, 0))
-      node_is_unaffected(statements, question, downstream, formula, first, operand(operands, 1))
-      node_is_unaffected(statements, question, downstream, formula, first, operand(operands, 2))
+      (a, b, c) = (operand(operands, 0), operand(operands, 1), operand(operands, 2))
+      node_is_unaffected(statements, question, plan, downstream, formula, first, a)
+      node_is_unaffected(statements, question, plan, downstream, formula, first, b)
+      node_is_unaffected(statements, question, plan, downstream, formula, first, c)
     }
   }
 }
