@@ -261,6 +261,60 @@ test "mistakes exit with 2 and print no report" with scenarios {
   })
 }
 
+test "a scenario can swap two variables, and hold a third whose equation fails" with scenarios {
+  model = """
+    random luck ~ uniform(1, 2)
+    east = 10 * luck
+    west = 0 * luck
+    scenario = 100 / east
+    gap = east - 2 * west + scenario
+    scenario gap: west = east, east = west, scenario = scenario
+    """
+  expected = """
+    Sampled 40 days with seed 7. Nothing was observed, so all survived.
+
+    Scenario gap: reran 40 days with west = east, east = west, scenario = scenario.
+
+    Means, paired differences (rerun - actual), and days by how the rerun compares:
+      variable  actual   rerun  difference  std error  lower  same  higher
+      east       15.33       0      -15.33       0.47     40     0       0
+      west           0   15.33      +15.33       0.47      0     0      40
+      scenario   6.788   6.788           0          0      0    40       0
+      gap        22.12  -23.87      -45.99        1.4     40     0       0
+
+    Paths from west to gap, and the days on which the change traveled each:
+      40  west -> gap
+
+    Paths from east to gap, and the days on which the change traveled each:
+      40  east -> gap
+
+    The model has a path from scenario to gap, but no change traveled it.
+
+    Not downstream of west or east or scenario, so the same in both runs:
+      luck
+
+    """
+  with_tool(() => {
+    expect run_command("- -n 40 --seed 7 --pairs 0", input: model)
+      == CommandResult { stdout: expected }
+  })
+}
+
+test "no change travels into a forced variable, though the model has a path" with scenarios {
+  model = "a = 1\nb = a\nc = b\nd = c + b\nscenario both: a = 2, c = 5\nscenario cut: a = 2, b = 3"
+  with_tool(() => {
+    lines = run_command("- -n 9 --paths 1", input: model).stdout.lines()
+    expect lines.filter(line => line.contains("->") or line.starts_with("The model")) == [
+      "  9  a -> b -> d",
+      "  9  c -> d",
+      "The model has a path from a to d, but no change traveled it.",
+      "  9  b -> c -> d",
+    ]
+
+    expect lines.count(line => line.contains("There are more")) == 1
+  })
+}
+
 // Checks the exit code and the printed counts, with every observation given as an option.
 fn compare_report(seed: u64) {
   case = cases.make(seed)

@@ -177,4 +177,8 @@ pub fn Question.downstream(self, plan: Plan) -> List<Size> {
   affected(@variables, slot => plan.intervention.is_affected[slot])
 }
 
+pub fn Question.forces(self, plan: Plan, variable: Size) -> Bool {
+  plan.intervention.is_forced[@variables[variable].slot]
+}
+
 pub fn Question.name_of(self, variable: Size) -> Str { @variables[variable].name.text }

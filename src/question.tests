@@ -35,3 +35,15 @@ test "a question that makes no sense is refused" {
   expect refusal("force a = 1\nreport nothing") == "`nothing` isn't defined"
   expect refusal("force a = 1\nobserve c") == "`observe` needs a condition, such as `x > 0`"
 }
+
+test "scenarios share the final effects of all that any of them forces" {
+  question = asked("scenario one: e = true\nscenario two: b = 1, c = 2")
+  expect names(question, question.outcomes) == "c e"
+  expect question.plans.map(plan => names(question, question.downstream(plan))) == ["e", "b c"]
+}
+
+test "each variable that a scenario forces obeys the rules of force" {
+  equation = each("rain = true", "wet = 1", "nothing = 1", "b = nothing", "b = true")
+  expect refusal("scenario one: a = 1\nscenario two: a = 2, {equation}")
+    == refusal("force {equation}")
+}

@@ -39,7 +39,8 @@ fn describe_sampling(question: Question, study: Study) -> Text {
 
 fn describe_estimate(question: Question, plan: Plan, estimate: Estimate, max_paths: Size) -> Text {
   equations = plan.forced.map(each => "{question.name_of(each.variable)} = {each.value.text}")
-  var text = "Reran {days(estimate.day_count)} with {equations.join(", ")}.\n"
+  opening = if plan.name is some(name) { "Scenario {name.text}: reran" } else { "Reran" }
+  var text = "{opening} {days(estimate.day_count)} with {equations.join(", ")}.\n"
   if estimate.day_count < few_days {
     text += "Careful: that's too few to trust the means and their errors.\n"
   }
@@ -52,7 +53,7 @@ fn describe_estimate(question: Question, plan: Plan, estimate: Estimate, max_pat
 
   starts = plan.forced.map(each => each.variable)
   for outcome in question.outcomes {
-    if plan.intervention.is_forced[question.variables[outcome].slot] { continue }
+    if question.forces(plan, outcome) { continue }
 
     for at, found in routes.find_each(estimate.spread.links, starts, outcome, max_paths) {
       ends = "from {question.name_of(starts[at])} to {question.name_of(outcome)}"

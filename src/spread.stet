@@ -5,7 +5,8 @@ import ./circuit { Circuit, Slot, Step }
 import ./operators { Operator, Value, true_value }
 import ./question { Plan, Question }
 
-// The equation of the variable `effect` reads `cause` in these slots.
+// The equation of the variable `effect` reads `cause` in these slots. There are none if `effect` is
+// forced, since the link is then only in the model as it was written.
 pub data Link { cause: Size, effect: Size, slots: List<Slot>, days: BitSet = BitSet() }
 
 pub type Spread {
@@ -15,6 +16,7 @@ pub type Spread {
 
 pub fn Spread.new(question: Question, plan: Plan) -> Spread {
   claim result.links.all(link => every day: Int { not link.days.has(day) })
+  claim result.links.all(link => not question.forces(plan, link.effect) or link.slots.is_empty())
 
   downstream = question.downstream(plan)
   var links = List<Link>()
@@ -26,7 +28,10 @@ pub fn Spread.new(question: Question, plan: Plan) -> Spread {
       }
     }
 
-    for cause, slots in slots_by_cause { links.push(Link { cause, effect, slots }) }
+    is_forced = question.forces(plan, effect)
+    for cause, slots in slots_by_cause {
+      links.push(Link { cause, effect, slots: if is_forced { [] } else { slots } })
+    }
   }
 
   Spread { links, downstream_slots: downstream.map(index => question.variables[index].slot) }
@@ -171,7 +176,7 @@ pub fn Spread.record(edit self, day: Size, circuit: Circuit, actual: [Value], re
     has_credit =
       link.slots.any(slot => Runs { actual, rerun }.credits(circuit.steps, @downstream_slots, slot))
 
-    link.slots == before.slots and every n: Int {
+    link.effect == before.effect and link.slots == before.slots and every n: Int {
       link.days.has(n) == (before.days.has(n) or (n == day and has_credit))
     }
   }

@@ -17,6 +17,7 @@ pub data Statements {
   definitions: List<Definition> = [],
   observations: List<Quoted> = [],
   scenarios: List<Scenario> = [],
+  scenario_names: Set<Text> = Set(),
   reported: List<Name> = [],
 }
 
@@ -52,12 +53,7 @@ fn Statements.read_statement(edit self, edit parser: Parser) {
   } else if parser.eat("observe") {
     @observations.push(read_quoted(edit parser))
   } else if parser.eat("force") {
-    force = read_force(edit parser)
-    if not @scenarios.is_empty() {
-      fail Mistake { place: force.name.place, message: "only one variable can be forced" }
-    }
-
-    @scenarios.push(Scenario { name: none, forces: [force] })
+    @add_force(read_force(edit parser))
   } else if parser.eat("report") {
     @reported.append(read_names(edit parser))
   } else {
@@ -67,9 +63,61 @@ fn Statements.read_statement(edit self, edit parser: Parser) {
       fail Mistake { place: name.place, message }
     }
 
-    parser.skip("=")
-    @definitions.push(Definition { name, body: :equation(parser.formula()) })
+    // `scenario` isn't a keyword, since a variable may have that name.
+    if parser.eat("=") {
+      @definitions.push(Definition { name, body: :equation(parser.formula()) })
+    } else if name.text == "scenario" {
+      @read_scenario(edit parser)
+    } else {
+      fail parser.mistake("expected `=`")
+    }
   }
+}
+
+const force_and_scenario = "`force` and `scenario` can't be used together"
+
+fn Statements.add_force(edit self, take force: Force) {
+  if @scenarios.first() is some(first) {
+    message = if first.name is none {
+      "only one variable can be forced"
+    } else {
+      force_and_scenario
+    }
+
+    fail Mistake { place: force.name.place, message }
+  }
+
+  @scenarios.push(Scenario { name: none, forces: [force] })
+}
+
+fn Statements.read_scenario(edit self, edit parser: Parser) {
+  name = parser.name("a scenario's name")
+  if @scenarios.first() is some(first) and first.name is none {
+    fail Mistake { place: name.place, message: force_and_scenario }
+  }
+
+  if name.text == "actual" {
+    message = "a scenario can't be named `actual`, which means the day as it happened"
+    fail Mistake { place: name.place, message }
+  }
+
+  if not @scenario_names.add(name.text) {
+    fail Mistake { place: name.place, message: "there's already a scenario named `{name.text}`" }
+  }
+
+  parser.skip(":")
+  var forces = List<Force>(), forced = Set<Text>()
+  while forces.is_empty() or parser.eat(",") {
+    force = read_force(edit parser)
+    if not forced.add(force.name.text) {
+      message = "`{force.name.text}` is forced twice in scenario `{name.text}`"
+      fail Mistake { place: force.name.place, message }
+    }
+
+    forces.push(force)
+  }
+
+  @scenarios.push(Scenario { name, forces })
 }
 
 fn read_random(edit parser: Parser) -> Definition {

@@ -163,7 +163,7 @@ pub fn run(question: Question, sampling: Sampling) -> Study {
 
     if not is_kept(question, day, actual) { continue }
     for at, plan in question.plans {
-      rerun = checked_rerun(question, plan, day, actual)
+      rerun = checked_rerun(question, plan, day, actual) catch e { fail in_scenario(plan, e) }
       edit estimate = estimates[at]
       if estimate.day_count < sampling.example_count {
         estimate.examples.append(examples_of(question, day, actual, rerun))
@@ -173,7 +173,10 @@ pub fn run(question: Question, sampling: Sampling) -> Study {
     }
   }
 
-  for estimate in estimates { estimate.check_for_overflow(question) }
+  for at, estimate in estimates {
+    estimate.check_for_overflow(question) catch e { fail in_scenario(question.plans[at], e) }
+  }
+
   Study { sampling, fit_counts, estimates: if estimates[0].day_count > 0 { estimates } else { [] } }
 }
 
@@ -188,6 +191,11 @@ fn checked_rerun(question: Question, plan: Plan, day: Day, actual: [Value]) -> L
   rerun = plan.intervention.rerun(day, actual)
   check_variables(question, rerun, "in the rerun of", day)
   rerun
+}
+
+fn in_scenario(plan: Plan, mistake: Mistake) -> Mistake {
+  name = plan.name else return mistake
+  Mistake { ..mistake, message: "in scenario `{name.text}`, {mistake.message}" }
 }
 
 fn is_kept(question: Question, day: Day, actual: [Value]) -> Bool {

@@ -93,3 +93,19 @@ test "an undefined value stops the study, unless an observation rules its day ou
   expect refusal("m = 0\nforce m = ln(m)") == "`ln(m)` is undefined on day 1"
   expect refusal("m = 1e308\nforce m = -m") == "`m` is too large to summarize"
 }
+
+test "an undefined value in any scenario stops the study, and names the scenario" {
+  model = "m = 1\nshare = m / m\nscenario fine: m = 2\n"
+  expect refusal(model + "scenario zero: m = 0")
+    == "in scenario `zero`, `share` is undefined in the rerun of day 1, where m = 0"
+  expect refusal(model + "scenario log: m = 3, share = ln(m - 1)")
+    == "in scenario `log`, `ln(m - 1)` is undefined on day 1"
+  expect refusal("m = 1e308\nscenario fine: m = m\nscenario flip: m = -m")
+    == "in scenario `flip`, `m` is too large to summarize"
+}
+
+test "a replaced equation may be undefined in its rerun, but not on the day as it happened" {
+  scenario = "share = 1 / m\nscenario held: m = 1 - m, share = 5"
+  expect last_effect("m = 1\n" + scenario).mean_rerun == 5.0
+  expect refusal("m = 0\n" + scenario) == "`share` is undefined on day 1, where m = 0"
+}
