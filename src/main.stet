@@ -14,11 +14,12 @@ const exit_output_lost: u8 = 3
 type SampleCount = Int where 1 <= it <= 1 << 56  // This is the largest Size.
 
 // Samples possible days from a causal model, keeps those that fit the observations, and reruns
-// each with one variable forced to a new value.
+// each with a variable forced to a new value, or once for each scenario.
 data Options {
   model: cli.FileOrDash,
   observe: List<Text>,             // keep only days that also meet this condition
   force: Text?,                    // force this, in place of what the model forces
+  scenario: List<Text>,            // run 'NAME: a = 0, b = b', in place of what the model forces
   report: Text?,                   // the outcomes, separated by commas, in place of the model's
   samples: SampleCount = 100_000,  // how many days to sample
   seed: u64 = 1,                   // another seed gives other days
@@ -30,6 +31,7 @@ Options is cli.Cli {
   model as "MODEL",
   observe as "--observe CONDITION",
   force as "--force EQUATION",
+  scenario as "--scenario SCENARIO",
   report as "--report NAMES",
   samples as "-n --samples"
 }
@@ -37,6 +39,7 @@ Options is cli.Cli {
 fn Options.statement_options(self) -> List<(Option, Text)> {
   var given = @observe.map(text => (Option.observe, text))
   if @force is some(text) { given.push((:force, text)) }
+  for text in @scenario { given.push((:scenario, text)) }
   if @report is some(text) { given.push((:report, text)) }
   given
 }
@@ -64,6 +67,7 @@ fn sources_of(options: Options, model: Source) -> List<Source> {
 // It can't read the clock or any other port, so the same question always gets the same answer.
 fn answer(options: Options, model: Source) -> Answer uses nothing {
   var parsed = statements.parse(model.text, 0)
+  if options.force is not none or not options.scenario.is_empty() { parsed.clear_scenarios() }
   for index, (option, text) in options.statement_options() {
     parsed.apply_option(option, text, index + 1)
   }

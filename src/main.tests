@@ -12,8 +12,24 @@ const shop = """
   force bonus = 0
   """
 
+const bonuses = """
+  random rain ~ bernoulli(0.3)
+  random crowd ~ uniform(600, 1100)
+  random driver_luck ~ uniform(0, 1)
+  bonus = if rain then 0 else 4
+  drivers = binomial_at(driver_luck, 400, 0.55 + 0.02 * bonus)
+  price = max(12, 3 * crowd / drivers)
+  requests = crowd - 10 * price
+  wait = 1 + requests / drivers
+  observe not rain
+  scenario none: bonus = 0
+  scenario held: bonus = 0, price = price
+  scenario double: bonus = 2 * bonus
+  report wait
+  """
+
 fn with_tool(scene: fn()) {
-  scenarios.run(main, autostart: false, files: [("shop", shop)], scene)
+  scenarios.run(main, autostart: false, files: [("shop", shop), ("bonuses", bonuses)], scene)
 }
 
 test "a whole report" with scenarios {
@@ -312,6 +328,95 @@ test "no change travels into a forced variable, though the model has a path" wit
     ]
 
     expect lines.count(line => line.contains("There are more")) == 1
+  })
+}
+
+test "--force replaces the model's scenarios" with scenarios {
+  expected = """
+    Sampled 100 days with seed 1, and 76 survived the observations.
+      observation  days that fit
+      not rain                76
+
+    Reran 76 days with price = 15.
+
+    Means, paired differences (rerun - actual), and days by how the rerun compares:
+      variable  actual  rerun  difference  std error  lower  same  higher
+      price      12.14     15      +2.863      0.041      0     0      76
+      requests   708.7  680.1      -28.63       0.41     76     0       0
+      wait       3.825  3.711     -0.1141     0.0017     76     0       0
+
+    Paths from price to wait, and the days on which the change traveled each:
+      76  price -> requests -> wait
+
+    Not downstream of price, so the same in both runs:
+      rain, crowd, driver_luck, bonus, drivers
+
+    """
+  with_tool(() => {
+    expect run_command("bonuses -n 100 --pairs 0 --force 'price = 15'")
+      == CommandResult { stdout: expected }
+  })
+}
+
+test "--scenario can be repeated, and replaces the model's force or scenarios" with scenarios {
+  options = "-n 100 --scenario 'held: drivers = drivers' --scenario 'none: bonus = 1'"
+  with_tool(() => {
+    output = run_command("{each("shop", "bonuses")} {options}").stdout
+    openings = output.lines().filter(line => line.contains("eran "))
+    expect openings.map(line => line.words().filter(word => word.to_int() is none).join(" ")) == [
+      "Scenario held: reran days with drivers = drivers.",
+      "Scenario none: reran days with bonus = 1.",
+    ]
+  })
+}
+
+test "if no sample fits, no scenario has an estimate" with scenarios {
+  expected = """
+    Sampled 100 days with seed 1, and 0 survived the observations.
+      observation  days that fit
+      not rain                76
+      bonus == 0              24
+
+    No sample fits the observations, so there's no estimate.
+    Widen an observation, or raise --samples.
+
+    """
+  with_tool(() => {
+    expect run_command("bonuses -n 100 --observe 'bonus == 0'")
+      == CommandResult { exit_code: 1, stdout: expected }
+  })
+}
+
+test "a mistake in any scenario exits with 2 and prints no report" with scenarios {
+  (options, message): (Str, Str) = each(
+    (
+      "--scenario 'none: bonus = 0' --scenario 'strike: drivers = 0, bonus = 0'",
+      "bonuses:6:1: in scenario `strike`, `price` is undefined in the rerun of day",
+    ),
+    (
+      "--scenario 'twice: bonus = 0, price = 12, bonus = 2'",
+      "--scenario:1:31: `bonus` is forced twice",
+    ),
+    ("--scenario 'wet: bonus = 0, rain = true'", "--scenario:1:17: `rain` is a random input"),
+    ("--scenario 'a: bonus = 0' --scenario 'a: bonus = 1'", "--scenario:1:1: there's already a"),
+    ("--scenario 'actual: bonus = 0'", "--scenario:1:1: a scenario can't be named `actual`"),
+    ("--scenario 'a: bonus = 0 price = 1'", "--scenario:1:14: expected an operator"),
+    ("--force 'bonus = 1' --scenario 'a: bonus = 0'", "--scenario:1:1: `force` and `scenario`"),
+    ("--scenario 'a: bonus = 0' --force 'bonus = 1'", "--scenario:1:1: `force` and `scenario`"),
+  )
+
+  with_tool(() => {
+    result = run_command("bonuses -n 100 {options}")
+    expect result.exit_code == 2 and result.stdout == ""
+    expect result.stderr.starts_with("rerun: {message}")
+  })
+}
+
+test "an option doesn't excuse a model that has both a force and a scenario" with scenarios {
+  options = each("", "--force x=1", "--scenario b:x=1")
+  with_tool(() => {
+    result = run_command("- {options}", input: "x = 0\nforce x = 2\nscenario a: x = 3")
+    expect result.exit_code == 2 and result.stderr.starts_with("rerun: -:3:10: `force` and")
   })
 }
 

@@ -33,14 +33,21 @@ pub fn parse(text: Str, source: Size) -> Statements {
 }
 
 // A statement that can also be given as a command-line option.
-pub type Option = observe | force | report
+pub type Option = observe | force | scenario | report
 
-// An observation is added to those in the model. The other options replace the model's own.
+// Makes way for the options that replace the model's force or scenarios.
+pub fn Statements.clear_scenarios(edit self) {
+  @scenarios = []
+  @scenario_names = Set()
+}
+
+// A report replaces the model's own, and the other options add to what's there.
 pub fn Statements.apply_option(edit self, option: Option, text: Str, source: Size) {
   var parser = Parser(text, source)
   match option {
     :observe => @observations.push(read_quoted(edit parser))
-    :force => @scenarios = [Scenario { name: none, forces: [read_force(edit parser)] }]
+    :force => @add_force(read_force(edit parser))
+    :scenario => @read_scenario(edit parser)
     :report => @reported = read_names(edit parser)
   }
 
