@@ -420,6 +420,171 @@ test "an option doesn't excuse a model that has both a force and a scenario" wit
   })
 }
 
+test "a whole report on three scenarios" with scenarios {
+  expected = """
+    Sampled 1,000 days with seed 1, and 724 survived the observations.
+      observation  days that fit
+      not rain               724
+
+    Scenario none: reran 724 days with bonus = 0.
+
+    Means, paired differences (rerun - actual), and days by how the rerun compares:
+      variable  actual  rerun  difference  std error  lower  same  higher
+      bonus          4      0          -4          0    724     0       0
+      drivers    251.5  219.5      -32.01      0.019    724     0       0
+      price      12.12   12.7     +0.5729      0.029      0   404     320
+      requests   724.7    719      -5.729       0.29    320   404       0
+      wait       3.885  4.281      +0.396     0.0024      0     0     724
+
+    The first pairs:
+      variable  day  actual  rerun  difference
+      wait        1   4.806   5.29     +0.4836
+
+    Paths from bonus to wait, and the days on which the change traveled each:
+      724  bonus -> drivers -> wait
+      320  bonus -> drivers -> price -> requests -> wait
+
+    Not downstream of bonus, so the same in both runs:
+      rain, crowd, driver_luck
+
+    Scenario held: reran 724 days with bonus = 0, price = price.
+
+    Means, paired differences (rerun - actual), and days by how the rerun compares:
+      variable  actual  rerun  difference  std error  lower  same  higher
+      bonus          4      0          -4          0    724     0       0
+      drivers    251.5  219.5      -32.01      0.019    724     0       0
+      price      12.12  12.12           0          0      0   724       0
+      requests   724.7  724.7           0          0      0   724       0
+      wait       3.885  4.307     +0.4225     0.0034      0     0     724
+
+    The first pairs:
+      variable  day  actual  rerun  difference
+      wait        1   4.806  5.383     +0.5772
+
+    Paths from bonus to wait, and the days on which the change traveled each:
+      724  bonus -> drivers -> wait
+
+    The model has a path from price to wait, but no change traveled it.
+
+    Not downstream of bonus or price, so the same in both runs:
+      rain, crowd, driver_luck
+
+    Scenario double: reran 724 days with bonus = 2 * bonus.
+
+    Means, paired differences (rerun - actual), and days by how the rerun compares:
+      variable  actual  rerun  difference  std error  lower  same  higher
+      bonus          4      8          +4          0      0     0     724
+      drivers    251.5  283.5      +32.01      0.027      0     0     724
+      price      12.12     12     -0.1197      0.012    138   586       0
+      requests   724.7  725.9      +1.197       0.12      0   586     138
+      wait       3.885  3.562     -0.3225     0.0024    724     0       0
+
+    The first pairs:
+      variable  day  actual  rerun  difference
+      wait        1   4.806  4.388     -0.4179
+
+    Paths from bonus to wait, and the days on which the change traveled each:
+      724  bonus -> drivers -> wait
+      138  bonus -> drivers -> price -> requests -> wait
+
+    Not downstream of bonus, so the same in both runs:
+      rain, crowd, driver_luck
+
+    Scenarios compared on wait (each - none):
+      scenario   mean  difference  std error  lower  same  higher
+      actual    3.885      -0.396     0.0024    724     0       0
+      none      4.281           0          0      0   724       0
+      held      4.307    +0.02652     0.0013      0   404     320
+      double    3.562     -0.7184     0.0047    724     0       0
+
+    """
+  with_tool(() => {
+    expect run_command("bonuses -n 1000 --pairs 1") == CommandResult { stdout: expected }
+  })
+}
+
+test "without a report, scenarios are compared on the final effects of all of them" with scenarios {
+  model = """
+    random traffic ~ uniform(0, 2)
+    bonus = 4
+    toll = 3
+    wait = 9 - bonus + traffic
+    cost = 25 * bonus
+    fare = 10 + toll
+    fuel = 2 * traffic
+    force bonus = 0
+    """
+  expected = """
+    Sampled 1 day with seed 1. Nothing was observed, so all survived.
+
+    Scenario free: reran 1 day with toll = 0.
+    Careful: that's too few to trust the means and their errors.
+
+    Means, paired differences (rerun - actual), and days by how the rerun compares:
+      variable  actual  rerun  difference  std error  lower  same  higher
+      toll           3      0          -3        n/a      1     0       0
+      fare          13     10          -3        n/a      1     0       0
+      wait       5.472  5.472           0        n/a      0     1       0
+      cost         100    100           0        n/a      0     1       0
+
+    The model has no path from toll to wait.
+
+    The model has no path from toll to cost.
+
+    Paths from toll to fare, and the days on which the change traveled each:
+      1  toll -> fare
+
+    Not downstream of toll, so the same in both runs:
+      traffic, bonus, wait, cost, fuel
+
+    Scenario rich: reran 1 day with bonus = 6, cost = 120.
+    Careful: that's too few to trust the means and their errors.
+
+    Means, paired differences (rerun - actual), and days by how the rerun compares:
+      variable  actual  rerun  difference  std error  lower  same  higher
+      bonus          4      6          +2        n/a      0     0       1
+      wait       5.472  3.472          -2        n/a      1     0       0
+      cost         100    120         +20        n/a      0     0       1
+      fare          13     13           0        n/a      0     1       0
+
+    Paths from bonus to wait, and the days on which the change traveled each:
+      1  bonus -> wait
+
+    The model has no path from cost to wait.
+
+    The model has no path from bonus to fare.
+
+    The model has no path from cost to fare.
+
+    Not downstream of bonus or cost, so the same in both runs:
+      traffic, toll, fare, fuel
+
+    Scenarios compared on wait (each - free):
+      scenario   mean  difference  std error  lower  same  higher
+      actual    5.472           0        n/a      0     1       0
+      free      5.472           0        n/a      0     1       0
+      rich      3.472          -2        n/a      1     0       0
+
+    Scenarios compared on cost (each - free):
+      scenario  mean  difference  std error  lower  same  higher
+      actual     100           0        n/a      0     1       0
+      free       100           0        n/a      0     1       0
+      rich       120         +20        n/a      0     0       1
+
+    Scenarios compared on fare (each - free):
+      scenario  mean  difference  std error  lower  same  higher
+      actual      13          +3        n/a      0     0       1
+      free        10           0        n/a      0     1       0
+      rich        13          +3        n/a      0     0       1
+
+    """
+  options = "--scenario 'free: toll = 0' --scenario 'rich: bonus = 6, cost = 120'"
+  with_tool(() => {
+    expect run_command("- -n 1 --pairs 0 {options}", input: model)
+      == CommandResult { stdout: expected }
+  })
+}
+
 // Checks the exit code and the printed counts, with every observation given as an option.
 fn compare_report(seed: u64) {
   case = cases.make(seed)

@@ -1,9 +1,10 @@
 // Writes a study up for a reader.
 import printf
 import unicode { Align }
+import ./effect { Effect }
 import ./question { Plan, Question }
 import ./routes { Routes }
-import ./study { Estimate, Example, Study }
+import ./study { Comparison, Estimate, Example, Study }
 
 // With fewer days than this, a standard error is itself unreliable.
 const few_days = 30
@@ -19,6 +20,7 @@ pub fn write(question: Question, study: Study, max_paths: Size) -> Text {
     text += "\n{describe_estimate(question, question.plans[at], estimate, max_paths)}"
   }
 
+  for comparison in study.comparisons { text += "\n{describe_comparison(question, comparison)}" }
   text
 }
 
@@ -76,20 +78,35 @@ fn effects_table(question: Question, estimate: Estimate) -> Text {
     ["variable", "actual", "rerun", "difference", "std error", "lower", "same", "higher"],
   ]
   for row in estimate.rows {
-    effect = row.effect
-    rows.push([
-      question.name_of(row.variable),
-      rounded(effect.mean_actual),
-      rounded(effect.mean_rerun),
-      signed(effect.mean_difference),
-      effect.standard_error().map(error => rounded(error, digits: 2)) else "n/a",
-      effect.lower.with_commas(),
-      effect.same.with_commas(),
-      effect.higher.with_commas(),
-    ])
+    cells: List<Text> = [question.name_of(row.variable), rounded(row.effect.mean_actual)]
+    rows.push(cells + rerun_cells(row.effect))
   }
 
   table_of(rows)
+}
+
+fn describe_comparison(question: Question, comparison: Comparison) -> Text {
+  names = question.plans.map(plan => plan.name?.text else panic("a `force` is the only plan"))
+  var rows: List<List<Text>> = [
+    ["scenario", "mean", "difference", "std error", "lower", "same", "higher"],
+    ["actual"] + rerun_cells(comparison.actual),
+  ]
+  for at, effect in comparison.plans { rows.push([names[at]] + rerun_cells(effect)) }
+
+  outcome = question.name_of(comparison.variable)
+  "Scenarios compared on {outcome} (each - {names[0]}):\n{table_of(rows)}"
+}
+
+// The second run's mean, and how it compares with the first.
+fn rerun_cells(effect: Effect) -> List<Text> {
+  [
+    rounded(effect.mean_rerun),
+    signed(effect.mean_difference),
+    effect.standard_error().map(error => rounded(error, digits: 2)) else "n/a",
+    effect.lower.with_commas(),
+    effect.same.with_commas(),
+    effect.higher.with_commas(),
+  ]
 }
 
 fn examples_table(question: Question, examples: [Example]) -> Text {

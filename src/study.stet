@@ -25,10 +25,16 @@ pub type Estimate {
 }
   claim @day_count == @pairs.size
 
+// One outcome, on the day as it happened and under each plan. Each effect pairs those values with
+// the first plan's, which take the place of its actual ones.
+pub data Comparison { variable: Size, actual: Effect, plans: List<Effect> }
+
 pub data Study {
   sampling: Sampling,
   fit_counts: List<Size>,     // For each observation, the number of days that fit it.
   estimates: List<Estimate>,  // There's one for each plan, unless no day fits.
+  // There's one for each outcome, if there are estimates to compare.
+  comparisons: List<Comparison>,
 }
 
 // Whether every observation is true of a day. Only claims use this and the next three.
@@ -108,6 +114,24 @@ spec fn Estimate.covers(self, question: Question, plan: Plan, days: [Day]) -> Bo
     and @has_true_links(plan)
 }
 
+// Whether each effect pairs its own run of every day with the first plan's rerun of that day.
+spec fn Comparison.covers(self, question: Question, estimates: [Estimate]) -> Bool {
+  slot = question.variables.get(@variable)?.slot else return false
+  first = estimates.first() else return false
+  base = first.pairs.map(pair => pair.rerun)
+  pairs_up(@actual, slot, base, first.pairs.map(pair => pair.actual))
+    and @plans.size == estimates.size
+    and every at, estimate in estimates {
+      pairs_up(@plans[at], slot, base, estimate.pairs.map(pair => pair.rerun))
+    }
+}
+
+spec fn pairs_up(effect: Effect, slot: Size, base: [List<Value>], runs: [List<Value>]) -> Bool {
+  effect.pairs.size == base.size and runs.size == base.size and every at, pair in effect.pairs {
+    is_at(base[at], slot, pair.0) and is_at(runs[at], slot, pair.1)
+  }
+}
+
 spec fn fitting_days(question: Question, seed: u64, day_count: Size) -> List<Day> {
   range_list(0, day_count)
     .filter(number => day_fits(question, seed, number))
@@ -129,6 +153,16 @@ pub fn run(question: Question, sampling: Sampling) -> Study {
     every at, estimate in result.estimates { estimate.covers(question, question.plans[at], days) }
   }
 
+  // Two or more plans are compared on every outcome, day by day.
+  claim if succeeds {
+    compared = result.comparisons.map(comparison => comparison.variable)
+    if result.estimates.size > 1 { compared == question.outcomes } else { compared.size == 0 }
+  }
+
+  claim if succeeds {
+    result.comparisons.all(each => each.covers(question, result.estimates))
+  }
+
   // A day is only dropped for an observation that's false, and never for one that's undefined.
   claim if succeeds {
     every number in 0..sampling.day_count { not is_day_in_doubt(question, sampling.seed, number) }
@@ -139,6 +173,7 @@ pub fn run(question: Question, sampling: Sampling) -> Study {
   }
 
   var estimates = question.plans.map(plan => Estimate(question, plan))
+  var comparisons = empty_comparisons(question)
   var fit_counts = List<Size>.filled(question.observations.size, 0)
   for number in 0..sampling.day_count {
     invariant estimates.size == question.plans.size and every at, estimate in estimates {
@@ -162,22 +197,29 @@ pub fn run(question: Question, sampling: Sampling) -> Study {
     }
 
     if not is_kept(question, day, actual) { continue }
+    reruns = question.plans.map(plan => checked_rerun(question, plan, day, actual) catch e {
+      fail in_scenario(plan, e)
+    })
+
     for at, plan in question.plans {
-      rerun = checked_rerun(question, plan, day, actual) catch e { fail in_scenario(plan, e) }
       edit estimate = estimates[at]
       if estimate.day_count < sampling.example_count {
-        estimate.examples.append(examples_of(question, day, actual, rerun))
+        estimate.examples.append(examples_of(question, day, actual, reruns[at]))
       }
 
-      estimate.add(question, plan, proof_only(day), actual, rerun)
+      estimate.add(question, plan, proof_only(day), actual, reruns[at])
     }
+
+    for edit comparison in comparisons { comparison.add(question, actual, reruns) }
   }
 
-  for at, estimate in estimates {
-    estimate.check_for_overflow(question) catch e { fail in_scenario(question.plans[at], e) }
+  if estimates[0].day_count == 0 {
+    return Study { sampling, fit_counts, estimates: [], comparisons: [] }
   }
 
-  Study { sampling, fit_counts, estimates: if estimates[0].day_count > 0 { estimates } else { [] } }
+  found = Study { sampling, fit_counts, estimates, comparisons }
+  found.check_for_overflow(question)
+  found
 }
 
 fn checked_rerun(question: Question, plan: Plan, day: Day, actual: [Value]) -> List<Value> {
@@ -274,8 +316,29 @@ fn Estimate.add(
   @day_count += 1
 }
 
-fn Estimate.check_for_overflow(self, question: Question) {
-  row = @rows.first_where(each => each.effect.has_overflowed()) else return
-  name = question.variables[row.variable].name
-  fail Mistake { place: name.place, message: "`{name.text}` is too large to summarize" }
+fn empty_comparisons(question: Question) -> List<Comparison> {
+  if question.plans.size < 2 { return [] }
+
+  question.outcomes.map(variable => {
+    Comparison { variable, actual: Effect(), plans: question.plans.map(_ => Effect()) }
+  })
+}
+
+fn Comparison.add(edit self, question: Question, actual: [Value], reruns: [List<Value>]) {
+  slot = question.variables[@variable].slot
+  base = defined(reruns[0][slot])
+  @actual.add(base, defined(actual[slot]))
+  for at, rerun in reruns { @plans[at].add(base, defined(rerun[slot])) }
+}
+
+// A comparison's `actual` has the numbers of the first plan's row, so it needs no check of its own.
+fn Study.check_for_overflow(self, question: Question) {
+  for at, estimate in @estimates {
+    variable = estimate.rows.first_where(row => row.effect.has_overflowed())?.variable
+      else @comparisons.first_where(each => each.plans[at].has_overflowed())?.variable
+      else continue
+    name = question.variables[variable].name
+    mistake = Mistake { place: name.place, message: "`{name.text}` is too large to summarize" }
+    fail in_scenario(question.plans[at], mistake)
+  }
 }

@@ -109,3 +109,17 @@ test "a replaced equation may be undefined in its rerun, but not on the day as i
   expect last_effect("m = 1\n" + scenario).mean_rerun == 5.0
   expect refusal("m = 0\n" + scenario) == "`share` is undefined on day 1, where m = 0"
 }
+
+test "noise that two scenarios share cancels in the gap between them" {
+  model = "random u ~ poisson(50)\nx = u\ny = 3 * x\nscenario one: x = 1\nscenario two: x = 3"
+  [comparison] = studied(model).comparisons else panic("there's one outcome")
+  expect comparison.plans.map(gap => gap.mean_difference) == [0.0, 6.0]
+  expect comparison.plans.all(gap => gap.standard_error() == 0.0)
+  expect comparison.actual.standard_error() is some(error) and error > 0.1
+}
+
+test "a gap between scenarios can be too large, though each is fine alone" {
+  (up, down) = ("scenario up: m = 1e308\n", "scenario down: m = -1e308\n")
+  expect refusal("m = 0\n{each(up, down)}") == "accepted"
+  expect refusal("m = 0\n{up}{down}") == "in scenario `down`, `m` is too large to summarize"
+}
