@@ -1,7 +1,7 @@
 // Makes up models that use the whole language, and writes them out. Their numbers are small and
 // often zero, so that ties, blocked changes and undefined values are common.
 import random { Rng }
-import ./slow { Case, Chance, Equation, Tree, comparisons }
+import ./slow { Case, Chance, Equation, Scenario, Tree, comparisons }
 
 const chances: List<Chance> = [
   Chance { name: "heads", written: "bernoulli(0.5)", distribution: :bernoulli(0.5) },
@@ -15,12 +15,17 @@ const chances: List<Chance> = [
 
 type Maker { rng: Rng, case: Case }
 
-pub fn make(seed: u64) -> Case {
-  force = Equation { name: "v0", formula: :number(0.0) }
-  case = Case { chances, equations: [], observations: [], force, reported: [] }
+// It has a `force`, or else up to four scenarios.
+pub fn make(seed: u64, has_scenarios: Bool) -> Case {
+  case = Case { chances, equations: [], observations: [], scenarios: [], reported: [] }
   var maker = Maker { rng: random.new(seed), case }
   maker.add_equations()
-  maker.add_question()
+  maker.add_observations()
+  if has_scenarios { maker.add_scenarios() } else { maker.add_force() }
+  if not maker.one_in(4) {
+    maker.case.reported = maker.case.equations.map(each => each.name) + ["noise"]
+  }
+
   maker.case
 }
 
@@ -32,7 +37,7 @@ fn Maker.add_equations(edit self) {
   }
 }
 
-fn Maker.add_question(edit self) {
+fn Maker.add_observations(edit self) {
   for _ in 0..@rng.below(4) {
     // Many made-up conditions are never true, so most observations get a second way to hold.
     condition = @condition(1)
@@ -41,16 +46,33 @@ fn Maker.add_question(edit self) {
       if is_eased { :call("or", [condition, :name("heads")]) } else { condition }
     )
   }
+}
 
+fn Maker.add_force(edit self) {
+  force = @force()
+  @case.scenarios.push(Scenario { name: none, forces: [force] })
+}
+
+// The scenarios share their names with variables.
+fn Maker.add_scenarios(edit self) {
+  for index in 0..1 + @rng.below(4) {
+    var forces = List<Equation>()
+    for _ in 0..1 + @rng.below(4) {
+      var force = @force()
+      if @one_in(4) { force.formula = :name(force.name) }
+      if not forces.any(other => other.name == force.name) { forces.push(force) }
+    }
+
+    @case.scenarios.push(Scenario { name: "v{index}", forces })
+  }
+}
+
+fn Maker.force(edit self) -> Equation {
   // Now and then a condition is forced to a number, which has to be refused.
   name = if @one_in(2) { "v{@rng.below(@case.equations.size)}" } else { "v0" }
   depth = @rng.below(2)
   keeps_kind = @case.is_condition(:name(name)) and not @one_in(8)
-  formula = if keeps_kind { @condition(depth) } else { @number(depth) }
-  @case.force = Equation { name, formula }
-  if not @one_in(4) {
-    @case.reported = @case.equations.map(each => each.name) + ["noise"]
-  }
+  Equation { name, formula: if keeps_kind { @condition(depth) } else { @number(depth) } }
 }
 
 fn Maker.one_in(edit self, count: Int) -> Bool { @rng.below(count) == 0 }
@@ -123,7 +145,12 @@ fn Maker.comparison(edit self, left: Tree, right: Tree) -> Tree {
 // The equations are written last to first, so that they have to be sorted.
 pub fn text_of(case: Case) -> Text {
   var lines = case.observations.map(observation => "observe {written(observation)}")
-  lines.push("force {case.force.name} = {written(case.force.formula)}")
+  for scenario in case.scenarios {
+    opening = if scenario.name is some(name) { "scenario {name}:" } else { "force" }
+    forces = scenario.forces.map(force => "{force.name} = {written(force.formula)}")
+    lines.push("{opening} {forces.join(", ")}")
+  }
+
   if not case.reported.is_empty() { lines.push("report {case.reported.join(", ")}") }
   for equation in reverse case.equations {
     lines.push("{equation.name} = {written(equation.formula)}")

@@ -586,8 +586,8 @@ test "without a report, scenarios are compared on the final effects of all of th
 }
 
 // Checks the exit code and the printed counts, with every observation given as an option.
-fn compare_report(seed: u64) {
-  case = cases.make(seed)
+fn compare_report(seed: u64, has_scenarios: Bool) {
+  case = cases.make(seed, has_scenarios)
   lines = cases.text_of(case).lines()
   observed = lines.filter_map(line => line.strip_prefix("observe "))
   options = observed.map(text => " --observe '{text}'").join("")
@@ -595,40 +595,47 @@ fn compare_report(seed: u64) {
   printed = run_command("- -n 12 --paths 999 --seed {seed}{options}", input: model)
 
   expected = case.study(seed, 12)
-  is_refused =
-    case.is_condition(:name(case.force.name)) and not case.is_condition(case.force.formula)
-  if is_refused or expected.undefined is not none {
+  if case.is_mismatched() or expected.undefined is not none {
     expect printed.exit_code == 2 and printed.stdout == ""
     return
   }
 
   rows = printed.stdout.lines().map(line => line.words().list().join(" "))
   for at, text in observed { expect rows[2 + at] == "{text} {expected.fit_counts[at]}" }
-  if expected.pairs.is_empty() {
-    expect printed.exit_code == 1 and not printed.stdout.contains("Reran")
+  if expected.pairs[0].is_empty() {
+    expect printed.exit_code == 1 and not printed.stdout.lower_ascii().contains("reran")
     return
   }
 
-  expect printed.exit_code == 0 and printed.stdout.contains("Reran {expected.pairs.size} day")
-  var paths = Map<Text, Int>()
-  for name in case.outcomes().filter(each => each != case.force.name) {
-    for pair in expected.pairs {
-      for path in case.paths_to(name, pair) { paths.increment(path.replace(" ", " -> ")) }
-    }
-  }
+  expect printed.exit_code == 0
+  sections = rows.split_where(row => row.starts_with("Means, paired"))
+  expect sections.size == 1 + case.scenarios.size
+  for at, scenario in case.scenarios {
+    opening = if scenario.name is some(name) { "Scenario {name}: reran" } else { "Reran" }
+    expect sections[at].any(row => row.starts_with("{opening} {expected.pairs[at].size} day"))
 
-  expect rows.filter(row => row.contains(" -> ")).sorted()
-    == paths.map((path, count) => "{count} {path}").sorted()
+    var paths = Map<Text, Int>()
+    for name in case.outcomes().filter(each => not scenario.forced().has(each)) {
+      for pair in expected.pairs[at] {
+        for path in case.paths_to(name, pair) { paths.increment(path.replace(" ", " -> ")) }
+      }
+    }
+
+    expect sections[at + 1].filter(row => row.contains(" -> ")).sorted()
+      == paths.map((path, count) => "{count} {path}").sorted()
+  }
 }
 
-test "the reports of 300 made-up models agree with the slow interpreter" with scenarios {
+test "the reports of 600 made-up models agree with the slow interpreter" with scenarios {
+  has_scenarios = each(false, true)
   with_tool(() => {
-    for n in 0..300 { compare_report(u64.max_value() - u64(n)) }
+    for n in 0..300 { compare_report(u64.max_value() - u64(n), has_scenarios) }
   })
 }
 
 test "a damaged model gets an answer or a message" (position: u16, new_byte: u8?) {
-  var input = copy shop.bytes
+  model = each(shop, bonuses)
+  var input = copy model.bytes
   index = Int(position) % input.size
   if new_byte is some(byte) { input[index] = byte } else { input.truncate(index) }
   sources = [Source { name: "m", text: input.utf8_lossy() }]

@@ -1,11 +1,11 @@
 // Compares whole studies of made-up models with the slow interpreter.
 import ./cases
 import ./effect { Effect }
-import ./question { Question }
-import ./routes
+import ./question { Plan, Question }
+import ./routes { Route }
 import ./slow { Case, Pair, Run }
 import ./statements
-import ./study { Estimate, Sampling }
+import ./study { Comparison, Estimate, Sampling }
 
 const day_count = 12
 
@@ -13,20 +13,19 @@ type Ending = refused | undefined | too_large | no_estimate | estimate
 
 fn number_in(run: Run, name: Str) -> F64 { run[name] else panic("a pair has no undefined value") }
 
-fn compare(seed: u64) -> Ending {
-  case = cases.make(seed)
+fn compare(seed: u64, has_scenarios: Bool) -> Ending {
+  case = cases.make(seed, has_scenarios)
   text = cases.text_of(case)
   Log.line("seed {seed}: {text.replace("\n", "; ")}")  // A failure shows its model.
 
-  is_mismatched =
-    case.is_condition(:name(case.force.name)) and not case.is_condition(case.force.formula)
   question = Question(statements.parse(text, 0)) catch mistake {
-    expect is_mismatched and mistake.message.ends_with("to true or false")
+    expect case.is_mismatched() and mistake.message.ends_with("to true or false")
     return :refused
   }
 
-  expect not is_mismatched
-  expect names_of(question, question.downstream(question.plans[0])) == case.downstream().sorted()
+  expect not case.is_mismatched()
+  expect question.plans.map(plan => names_of(question, question.downstream(plan)))
+    == case.scenarios.map(scenario => case.downstream(scenario.forced()).sorted())
   expect names_of(question, question.outcomes) == case.outcomes().sorted()
 
   expected = case.study(seed, day_count)
@@ -35,34 +34,70 @@ fn compare(seed: u64) -> Ending {
     day_count,
     example_count: day_count,
   }) catch mistake {
-    if expected.undefined is some(when) {
-      expect mistake.message.cut_text(", where ").0.ends_with("is undefined {when}")
+    if expected.undefined is some(stop) {
+      expect mistake.message.cut_text(", where ").0.ends_with("is undefined {stop.when}")
+      expect mistake.message.strip_prefix("in scenario `")?.cut('`').0 == stop.scenario
       return :undefined
     }
 
     expect mistake.message.ends_with("is too large to summarize")
-    expect case.downstream().any(name => largest(name, expected.pairs) > 1e307)
+    expect any at, scenario in case.scenarios {
+      case.downstream(scenario.forced()).any(name => largest(name, expected.pairs[at]) > 1e307)
+    }
+
     return :too_large
   }
 
   expect expected.undefined is none
   expect found.fit_counts == expected.fit_counts
-  expect found.estimates.is_empty() == expected.pairs.is_empty()
-  estimate = found.estimates.first() else return :no_estimate
-
-  expect estimate.day_count == expected.pairs.size
-  expect names_of(question, estimate.rows.map(row => row.variable))
-    == Set.of(case.downstream() + case.outcomes()).keys().sorted()
-  compare_examples(question, estimate, expected.pairs)
-  check_links_were_read(case, question, estimate, expected.pairs)
-  for row in estimate.rows {
-    compare_effect(row.effect, question.name_of(row.variable), expected.pairs)
-    if row.variable != question.plans[0].forced[0].variable {
-      compare_paths(case, question, estimate, row.variable, expected.pairs)
-    }
+  if expected.pairs[0].is_empty() {
+    expect found.estimates.is_empty() and found.comparisons.is_empty()
+    return :no_estimate
   }
 
+  expect found.estimates.size == case.scenarios.size
+  for at, estimate in found.estimates {
+    compare_estimate(case, question, question.plans[at], estimate, expected.pairs[at])
+  }
+
+  compared = if case.scenarios.size > 1 { question.outcomes } else { [] }
+  expect found.comparisons.map(comparison => comparison.variable) == compared
+  for comparison in found.comparisons { compare_gaps(question, comparison, expected.pairs) }
   :estimate
+}
+
+fn compare_estimate(case: Case, question: Question, plan: Plan, estimate: Estimate, pairs: [Pair]) {
+  forced = pairs[0].forced
+  expect estimate.day_count == pairs.size
+  expect names_of(question, estimate.rows.map(row => row.variable))
+    == Set.of(case.downstream(forced) + case.outcomes()).keys().sorted()
+  compare_examples(question, estimate, pairs)
+  check_links_were_read(case, question, estimate, pairs)
+  for row in estimate.rows {
+    name = question.name_of(row.variable)
+    compare_effect(row.effect, name, pairs)
+    if not forced.has(name) {
+      starts = plan.forced.map(each => each.variable)
+      found = routes.find_each(estimate.spread.links, starts, row.variable, 999)
+      expect found.map(each => each is not none)
+        == forced.map(start => case.downstream([start]).has(name))
+      paths = found.flat_map(each => each?.listed else [])
+      compare_paths(case, question, paths, row.variable, pairs)
+    }
+  }
+}
+
+// The first scenario's rerun takes the place of the day as it happened.
+fn compare_gaps(question: Question, comparison: Comparison, pairs: [List<Pair>]) {
+  name = question.name_of(comparison.variable)
+  swapped = pairs[0].map(pair => Pair { ..pair, actual: pair.rerun, rerun: pair.actual })
+  compare_effect(comparison.actual, name, swapped)
+  expect comparison.plans.size == pairs.size
+  for at, effect in comparison.plans {
+    rebased =
+      List.filled_by(pairs[at].size, n => Pair { ..pairs[at][n], actual: pairs[0][n].rerun })
+    compare_effect(effect, name, rebased)
+  }
 }
 
 fn names_of(question: Question, variables: [Size]) -> List<Text> {
@@ -103,18 +138,12 @@ fn compare_effect(effect: Effect, name: Str, pairs: [Pair]) {
   expect (effect.mean_difference - (mean_rerun - mean_actual)).abs() <= tolerance
 }
 
-fn compare_paths(case: Case, question: Question, estimate: Estimate, outcome: Size, pairs: [Pair]) {
+fn compare_paths(case: Case, question: Question, paths: [Route], outcome: Size, pairs: [Pair]) {
   var expected = Map<Text, Int>()
   for pair in pairs {
     for path in case.paths_to(question.name_of(outcome), pair) { expected.increment(path) }
   }
 
-  paths = routes.find_each(
-    estimate.spread.links,
-    [question.plans[0].forced[0].variable],
-    outcome,
-    999,
-  )[0]?.listed else []
   counts = Map.of(paths, path => {
     (path.variables.map(variable => question.name_of(variable)).join(" "), Int(path.day_count))
   })
@@ -133,6 +162,7 @@ fn check_links_were_read(case: Case, question: Question, estimate: Estimate, pai
   for link in estimate.spread.links {
     formula = case.formula_of(question.name_of(link.effect))
     for day in link.days.list() {
+      expect not pairs[day].forced.has(question.name_of(link.effect))
       expect formula.looks_up(question.name_of(link.cause), pairs[day].rerun)
     }
   }
@@ -142,12 +172,13 @@ fn days_changing(names: [Text], pairs: [Pair]) -> Int {
   pairs.count(pair => names.all(name => pair.actual[name] != pair.rerun[name]))
 }
 
-test "a study agrees with the slow interpreter" (seed: u64) { _ = compare(seed) }
+test "a study agrees with the slow interpreter" (seed: u64) { _ = compare(seed, each(false, true)) }
 
 // A quick run gives the test above only a few seeds, and these are always tried.
-test "studies of 5,000 models agree, and end in every common way" {
+test "studies of 5,000 models with a force and 5,000 with scenarios agree, and end in every common way" {
   set_time_limit(120s)
-  endings = List.filled_by(5000, seed => compare(u64(seed)))
+  has_scenarios = each(false, true)
+  endings = List.filled_by(5000, seed => compare(u64(seed), has_scenarios))
   expect endings.count(ending => ending is :estimate) > 2000
   expect [Ending.refused, :undefined, :no_estimate].all(ending => endings.has(ending))
 }

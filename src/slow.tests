@@ -10,11 +10,16 @@ pub type Tree = number(F64) | truth(Bool) | name(Text) | call(operator: Text, op
 pub data Chance { name: Text, written: Text, distribution: Distribution }
 pub data Equation { name: Text, formula: Tree }
 
+// The one without a name is a `force`.
+pub data Scenario { name: Text?, forces: List<Equation> }
+
+pub fn Scenario.forced(self) -> List<Text> { @forces.map(force => force.name) }
+
 pub data Case {
   chances: List<Chance>,
   equations: List<Equation>,  // Each comes after those that it mentions.
   observations: List<Tree>,
-  force: Equation,
+  scenarios: List<Scenario>,
   reported: List<Text>,
 }
 
@@ -100,66 +105,82 @@ pub fn Case.is_condition(self, tree: Tree) -> Bool {
   }
 }
 
-pub fn Case.downstream(self) -> List<Text> {
-  var names: List<Text> = [@force.name]
+// Whether some condition is forced to a number.
+pub fn Case.is_mismatched(self) -> Bool {
+  forces = @scenarios.flat_map(scenario => scenario.forces)
+  forces.any(force => @is_condition(:name(force.name)) and not @is_condition(force.formula))
+}
+
+// These names and all that's downstream of them, by the equations as they're written.
+pub fn Case.downstream(self, starts: [Text]) -> List<Text> {
+  var names = Set.of(starts)
   for equation in @equations {
-    if names.any(name => equation.formula.mentions(name)) { names.push(equation.name) }
+    if names.any(name => equation.formula.mentions(name)) { names.add(equation.name) }
   }
 
-  names
+  names.keys()
 }
 
 pub fn Case.outcomes(self) -> List<Text> {
   if not @reported.is_empty() { return @reported }
 
-  @downstream().filter(name => not @equations.any(equation => equation.formula.mentions(name)))
+  @downstream(@scenarios.flat_map(scenario => scenario.forced()))
+    .filter(name => not @equations.any(equation => equation.formula.mentions(name)))
 }
 
-// With a forced value this is a rerun, which draws its random inputs all over again.
-fn Case.run(self, day: Day, forced: F64?) -> Run {
+// With forced values this is a rerun, which draws its random inputs all over again.
+fn Case.run(self, day: Day, forced: Run) -> Run {
   var run = Run()
   for chance in @chances {
     run[chance.name] = Input(chance.name, chance.distribution).value_on(day)
   }
 
   for equation in @equations {
-    is_forced = forced is not none and equation.name == @force.name
-    run[equation.name] = if is_forced { forced } else { equation.formula.value(run) }
+    name = equation.name
+    run[name] = if forced.has(name) { forced[name] } else { equation.formula.value(run) }
   }
 
   run
 }
 
-pub data Pair { day: Day, actual: Run, rerun: Run }
+pub data Pair { day: Day, actual: Run, rerun: Run, forced: List<Text> }
 
-pub data Findings {
-  fit_counts: List<Size>,
-  pairs: List<Pair> = [],
-  undefined: Text? = none,  // If the study stops, this says when, as in "on day 3".
-}
+// Where a study stops, such as "on day 3", and the scenario that's to blame.
+pub data Stop { when: Text, scenario: Text? = none }
+
+// `pairs` has a list for each scenario.
+pub data Findings { fit_counts: List<Size>, pairs: List<List<Pair>>, undefined: Stop? = none }
 
 pub fn Case.study(self, seed: u64, day_count: Size) -> Findings {
-  var findings = Findings { fit_counts: List.filled(@observations.size, 0) }
+  var findings = Findings {
+    fit_counts: List.filled(@observations.size, 0),
+    pairs: List.filled(@scenarios.size, List<Pair>()),
+  }
+
   for number in 0..day_count {
     day = Day { seed, number }
-    actual = @run(day, none)
+    actual = @run(day, Run())
     fits = @observations.map(observation => observation.value(actual))
     for index, fit in fits {
       if fit == 1.0 { findings.fit_counts[index] += 1 }
     }
 
     if fits.has(0.0) { continue }
-    forced = @force.formula.value(actual)
-    if fits.has(none) or actual.values().has(none) or forced is none {
-      return Findings { ..findings, undefined: "on day {number + 1}" }
+    if fits.has(none) or actual.values().has(none) {
+      return Findings { ..findings, undefined: Stop { when: "on day {number + 1}" } }
     }
 
-    rerun = @run(day, forced)
-    if rerun.values().has(none) {
-      return Findings { ..findings, undefined: "in the rerun of day {number + 1}" }
-    }
+    for at, scenario in @scenarios {
+      forced = Map.of(scenario.forces, force => (force.name, force.formula.value(actual)))
+      rerun = @run(day, forced)
+      if rerun.values().has(none) {
+        when = if forced.values().has(none) { "on" } else { "in the rerun of" }
+        stop = Stop { when: "{when} day {number + 1}", scenario: scenario.name }
+        return Findings { ..findings, undefined: stop }
+      }
 
-    findings.pairs.push(Pair { day, actual, rerun })
+      findings.pairs[at].push(Pair { day, actual, rerun, forced: scenario.forced() })
+    }
   }
 
   findings
@@ -168,7 +189,7 @@ pub fn Case.study(self, seed: u64, day_count: Size) -> Findings {
 // The paths that the change traveled to a variable in one pair, written as "a b c".
 pub fn Case.paths_to(self, name: Str, pair: Pair) -> List<Text> {
   if pair.actual[name] == pair.rerun[name] { return [] }
-  if name == @force.name { return [name] }
+  if pair.forced.has(name) { return [name] }
 
   formula = @formula_of(name)
   causes = Set.of(formula.causes(pair) + formula.repairing_causes(pair)).keys()
