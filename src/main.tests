@@ -2,6 +2,7 @@
 import tasks
 import server/scenarios { CommandResult, run_command, start_command }
 import ./cases
+import ./slow { Case }
 
 const shop = """
   random rain ~ bernoulli(0.5)
@@ -630,6 +631,41 @@ test "the reports of 600 made-up models agree with the slow interpreter" with sc
   has_scenarios = each(false, true)
   with_tool(() => {
     for n in 0..300 { compare_report(u64.max_value() - u64(n), has_scenarios) }
+  })
+}
+
+// Each scenario's part of the report, as lines without their padding.
+fn printed_scenarios(case: Case) -> List<List<Text>> {
+  output = run_command("- -n 12 --paths 2", input: cases.text_of(case)).stdout
+  parts = output.cut_text("\nScenarios compared").0.split_text("\nScenario ").list()
+  parts[1..].map(part => part.lines().map(line => line.words().list().join(" ")))
+}
+
+test "a scenario's numbers are the same alone, among others and in any order" with scenarios {
+  with_tool(() => {
+    var compared = 0
+    for seed in 0..200 {
+      case = cases.make(u64(seed), has_scenarios: true)
+      together = printed_scenarios(case)
+      if together.size < 2 { continue }
+
+      compared += 1
+      expect printed_scenarios(Case { ..case, scenarios: case.scenarios.reversed() })
+        == together.reversed()
+      for at, scenario in case.scenarios {
+        [alone] = printed_scenarios(Case { ..case, scenarios: [scenario] })
+          else panic("a scenario that runs among others runs alone")
+
+        // Without a report, the others can add outcomes.
+        if case.reported.is_empty() {
+          expect alone.all(line => together[at].has(line))
+        } else {
+          expect alone == together[at]
+        }
+      }
+    }
+
+    expect compared > 50
   })
 }
 
