@@ -22,7 +22,7 @@ pub type Question {
   pub readonly plans: List<Plan>,
   pub readonly outcomes: List<Size>,  // These are indexes into `variables`.
 }
-  claim @plans.size > 0
+  claim @plans.size > 0 and @outcomes.all(outcome => outcome < @variables.size)
   claim every plan in @plans { @circuit.extends(plan.intervention.circuit.value) }
 
 pub spec fn Question.layout(self) -> Layout {
@@ -68,6 +68,23 @@ proof fn readings_stay(older: Layout, newer: Layout, readings: [Reading], writte
   claim are_readings_of(newer, readings, written)
 }
 
+proof fn plans_stay(older: Layout, newer: Layout, plan: Plan, scenario: Scenario) {
+  require newer.extends(older), identical(newer.variables, older.variables)
+  require plan.follows(older, scenario)
+
+  claim plan.follows(newer, scenario)
+}
+
+proof fn forces_stay(older: Layout, newer: Layout, force: Force, forced: Forced, forcing: Forcing) {
+  require newer.extends(older), identical(newer.variables, older.variables)
+
+  about translates_force(older, force, forced, forcing), newer.extends(older)
+
+  claim if translates_force(older, force, forced, forcing) {
+    translates_force(newer, force, forced, forcing)
+  }
+}
+
 pub fn Question.new(statements: Statements) -> Question {
   claim if succeeds { result.asks(statements) }
 
@@ -91,7 +108,23 @@ pub fn Question.new(statements: Statements) -> Question {
 
   spec unforced = model.layout()
   var plans = List<Plan>()
-  for scenario in statements.scenarios { plans.push(add_plan(edit model, equations, scenario)) }
+  for at, scenario in statements.scenarios {
+    invariant model.layout().extends(unforced) and identical(model.variables, defined.variables)
+    invariant plans.size == at and every done, plan in plans {
+      identical(plan.intervention.circuit, equations)
+        and plan.follows(model.layout(), statements.scenarios[done])
+    }
+
+    spec before = model.layout()
+    plan = add_plan(edit model, equations, scenario)
+    prove every done, earlier in plans {
+      earlier.follows(model.layout(), statements.scenarios[done])
+    } by {
+      plans_stay(before, model.layout(), earlier, statements.scenarios[done])
+    }
+
+    plans.push(plan)
+  }
 
   proof readings_stay(unforced, model.layout(), observations, statements.observations)
   prove every definition in statements.definitions {
@@ -116,8 +149,21 @@ fn add_observation(edit model: Model, observed: Quoted) -> Reading {
 }
 
 fn add_plan(edit model: Model, equations: Frozen<Circuit>, scenario: Scenario) -> Plan {
+  proved require model.variables.all(variable => variable.slot < equations.steps.size)
+  claim identical(model.variables, old model.variables)
+  claim if succeeds { model.layout().extends((old model).layout()) }
+  claim if succeeds {
+    result.follows(model.layout(), scenario) and identical(result.intervention.circuit, equations)
+  }
+
   var forced = List<Forced>(), forcings = List<Forcing>()
-  for force in scenario.forces {
+  for at, force in scenario.forces {
+    invariant model.layout().extends((old model).layout())
+      and identical(model.variables, old model.variables)
+    invariant forced.size == at and forcings.size == at and every done in 0..at {
+      translates_force(model.layout(), scenario.forces[done], forced[done], forcings[done])
+    }
+
     added = add_forced(edit model, force)
     forcings.push(Forcing {
       target: model.variables[added.variable].slot,
@@ -133,6 +179,16 @@ fn add_plan(edit model: Model, equations: Frozen<Circuit>, scenario: Scenario) -
 }
 
 fn add_forced(edit model: Model, force: Force) -> Forced {
+  claim identical(model.variables, old model.variables)
+  claim if succeeds { model.layout().extends((old model).layout()) }
+  claim if succeeds {
+    model.variables.get(result.variable) is some(found)
+      and translates_force(model.layout(), force, result, Forcing {
+        target: found.slot,
+        source: result.value.slot,
+      })
+  }
+
   variable = model.find(force.name)
   value = model.add_formula(force.value.formula)
   if model.variables[variable].kind is :condition and value.kind is :number {
@@ -177,7 +233,14 @@ pub fn Question.downstream(self, plan: Plan) -> List<Size> {
   affected(@variables, slot => plan.intervention.is_affected[slot])
 }
 
+pub spec fn Question.is_target(self, plan: Plan, variable: Size) -> Bool {
+  @variables.get(variable) is some(found)
+    and circuit.is_target(plan.intervention.forcings, found.slot)
+}
+
 pub fn Question.forces(self, plan: Plan, variable: Size) -> Bool {
+  claim result == @is_target(plan, variable)
+
   plan.intervention.is_forced[@variables[variable].slot]
 }
 

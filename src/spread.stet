@@ -16,7 +16,7 @@ pub type Spread {
 
 pub fn Spread.new(question: Question, plan: Plan) -> Spread {
   claim result.links.all(link => every day: Int { not link.days.has(day) })
-  claim result.links.all(link => not question.forces(plan, link.effect) or link.slots.is_empty())
+  claim result.links.all(link => not question.is_target(plan, link.effect) or link.slots.is_empty())
 
   downstream = question.downstream(plan)
   var links = List<Link>()

@@ -1,4 +1,6 @@
 // Samples days, keeps those that fit the observations, and reruns each of them once for each plan.
+part proofs/study
+
 import ./chance { Day }
 import ./effect { Effect }
 import ./operators { Value, false_value, true_value }
@@ -104,18 +106,35 @@ spec fn is_at(values: [Value], slot: Size, number: F64) -> Bool {
   slot < values.size and values[slot] is some(value) and identical(value, number)
 }
 
-// Whether an estimate's pairs are these days, once each and rerun by this plan, and all of its rows
-// and links take in just those pairs. No outcome is left without a row.
-spec fn Estimate.covers(self, question: Question, plan: Plan, days: [Day]) -> Bool {
-  @pairs.size == days.size
-    and every at, pair in @pairs { pair.day == days[at] and pair.answers(question, plan) }
+// Whether no change travels into a forced variable, since its links have no reads to credit.
+spec fn Estimate.spares_forced(self, question: Question, plan: Plan) -> Bool {
+  @spread.links.all(link => not question.is_target(plan, link.effect) or link.slots.is_empty())
+}
+
+// Whether an estimate's pairs were rerun by this plan, and all of its rows and links take in just
+// those pairs. No outcome is left without a row.
+spec fn Estimate.answers(self, question: Question, plan: Plan) -> Bool {
+  opaque
+
+  @pairs.all(pair => pair.answers(question, plan))
     and @rows.all(row => row.summarizes(question, @pairs))
     and @has_rows_for(question.outcomes)
     and @has_true_links(plan)
+    and @spares_forced(question, plan)
+}
+
+spec fn Estimate.days(self) -> List<Day> { @pairs.map(pair => pair.day) }
+
+spec fn answer_plans(estimates: [Estimate], question: Question) -> Bool {
+  every at, estimate in estimates {
+    question.plans.get(at) is some(plan) and estimate.answers(question, plan)
+  }
 }
 
 // Whether each effect pairs its own run of every day with the first plan's rerun of that day.
 spec fn Comparison.covers(self, question: Question, estimates: [Estimate]) -> Bool {
+  opaque
+
   slot = question.variables.get(@variable)?.slot else return false
   first = estimates.first() else return false
   base = first.pairs.map(pair => pair.rerun)
@@ -150,8 +169,11 @@ pub fn run(question: Question, sampling: Sampling) -> Study {
   // The days that count are exactly those that fit, and so they're the same for every plan.
   claim if succeeds {
     days = fitting_days(question, sampling.seed, sampling.day_count)
-    every at, estimate in result.estimates { estimate.covers(question, question.plans[at], days) }
+    result.estimates.all(estimate => estimate.days() == days)
   }
+
+  // Each estimate comes from its own plan's reruns, and from nothing else.
+  claim if succeeds { answer_plans(result.estimates, question) }
 
   // Two or more plans are compared on every outcome, day by day.
   claim if succeeds {
@@ -174,12 +196,13 @@ pub fn run(question: Question, sampling: Sampling) -> Study {
 
   var estimates = question.plans.map(plan => Estimate(question, plan))
   var comparisons = empty_comparisons(question)
+  spec compared = comparisons.map(comparison => comparison.variable)
   var fit_counts = List<Size>.filled(question.observations.size, 0)
   for number in 0..sampling.day_count {
-    invariant estimates.size == question.plans.size and every at, estimate in estimates {
-      estimate.covers(question, question.plans[at], fitting_days(question, sampling.seed, number))
-    }
-
+    invariant estimates.size == question.plans.size and answer_plans(estimates, question)
+    invariant estimates.all(each => each.days() == fitting_days(question, sampling.seed, number))
+    invariant comparisons.map(comparison => comparison.variable) == compared
+    invariant comparisons.all(comparison => comparison.covers(question, estimates))
     invariant every done in 0..number { not is_day_in_doubt(question, sampling.seed, done) }
     invariant are_fit_counts(fit_counts, question, sampling.seed, number)
 
@@ -196,21 +219,12 @@ pub fn run(question: Question, sampling: Sampling) -> Study {
       if actual[observation.slot] == true_value { fit_counts[index] += 1 }
     }
 
-    if not is_kept(question, day, actual) { continue }
-    reruns = question.plans.map(plan => checked_rerun(question, plan, day, actual) catch e {
-      fail in_scenario(plan, e)
-    })
-
-    for at, plan in question.plans {
-      edit estimate = estimates[at]
-      if estimate.day_count < sampling.example_count {
-        estimate.examples.append(examples_of(question, day, actual, reruns[at]))
-      }
-
-      estimate.add(question, plan, proof_only(day), actual, reruns[at])
+    prove fitting_days(question, sampling.seed, number + 1)
+      == fitting_days(question, sampling.seed, number)
+        + if day_fits(question, sampling.seed, number) { [day] } else { [] }
+    if is_kept(question, day, actual) {
+      add_day(edit estimates, edit comparisons, question, sampling.example_count, day, actual)
     }
-
-    for edit comparison in comparisons { comparison.add(question, actual, reruns) }
   }
 
   if estimates[0].day_count == 0 {
@@ -220,6 +234,68 @@ pub fn run(question: Question, sampling: Sampling) -> Study {
   found = Study { sampling, fit_counts, estimates, comparisons }
   found.check_for_overflow(question)
   found
+}
+
+// Reruns a kept day once for each plan.
+fn add_day(
+  edit estimates: [Estimate],
+  edit comparisons: [Comparison],
+  question: Question,
+  example_count: Size,
+  day: Day,
+  actual: [Value],
+) {
+  proved require question.circuit.is_run(day, actual)
+  proved require estimates.size == question.plans.size, answer_plans(estimates, question)
+  proved require comparisons.all(each => each.covers(question, estimates))
+  claim if succeeds {
+    answer_plans(estimates, question)
+      and every at, estimate in estimates { estimate.days() == (old estimates)[at].days() + [day] }
+  }
+
+  claim if succeeds {
+    comparisons.all(each => each.covers(question, estimates))
+      and comparisons.map(each => each.variable) == (old comparisons).map(each => each.variable)
+  }
+
+  var reruns = List<List<Value>>()
+  for at, plan in question.plans {
+    invariant answer_plans(estimates, question) and reruns.size == at
+    invariant every other in at..estimates.size {
+      identical(estimates[other], (old estimates)[other])
+    }
+
+    invariant every done, rerun in reruns {
+      estimates[done].gains((old estimates)[done], Pair { day, actual, rerun })
+    }
+
+    rerun = checked_rerun(question, plan, day, actual) catch e { fail in_scenario(plan, e) }
+    estimates[at].add(question, plan, example_count, day, actual, rerun)
+    reruns.push(rerun)
+  }
+
+  for at in 0..comparisons.size {
+    invariant every other in at..comparisons.size {
+      identical(comparisons[other], (old comparisons)[other])
+    }
+
+    invariant every done in 0..at {
+      comparisons[done].covers(question, estimates)
+        and comparisons[done].variable == (old comparisons)[done].variable
+    }
+
+    comparisons[at].add(question, actual, reruns)
+    proof comparison_keeps_up(
+      (old comparisons)[at],
+      comparisons[at],
+      question,
+      old estimates,
+      estimates,
+      day,
+      actual,
+      reruns,
+    )
+  }
 }
 
 fn checked_rerun(question: Question, plan: Plan, day: Day, actual: [Value]) -> List<Value> {
@@ -282,7 +358,7 @@ fn examples_of(question: Question, day: Day, actual: [Value], rerun: [Value]) ->
 }
 
 fn Estimate.new(question: Question, plan: Plan) -> Estimate {
-  claim result.covers(question, plan, [])
+  claim result.pairs.size == 0 and result.answers(question, plan)
 
   var variables = Set.of(question.downstream(plan))
   variables.extend(question.outcomes)
@@ -294,18 +370,19 @@ fn Estimate.add(
   edit self,
   question: Question,
   plan: Plan,
-  day: ProofOnly<Day>,
+  example_count: Size,
+  day: Day,
   actual: [Value],
   rerun: [Value],
 ) {
-  proved require @rows.all(row => row.summarizes(question, @pairs))
-  proved require @has_true_links(plan)
-  claim @has_true_links(plan)
-  claim @day_count == old @day_count + 1
-  claim identical(@pairs, old @pairs + [Pair { day, actual, rerun }])
+  proved require @answers(question, plan), Pair { day, actual, rerun }.answers(question, plan)
+  claim @gains(old self, Pair { day, actual, rerun })
   claim @rows.all(row => row.summarizes(question, @pairs))
   claim @rows.map(row => row.variable) == (old @rows).map(row => row.variable)
+  claim @has_true_links(plan)
+  claim @answers(question, plan)
 
+  if @day_count < example_count { @examples.append(examples_of(question, day, actual, rerun)) }
   @pairs = proof_only(@pairs + [Pair { day, actual, rerun }])
   for edit row in @rows {
     slot = question.variables[row.variable].slot
@@ -325,6 +402,9 @@ fn empty_comparisons(question: Question) -> List<Comparison> {
 }
 
 fn Comparison.add(edit self, question: Question, actual: [Value], reruns: [List<Value>]) {
+  proved require @plans.size == reruns.size
+  claim @gains(old self, question, actual, reruns)
+
   slot = question.variables[@variable].slot
   base = defined(reruns[0][slot])
   @actual.add(base, defined(actual[slot]))
