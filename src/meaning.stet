@@ -88,6 +88,25 @@ pub proof fn random_inputs_are_shared(
   }
 }
 
+// Rule 1 again: so do the reruns of one day in any two scenarios.
+pub proof fn scenarios_share_random_inputs(
+  statements: Statements,
+  question: Question,
+  first_at: Size,
+  first: Pair,
+  second_at: Size,
+  second: Pair,
+) {
+  require is_pair_of(statements, question, first_at, first)
+  require is_pair_of(statements, question, second_at, second), first.day == second.day
+
+  claim every definition in statements.definitions {
+    if definition.body is :random(_, _, _) {
+      agree_on(rerun_of(question, first), rerun_of(question, second), definition.name.text)
+    }
+  }
+}
+
 // Whether these names include the forced ones, and each whose equation mentions one of them. The
 // names that are downstream are the fewest that do.
 spec fn covers_downstream(names: [Text], definitions: [Definition], scenario: Scenario) -> Bool {
@@ -188,4 +207,58 @@ pub proof fn fitting_means_observed(
   } by {
     formula_has_its_value(question, day, values, observed.formula, question.observations[at].slot)
   }
+}
+
+// A day and its rerun in one scenario, with the question that they came from.
+spec data Replay { statements: Statements, question: Question, at: Size, pair: Pair }
+
+spec fn Replay.actual(self) -> World { actual_of(@question, @pair) }
+spec fn Replay.rerun(self) -> World { rerun_of(@question, @pair) }
+
+spec fn agree_on(first: World, second: World, name: Text) -> Bool {
+  identical(first.value_named(name), second.value_named(name))
+}
+
+// Rule 8: the equations, a scenario's own forces and the day's random inputs settle every value in
+// both runs. So it can't matter which other scenarios there are, or where this one is among them.
+pub proof fn other_scenarios_play_no_part(one: Replay, other: Replay, name: Text) {
+  require is_pair_of(one.statements, one.question, one.at, one.pair)
+  require is_pair_of(other.statements, other.question, other.at, other.pair)
+  require identical(one.statements.definitions, other.statements.definitions)
+  require identical(one.statements.scenarios[one.at], other.statements.scenarios[other.at])
+  require every definition in one.statements.definitions {
+    definition.body is :equation(_) or agree_on(one.actual(), other.actual(), definition.name.text)
+  }
+
+  claim agree_on(one.actual(), other.actual(), name) and agree_on(one.rerun(), other.rerun(), name)
+
+  definitions = one.statements.definitions
+  scenario = one.statements.scenarios[one.at]
+  prove every definition in definitions {
+    is_settled(one.actual(), other.actual(), definition)
+  } by {
+    equations_hold(one.statements, one.question, one.at, one.pair, definition)
+    equations_hold(other.statements, other.question, other.at, other.pair, definition)
+  }
+
+  prove every each: Text { agree_on(one.actual(), other.actual(), each) } by {
+    worlds_agree(one.question.circuit, one.actual(), other.actual(), definitions, each)
+  }
+
+  prove every position, force in scenario.forces {
+    agree_on(one.rerun(), other.rerun(), force.name.text)
+  } by {
+    the_forces_hold(one.statements, one.question, one.at, one.pair, position)
+    the_forces_hold(other.statements, other.question, other.at, other.pair, position)
+    nodes_agree(one.actual(), other.actual(), force.value.formula, force.value.formula.size - 1)
+  }
+
+  random_inputs_are_shared(one.statements, one.question, one.at, one.pair)
+  random_inputs_are_shared(other.statements, other.question, other.at, other.pair)
+  prove every definition in definitions { is_settled(one.rerun(), other.rerun(), definition) } by {
+    equations_hold(one.statements, one.question, one.at, one.pair, definition)
+    equations_hold(other.statements, other.question, other.at, other.pair, definition)
+  }
+
+  worlds_agree(one.question.circuit, one.rerun(), other.rerun(), definitions, name)
 }

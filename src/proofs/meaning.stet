@@ -106,3 +106,55 @@ proof fn node_is_unaffected(
     }
   }
 }
+
+// Whether two runs agree on a variable, or else both follow its equation.
+spec fn is_settled(first: World, second: World, definition: Definition) -> Bool {
+  agree_on(first, second, definition.name.text)
+    or (definition.body is :equation(_) and first.obeys(definition) and second.obeys(definition))
+}
+
+// The circuit shows that no equation depends on itself.
+proof fn worlds_agree(
+  circuit: Circuit,
+  first: World,
+  second: World,
+  definitions: [Definition],
+  name: Text,
+) {
+  require identical(first.layout.steps, circuit.steps)
+  require first.layout.has_just(definitions), second.layout.has_just(definitions)
+  require every definition in definitions { is_settled(first, second, definition) }
+  decreases first.layout.slot_of(name) else 0
+
+  claim agree_on(first, second, name)
+
+  if definitions.first_where(each => each.name.text == name) is some(definition)
+      and definition.body is :equation(formula) {
+    prove every node in formula {
+      if node.term is :name(read) { agree_on(first, second, read) }
+    } by {
+      if node.term is :name(read) { worlds_agree(circuit, first, second, definitions, read) }
+    }
+
+    nodes_agree(first, second, formula, formula.size - 1)
+  }
+}
+
+proof fn nodes_agree(first: World, second: World, formula: Formula, at: Int) {
+  require every node in formula {
+    if node.term is :name(name) { agree_on(first, second, name) }
+  }
+
+  decreases at
+
+  claim identical(first.value_of_node(formula, at), second.value_of_node(formula, at))
+
+  if formula.get(at)?.term is some(:apply(_, operands)) {
+    (a, b, c) = (operand(operands, 0), operand(operands, 1), operand(operands, 2))
+    if a < at and b < at and c < at {
+      nodes_agree(first, second, formula, a)
+      nodes_agree(first, second, formula, b)
+      nodes_agree(first, second, formula, c)
+    }
+  }
+}
