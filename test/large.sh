@@ -46,6 +46,30 @@ awk 'BEGIN {
 timeout 20 "$PROGRAM" hub --force 'x = 1' -n 1 --paths 200000 > out
 test "$(grep -c ' -> total$' out)" = 200000
 
+# 100,000 scenarios, none of which may pay for the formulas of the others.
+awk 'BEGIN {
+  print "random u ~ normal(0, 1)\nx = 0\ny = 2 * x + u"
+  for (i = 1; i <= 100000; i++) print "scenario s" i ": x = x + " i
+}' > sweep
+timeout 20 "$PROGRAM" sweep -n 3 --pairs 0 > out
+test "$(grep -c '^  3  x -> y$' out)" = 100000
+grep -q '^  s100000  .* +199998 .* 0  *0  *3$' out
+
+# One scenario that forces 100,000 variables, which all lead to one outcome.
+awk 'BEGIN {
+  for (i = 1; i <= 100000; i++) print "x" i " = " i
+  printf "total = 0"; for (i = 1; i <= 100000; i++) printf " + x" i
+  printf "\nscenario all: x1 = 0"; for (i = 2; i <= 100000; i++) printf ", x" i " = 0"
+}' > many
+timeout 20 "$PROGRAM" many -n 1 > out
+test "$(grep -c '^  1  x[0-9]* -> total$' out)" = 100000
+
+# Two scenarios that are compared on 100,000 outcomes.
+seq 100000 | sed 's/.*/y& = x * &/' > outcomes
+echo 'x = 0' >> outcomes
+timeout 20 "$PROGRAM" outcomes --scenario 'a: x = 1' --scenario 'b: x = 2' -n 1 > out
+test "$(grep -c '^Scenarios compared on y' out)" = 100000
+
 # The deepest formula that's allowed, and one that's far deeper.
 nested() {
   awk -v n="$1" 'BEGIN {
