@@ -1,6 +1,6 @@
 # Rerunning the Day Differently
 
-`rerun` answers "what would have happened?" for a causal model. It samples possible days, keeps those that fit what you observed, and reruns each one with the same chance events and one variable forced to a new value.
+`rerun` answers "what would have happened?" for a causal model. It samples possible days, keeps those that fit what you observed, and reruns each one with the same chance events and a variable forced to a new value. It can also compare named scenarios, each of which forces several.
 
 ## Running it
 Build it with `stet release -o out/rerun`. [examples/bonus.model](examples/bonus.model) asks whether a driver bonus shortened waits, and finds that they'd have been 0.8 minutes longer without it:
@@ -41,7 +41,7 @@ Not downstream of bonus, so the same in both runs:
 
 A change can travel several paths on one day, so their counts overlap. The standard error measures only the noise of sampling, and not whether the model is right.
 
-Options ask other questions of the same model. `--observe` adds an observation, while `--force` and `--report` replace the model's own. Only `--observe` can be given more than once. `--help` lists the rest.
+Options ask other questions of the same model. `--observe` adds an observation, `--report` replaces the model's outcomes, and `--force` or `--scenario` replaces its force or scenarios. Only `--observe` and `--scenario` can be given more than once. `--help` lists the rest.
 
 ```
 out/rerun examples/bonus.model --force 'price = 1.2 * price' --report requests,wait
@@ -49,6 +49,30 @@ out/rerun examples/bonus.model --observe 'drivers < 250' --samples 200000 --seed
 ```
 
 It exits with 0 for an estimate, 1 if no sample fits, 2 for a mistake in the model or the command, and 3 if its output couldn't be written. A pipe that closes early, as with `| head`, ends it with 141.
+
+## Comparing scenarios
+How much of the bonus's effect went through prices? Take the bonus away twice, and the second time hold each day's price where it was. Each scenario gets a report like the one above, and a table for each outcome then compares them with the first, day by day:
+
+```
+$ out/rerun examples/bonus.model --scenario 'none: bonus = 0' --scenario 'held: bonus = 0, price = price'
+...
+Scenarios compared on wait (each - none):
+  scenario   mean  difference  std error   lower    same  higher
+  actual    4.949     -0.8144    0.00094  11,236       0       0
+  none      5.764           0          0       0  11,236       0
+  held      6.037     +0.2732     0.0018       0   1,700   9,536
+```
+
+With the price held, losing the bonus adds 1.09 minutes (6.037 - 4.949). Left free, the price rises and puts some riders off, which takes back 0.27 of that. So the whole effect of 0.81 is +1.09 apart from prices, and -0.27 through them.
+
+A model can have any number of scenarios in place of its `force`:
+
+```
+scenario none: bonus = 0
+scenario held: bonus = 0, price = price
+```
+
+A scenario's equations are replaced together, and each forced value is worked out on the day as it happened, so `a = b, b = a` swaps two variables. Scenarios are named like variables and may share a variable's name, but none can be called `actual`.
 
 ## The language
 ```
@@ -72,30 +96,32 @@ Statements can come in any order. Each starts on a new line, and may run over se
 
 - `true`, `false`, comparisons and `bernoulli` inputs are conditions. In arithmetic, a condition counts as 1 or 0.
 - A forced value may be a formula, which is worked out on the day as it happened. So `force price = 1.2 * price` raises each day's own price by a fifth.
-- Without `report`, the outcomes are the downstream variables that no equation reads.
+- Without `report`, the outcomes are the variables that no equation reads, and that are forced or downstream of one that is, in any scenario.
 
 [NOTES.md](NOTES.md) has the finer points.
 
 ## What's proved, and what's tested
 ### Proved
-These hold for every parsed model, in terms of its own names and formulas, whenever a study ends without an error. [src/meaning.stet](src/meaning.stet) states the first three, and `study.run` the next two.
-- Both runs of a day have the same value for each random input, whichever branches they take.
-- Forcing a variable changes nothing that isn't downstream of it.
-- Every equation holds on the day as it happened. In the rerun, the forced variable has the value that its new formula had on that day, and every other equation still holds.
-- The survivors are exactly the sampled days on which every observation is true, and there's an estimate just when there are some. A day is only dropped for an observation that's false, and never for one that's undefined. Each observation's own count is exact too.
+These hold for every parsed model, in terms of its own names and formulas, whenever a study ends without an error. A `force` counts as a scenario. [src/meaning.stet](src/meaning.stet) states the first four, and `study.run` the next three.
+- A day and its reruns in all scenarios have the same value for each random input, whichever branches they take.
+- A scenario changes nothing but what it forces and what's downstream of that.
+- Every equation holds on the day as it happened. In a rerun, each forced variable has the value that its new formula had on that day, and every other equation still holds.
+- Given a day's random inputs, the values in a scenario's rerun don't depend on which other scenarios there are, or on their order. That its printed report has the same numbers and paths is only tested.
+- The survivors are exactly the sampled days on which every observation is true. Every scenario uses just those days, and there are estimates just when there are some. A day is only dropped for an observation that's false, and never for one that's undefined. Each observation's own count is exact too.
 - Each row's means, the spread of its differences and its lower, same and higher counts take in every survivor's pair of runs once, and nothing else. Turning that spread into a standard error is only tested, and so is that the running formulas match the textbook ones.
+- Two or more scenarios are compared on every outcome. Each row of a comparison takes in every survivor once, paired with the first scenario's rerun of that same day.
 
 These are proved of one part, and stop where they say:
 - **Fresh days.** An input's luck comes from a hash of its whole name, and it never draws from the same 64 random bits on two days of a study. Its values can still coincide. That they're independent and have the right distribution is only tested.
-- **Paths.** All the links of a listed path were credited on one day. A link is credited on just those days when the change passed from one of its mentions, by the rule in NOTES.md, as far as a variable that changed. So it never passes through an operand that stayed the same, or a branch that the rerun didn't take. That includes days on which the rerun needs a part of a formula that was undefined: the proof fixes its stand-in, and which operands made it defined. It's only tested that every link is there, has the right mentions and ends at that variable, that no path is missed, that those listed are the commonest, and that their counts are right.
+- **Paths.** All the links of a listed path were credited on one day. A link is credited on just those days when the change passed from one of its mentions, by the rule in NOTES.md, as far as a variable that changed. So it never passes through an operand that stayed the same, or a branch that the rerun didn't take. That includes days on which the rerun needs a part of a formula that was undefined: the proof fixes its stand-in, and which operands made it defined. A link into a forced variable is never credited. It's only tested that every link is there, has the right mentions and ends at that variable, that no path is missed, whether "the model has a path", that those listed are the commonest, and that their counts are right.
 - **Undefined values.** An `if` ignores the branch that it doesn't take, one side can settle an `and` or `or`, and nothing else hides an undefined operand. What the operators compute otherwise is only tested, and the proofs above take it as given.
 
 No proof says that a study finishes, that it doesn't panic, or that a good model isn't refused.
 
 ### Checked
-The compiler checks that working out an answer reads no clock, file or other outside state, so the same model, question and seed give the same answer. As a model is translated, it's checked at run time that no name gets two variables and that each step reads only earlier ones.
+The compiler checks that working out an answer reads no clock, file or other outside state, so the same model, question and seed give the same answer. As a model is translated, it's checked at run time that no name gets two variables, that no scenario forces a random input or forces a variable twice, and that each step reads only earlier ones.
 
 ### Only tested
-Besides what's named above: parsing and the options, which models are refused, that each random input gets the distribution that was written, which variables are outcomes, the first pairs, when a study stops with an error, the exit codes and the printed report.
+Besides what's named above: parsing and the options, which models are refused, that each random input gets the distribution that was written, which variables are outcomes, that all that's downstream has a row, the first pairs, when a study stops with an error, the exit codes and the printed report.
 
-The tests compare whole studies of over 5,000 made-up models with a separate slow interpreter, down to each path's count. Those models use every operator and distribution, forced formulas, up to three observations and undefined values. The interpreter shares the random draws and the quantiles of counts with the code, and those are tested against published values and formulas. The exit codes, observation counts and paths of 300 printed reports are compared too. Scripts run the built command on models of up to 400,000 equations, and on 5 million days.
+The tests compare whole studies of over 10,000 made-up models with a separate slow interpreter, down to each path's count. Half have a `force`, and half have up to four scenarios. They use every operator and distribution, forced formulas, up to three observations and undefined values. The interpreter shares the random draws and the quantiles of counts with the code, and those are tested against published values and formulas. The exit codes, observation counts and paths of 600 printed reports are compared too, and made-up scenarios are run alone, together and in reverse. Scripts run the built command on models of up to 400,000 equations or 100,000 scenarios, and on 5 million days.
