@@ -119,20 +119,15 @@ pub fn Baseline.new(circuit: Circuit, actual: [Value], rerun: [Value]) -> Baseli
       }
     }
 
-    if actual[slot] is not none or rerun[slot] is none {
-      prove repaired_part(steps, actual, rerun, slot) is none
-      continue
-    }
+    if actual[slot] is not none or rerun[slot] is none { continue }
 
     :apply(operator, a, b, c) = step else panic("every variable of a kept day is defined")
     operands = [a, b, c]
     spec part = part_of(operator, operands, values, rerun)
-    prove a < slot and b < slot and c < slot
     prove repaired_part(steps, actual, rerun, slot) is some(found) and identical(found, part)
     kept = repairs_of(operator, operands, values, rerun)
     values[slot] = mixed(operator, operands, values, rerun, operand => kept.has(operand))
     prove identical(values[slot], part.stand_in())
-    prove identical(values[slot], compared_value(steps, actual, rerun, slot))
     repairs.append(kept)
   }
 

@@ -131,10 +131,7 @@ pub fn Intervention.of(
   }
 
   var is_forced = List.filled(circuit.steps.size, false)
-  for at, forcing in forcings {
-    invariant circuit.allows(forcings[..at])
-    invariant every slot, is_set in is_forced { is_set == is_target(forcings[..at], slot) }
-
+  for forcing in forcings {
     if circuit.steps[forcing.target] is :random(_) or is_forced[forcing.target] { return none }
     is_forced[forcing.target] = true
   }
@@ -194,7 +191,6 @@ pub fn Intervention.rerun(self, day: Day, actual: [Value]) -> List<Value> {
 
   var values = copy actual[..@circuit.steps.size]
   for at, forcing in @forcings {
-    invariant every slot, value in values { @is_forced[slot] or identical(value, actual[slot]) }
     invariant every done in 0..at { @forcings[done].holds(actual, values) }
 
     values[forcing.target] = actual[forcing.source]

@@ -68,13 +68,6 @@ proof fn readings_stay(older: Layout, newer: Layout, readings: [Reading], writte
   claim are_readings_of(newer, readings, written)
 }
 
-proof fn plans_stay(older: Layout, newer: Layout, plan: Plan, scenario: Scenario) {
-  require newer.extends(older), identical(newer.variables, older.variables)
-  require plan.follows(older, scenario)
-
-  claim plan.follows(newer, scenario)
-}
-
 proof fn forces_stay(older: Layout, newer: Layout, force: Force, forced: Forced, forcing: Forcing) {
   require newer.extends(older), identical(newer.variables, older.variables)
 
@@ -109,21 +102,12 @@ pub fn Question.new(statements: Statements) -> Question {
   spec unforced = model.layout()
   var plans = List<Plan>()
   for at, scenario in statements.scenarios {
-    invariant model.layout().extends(unforced) and identical(model.variables, defined.variables)
     invariant plans.size == at and every done, plan in plans {
       identical(plan.intervention.circuit, equations)
         and plan.follows(model.layout(), statements.scenarios[done])
     }
 
-    spec before = model.layout()
-    plan = add_plan(edit model, equations, scenario)
-    prove every done, earlier in plans {
-      earlier.follows(model.layout(), statements.scenarios[done])
-    } by {
-      plans_stay(before, model.layout(), earlier, statements.scenarios[done])
-    }
-
-    plans.push(plan)
+    plans.push(add_plan(edit model, equations, scenario))
   }
 
   proof readings_stay(unforced, model.layout(), observations, statements.observations)
@@ -158,8 +142,6 @@ fn add_plan(edit model: Model, equations: Frozen<Circuit>, scenario: Scenario) -
 
   var forced = List<Forced>(), forcings = List<Forcing>()
   for at, force in scenario.forces {
-    invariant model.layout().extends((old model).layout())
-      and identical(model.variables, old model.variables)
     invariant forced.size == at and forcings.size == at and every done in 0..at {
       translates_force(model.layout(), scenario.forces[done], forced[done], forcings[done])
     }

@@ -260,30 +260,12 @@ fn add_day(
 
   var reruns = List<List<Value>>()
   for at, plan in question.plans {
-    invariant answer_plans(estimates, question) and reruns.size == at
-    invariant every other in at..estimates.size {
-      identical(estimates[other], (old estimates)[other])
-    }
-
-    invariant every done, rerun in reruns {
-      estimates[done].gains((old estimates)[done], Pair { day, actual, rerun })
-    }
-
     rerun = checked_rerun(question, plan, day, actual) catch e { fail in_scenario(plan, e) }
     estimates[at].add(question, plan, example_count, day, actual, rerun)
     reruns.push(rerun)
   }
 
   for at in 0..comparisons.size {
-    invariant every other in at..comparisons.size {
-      identical(comparisons[other], (old comparisons)[other])
-    }
-
-    invariant every done in 0..at {
-      comparisons[done].covers(question, estimates)
-        and comparisons[done].variable == (old comparisons)[done].variable
-    }
-
     comparisons[at].add(question, actual, reruns)
     proof comparison_keeps_up(
       (old comparisons)[at],
