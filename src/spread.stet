@@ -207,7 +207,7 @@ fn credited_slots(
 
   spec runs = Runs { actual, rerun }
   carries = carriers(circuit, variables, actual, rerun)
-  if not any slot, does_carry in carries { does_carry and actual[slot] is none } {
+  if not any slot, value in actual[..carries.size] { value is none and carries[slot] } {
     prove not runs.needs_stand_ins(circuit.steps, variables)
     return carries
   }
@@ -293,6 +293,14 @@ fn mark_causes(
           slot == if rerun[a] == true_value { b } else { c }
         }
     }
+  }
+
+  // Usually just one of two operands changed, and that needs no list.
+  [left, right, _] = operands
+  has_left_changed = actual[left] != rerun[left]
+  if operator.arity == 2 and has_left_changed != (actual[right] != rerun[right]) {
+    carries[if has_left_changed { left } else { right }] = true
+    return
   }
 
   spec runs = Runs { actual, rerun }

@@ -262,7 +262,7 @@ fn add_day(
   for at, plan in question.plans {
     rerun = checked_rerun(question, plan, day, actual) catch e { fail in_scenario(plan, e) }
     estimates[at].add(question, plan, example_count, day, actual, rerun)
-    reruns.push(rerun)
+    if not comparisons.is_empty() { reruns.push(rerun) }
   }
 
   for at in 0..comparisons.size {
