@@ -1,7 +1,8 @@
 # Notes
 
 ## Open questions about the spec
-None.
+- What should `--percent` show for a variable that's 0 on some surviving day? The formula divides by that 0. Leaving the day out would break rule 4, and stopping would break rule 9, so both of that row's cells are `n/a`. One such day is enough.
+- Should a day that goes from 0 to 0 count as a change of 0%? The formula gives 0 / 0, so for now it makes the row `n/a` too.
 
 ## Rules that must always hold
 A `force` counts here as a scenario that forces one variable.
@@ -14,6 +15,7 @@ A `force` counts here as a scenario that forces one variable.
 6. The same model, question and seed always give the same answer.
 7. Each day is a fresh draw, however many are sampled.
 8. A scenario's own numbers never depend on which other scenarios are run, or on their order.
+9. `--percent` only adds its two columns. Every other number and word of the report is the same with it as without, and so is the exit code.
 
 ## Other rules
 - A random input can't be forced, since all runs of a day share it. To ask "what if it hadn't rained?", write `rain = rain_luck < 0.3` and force `rain`.
@@ -28,7 +30,8 @@ A `force` counts here as a scenario that forces one variable.
 - A condition can only be forced to a condition, so write `false` and not `0`.
 - Numbers are 64-bit floats and are compared exactly, so a difference that comes only from rounding counts as a change.
 - `round` takes a half away from zero, so `round(-2.5)` is -3.
-- If working out a mean or its error overflows a float, as it can for values above 1e300, the command stops with exit code 2. That includes the gap between two scenarios.
+- If working out a mean or its error overflows a float, as it can for values above 1e300, the command stops with exit code 2. That includes the gap between two scenarios. A percentage or its error that overflows is only shown as `n/a`.
+- A day's percentage is worked out by dividing first and then multiplying by 100, so a value that doubles is exactly +100, and one that drops to 0 is exactly -100.
 - A change never passes through a branch that the rerun didn't take. It passes through any other operand if taking it back would alter that operator's result in the rerun. If none of those matters alone, as when both sides of an `or` became true, it passes through all of them that changed, except a third that isn't enough by itself when each of the other two is.
 - A rerun can use a part of a formula that was undefined on the actual day, such as a guarded `requests / drivers` with no drivers. The change passes through whatever made it defined, here `drivers`. For everything else, the part is compared with a stand-in, here the old `requests` over the new `drivers`.
 - What made a part defined is each operand whose old value would leave it undefined, or all of its operands if those aren't enough. That's a path even if the part is then multiplied by 0.
