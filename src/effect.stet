@@ -11,6 +11,12 @@ pub type Effect {
   // The square root of the differences' summed squared deviations. The sum itself could overflow.
   spread: F64 = 0.0,
 
+  // The same two of the pairs' percent changes, which are only worked out on request. A pair whose
+  // actual value is 0 has no percent change, and from then on neither of these is finite.
+  pub readonly has_percent: Bool,
+  mean_percent: F64 = 0.0,
+  percent_spread: F64 = 0.0,
+
   // Every pair that was added, as (actual, rerun). Only claims have this.
   pub readonly pairs: ProofOnly<List<(F64, F64)>> = proof_only([]),
 }
@@ -48,15 +54,14 @@ spec fn running_spread(pairs: [(F64, F64)]) -> F64 {
 // A list in a claim can be of any size, and only an Int converts to a float.
 spec fn count_of(pairs: [(F64, F64)]) -> F64 { F64(min(pairs.size, Int.max_value())) }
 
-pub fn Effect.new() -> Effect {
+pub fn Effect.new(has_percent: Bool = false) -> Effect {
   claim result.pairs.size == 0
 
-  Effect {}
+  Effect { has_percent }
 }
 
 pub fn Effect.pair_count(self) -> Int { @lower + @same + @higher }
 
-// This is Welford's method, which doesn't lose small differences beside a large mean.
 pub fn Effect.add(edit self, actual: F64, rerun: F64) {
   claim identical(@pairs, old @pairs + [(actual, rerun)])
 
@@ -64,21 +69,56 @@ pub fn Effect.add(edit self, actual: F64, rerun: F64) {
   if rerun < actual { @lower += 1 } else if rerun > actual { @higher += 1 } else { @same += 1 }
 
   count = F64(@lower + @same + @higher)
-  surprise = rerun - actual - @mean_difference
   @mean_actual += (actual - @mean_actual) / count
   @mean_rerun += (rerun - @mean_rerun) / count
-  @mean_difference += surprise / count
-  @spread = @spread.hypot(surprise * ((count - 1.0) / count).sqrt())
+  fold_in(edit @mean_difference, edit @spread, rerun - actual, count)
+  if @has_percent {
+    // Dividing first keeps a doubling at exactly 100, and a huge difference from overflowing.
+    percent = 100.0 * ((rerun - actual) / actual.abs())
+    fold_in(edit @mean_percent, edit @percent_spread, percent, count)
+  }
 }
 
-// The standard error of the mean difference. One pair isn't enough to tell.
-pub fn Effect.standard_error(self) -> F64? {
+// This is Welford's method, which doesn't lose small differences beside a large mean. The count
+// includes the new value.
+fn fold_in(edit mean: F64, edit spread: F64, value: F64, count: F64) {
+  surprise = value - mean
+  mean += surprise / count
+  spread = spread.hypot(surprise * ((count - 1.0) / count).sqrt())
+}
+
+// The standard error of the mean difference.
+pub fn Effect.standard_error(self) -> F64? { @error_from(@spread) }
+
+// The mean of the pairs' percent changes. There's none if a pair has none, since leaving that pair
+// out would bias the mean, or if it overflowed.
+pub fn Effect.percent_change(self) -> F64? {
+  require @has_percent
+
+  if_finite(@mean_percent)
+}
+
+// The standard error of that mean.
+pub fn Effect.percent_error(self) -> F64? {
+  require @has_percent
+
+  if @percent_change() is none { return none }
+  if_finite(try @error_from(@percent_spread))
+}
+
+// One pair isn't enough to tell.
+fn Effect.error_from(self, spread: F64) -> F64? {
   if @pair_count() < 2 { return none }
 
   count = F64(@pair_count())
-  @spread / (count * (count - 1.0)).sqrt()
+  spread / (count * (count - 1.0)).sqrt()
 }
 
+fn if_finite(number: F64) -> F64? {
+  if number.is_finite() { number } else { none }
+}
+
+// This leaves out the percentages, since asking for them must never stop a study.
 pub fn Effect.has_overflowed(self) -> Bool {
   not [@mean_actual, @mean_rerun, @mean_difference, @spread].all(number => number.is_finite())
 }

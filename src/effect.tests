@@ -29,3 +29,54 @@ test "huge differences are summarized, or else reported as an overflow" {
   effect.add(-1e308, 1e308)
   expect effect.has_overflowed()
 }
+
+fn with_percent(pairs: [(F64, F64)]) -> Effect {
+  var effect = Effect(has_percent: true)
+  for (actual, rerun) in pairs { effect.add(actual, rerun) }
+  effect
+}
+
+test "the percentages match the textbook formulas" (first: (i8, i8), others: List<(i8, i8)>) {
+  pairs = ([first] + others).map(((actual, rerun)) => (F64(actual), F64(rerun)))
+  effect = with_percent(pairs)
+  if pairs.any(pair => pair.0 == 0.0) {
+    expect effect.percent_change() is none and effect.percent_error() is none
+    return
+  }
+
+  percents = pairs.map(((actual, rerun)) => 100.0 * (rerun - actual) / actual.abs())
+  count = F64(pairs.size)
+  mean = percents.sum() / count
+  expect effect.percent_change() is some(change) and (change - mean).abs() < 1e-9
+  expect (effect.percent_error() is none) == others.is_empty()
+  if effect.percent_error() is some(error) {
+    variance = percents.sum(each => (each - mean) * (each - mean)) / (count - 1.0)
+    expect (error - (variance / count).sqrt()).abs() < 1e-9
+  }
+}
+
+test "a percent change has the sign of the difference, and is averaged day by day" {
+  expect with_percent([(-20.0, -15.0)]).percent_change() == 25.0
+  expect with_percent([(2.0, 3.0), (10.0, 11.0)]).percent_change() == 30.0
+}
+
+test "doubling or removing a value is exactly 100 percent, however large or small it is" {
+  (factor, expected) = each((2.0, 100.0), (0.0, -100.0))
+  values = List.filled_by(1000, n => F64(n + 1) / 7.0) + [1e-320, 8e307]
+  effect = with_percent(values.map(value => (value, factor * value)))
+  expect effect.percent_change() == expected and effect.percent_error() == 0.0
+}
+
+test "one pair that starts at 0 or overflows leaves no percentage, wherever it comes" {
+  var pairs: List<(F64, F64)> = [(2.0, 3.0), (10.0, 11.0)]
+  pairs.insert(each(0..3), each((0.0, 1.0), (0.0, 0.0), (-0.0, -1.0), (1e-300, 1e10)))
+  effect = with_percent(pairs)
+  expect effect.percent_change() is none and effect.percent_error() is none
+  expect not effect.has_overflowed()
+}
+
+test "a percentage is kept if only its error overflows" {
+  effect = with_percent(List.filled_by(100, n => (1.0, if n % 2 == 0 { 5e305 } else { -1e305 })))
+  expect effect.percent_change() is some(change) and (change / 2e307 - 1.0).abs() < 1e-12
+  expect effect.percent_error() is none and not effect.has_overflowed()
+}
