@@ -54,7 +54,7 @@ spec fn running_spread(pairs: [(F64, F64)]) -> F64 {
 // A list in a claim can be of any size, and only an Int converts to a float.
 spec fn count_of(pairs: [(F64, F64)]) -> F64 { F64(min(pairs.size, Int.max_value())) }
 
-pub fn Effect.new(has_percent: Bool = false) -> Effect {
+pub fn Effect.new(has_percent: Bool) -> Effect {
   claim result.pairs.size == 0
 
   Effect { has_percent }

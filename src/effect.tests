@@ -1,5 +1,5 @@
 test "the running statistics match the textbook formulas" (pairs: List<(i8, i8)>) {
-  var effect = Effect()
+  var effect = Effect(has_percent: false)
   for (actual, rerun) in pairs { effect.add(F64(actual), F64(rerun)) }
 
   differences = pairs.map(((actual, rerun)) => F64(rerun) - F64(actual))
@@ -21,7 +21,7 @@ test "the running statistics match the textbook formulas" (pairs: List<(i8, i8)>
 }
 
 test "huge differences are summarized, or else reported as an overflow" {
-  var effect = Effect()
+  var effect = Effect(has_percent: false)
   effect.add(0.0, 1e200)
   effect.add(0.0, -1e200)
   expect effect.standard_error() is some(error) and (error / 1e200 - 1.0).abs() < 1e-12

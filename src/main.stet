@@ -25,6 +25,7 @@ data Options {
   seed: u64 = 1,                   // another seed gives other days
   pairs: Size = 5,                 // how many pairs of runs to show one by one
   paths: Size = 20,                // the most paths to list for each outcome
+  percent: Bool,                   // also show each effect as a percentage, with its standard error
 }
 
 Options is cli.Cli {
@@ -77,6 +78,7 @@ fn answer(options: Options, model: Source) -> Answer uses nothing {
     seed: options.seed,
     day_count: options.samples,
     example_count: options.pairs,
+    has_percent: options.percent,
   }
 
   findings = study.run(question, sampling)

@@ -10,6 +10,7 @@ import ./study { Comparison, Estimate, Example, Study }
 const few_days = 30
 
 pub fn write(question: Question, study: Study, max_paths: Size) -> Text {
+  has_percent = study.sampling.has_percent
   var text = describe_sampling(question, study)
   if study.estimates.is_empty() {
     text += "\nNo sample fits the observations, so there's no estimate.\n"
@@ -17,10 +18,13 @@ pub fn write(question: Question, study: Study, max_paths: Size) -> Text {
   }
 
   for at, estimate in study.estimates {
-    text += "\n{describe_estimate(question, question.plans[at], estimate, max_paths)}"
+    text += "\n{describe_estimate(question, question.plans[at], estimate, max_paths, has_percent)}"
   }
 
-  for comparison in study.comparisons { text += "\n{describe_comparison(question, comparison)}" }
+  for comparison in study.comparisons {
+    text += "\n{describe_comparison(question, comparison, has_percent)}"
+  }
+
   text
 }
 
@@ -39,7 +43,13 @@ fn describe_sampling(question: Question, study: Study) -> Text {
   "{sampled}, and {survivors.with_commas()} survived the observations.\n{table_of(rows)}"
 }
 
-fn describe_estimate(question: Question, plan: Plan, estimate: Estimate, max_paths: Size) -> Text {
+fn describe_estimate(
+  question: Question,
+  plan: Plan,
+  estimate: Estimate,
+  max_paths: Size,
+  has_percent: Bool,
+) -> Text {
   equations = plan.forced.map(each => "{question.name_of(each.variable)} = {each.value.text}")
   opening = if plan.name is some(name) { "Scenario {name.text}: reran" } else { "Reran" }
   var text = "{opening} {days(estimate.day_count)} with {equations.join(", ")}.\n"
@@ -48,7 +58,7 @@ fn describe_estimate(question: Question, plan: Plan, estimate: Estimate, max_pat
   }
 
   text += "\nMeans, paired differences (rerun - actual), and days by how the rerun compares:\n"
-  text += effects_table(question, estimate)
+  text += effects_table(question, estimate, has_percent)
   if not estimate.examples.is_empty() {
     text += "\nThe first pairs:\n{examples_table(question, estimate.examples)}"
   }
@@ -73,10 +83,8 @@ fn describe_estimate(question: Question, plan: Plan, estimate: Estimate, max_pat
   text
 }
 
-fn effects_table(question: Question, estimate: Estimate) -> Text {
-  var rows: List<List<Text>> = [
-    ["variable", "actual", "rerun", "difference", "std error", "lower", "same", "higher"],
-  ]
+fn effects_table(question: Question, estimate: Estimate, has_percent: Bool) -> Text {
+  var rows: List<List<Text>> = [["variable", "actual", "rerun"] + change_headings(has_percent)]
   for row in estimate.rows {
     cells: List<Text> = [question.name_of(row.variable), rounded(row.effect.mean_actual)]
     rows.push(cells + rerun_cells(row.effect))
@@ -85,10 +93,10 @@ fn effects_table(question: Question, estimate: Estimate) -> Text {
   table_of(rows)
 }
 
-fn describe_comparison(question: Question, comparison: Comparison) -> Text {
+fn describe_comparison(question: Question, comparison: Comparison, has_percent: Bool) -> Text {
   names = question.plans.map(plan => plan.name?.text else panic("a `force` is the only plan"))
   var rows: List<List<Text>> = [
-    ["scenario", "mean", "difference", "std error", "lower", "same", "higher"],
+    ["scenario", "mean"] + change_headings(has_percent),
     ["actual"] + rerun_cells(comparison.actual),
   ]
   for at, effect in comparison.plans { rows.push([names[at]] + rerun_cells(effect)) }
@@ -97,17 +105,28 @@ fn describe_comparison(question: Question, comparison: Comparison) -> Text {
   "Scenarios compared on {outcome} (each - {names[0]}):\n{table_of(rows)}"
 }
 
+fn change_headings(has_percent: Bool) -> List<Text> {
+  var headings: List<Text> = ["difference", "std error"]
+  if has_percent { headings += ["% change", "% std error"] }
+  headings + ["lower", "same", "higher"]
+}
+
 // The second run's mean, and how it compares with the first.
 fn rerun_cells(effect: Effect) -> List<Text> {
-  [
+  var cells: List<Text> = [
     rounded(effect.mean_rerun),
     signed(effect.mean_difference),
-    effect.standard_error().map(error => rounded(error, digits: 2)) else "n/a",
-    effect.lower.with_commas(),
-    effect.same.with_commas(),
-    effect.higher.with_commas(),
+    error_cell(effect.standard_error()),
   ]
+  if effect.has_percent {
+    cells.push(effect.percent_change().map(change => signed(change)) else "n/a")
+    cells.push(error_cell(effect.percent_error()))
+  }
+
+  cells + [effect.lower.with_commas(), effect.same.with_commas(), effect.higher.with_commas()]
 }
+
+fn error_cell(error: F64?) -> Text { error.map(number => rounded(number, digits: 2)) else "n/a" }
 
 fn examples_table(question: Question, examples: [Example]) -> Text {
   var rows: List<List<Text>> = [["variable", "day", "actual", "rerun", "difference"]]

@@ -8,8 +8,9 @@ import ./question { Plan, Question, Reading }
 import ./source { Mistake }
 import ./spread { Runs, Spread }
 
-// The first `example_count` days that are kept have their outcomes saved, to be shown.
-pub data Sampling { seed: u64, day_count: Size, example_count: Size = 0 }
+// The first `example_count` days that are kept have their outcomes saved, to be shown. With
+// `has_percent`, every effect is also worked out as a percentage.
+pub data Sampling { seed: u64, day_count: Size, example_count: Size = 0, has_percent: Bool = false }
 
 pub data Row { variable: Size, effect: Effect }
 pub data Example { day: Day, variable: Size, actual: F64, rerun: F64 }
@@ -194,8 +195,8 @@ pub fn run(question: Question, sampling: Sampling) -> Study {
     are_fit_counts(result.fit_counts, question, sampling.seed, sampling.day_count)
   }
 
-  var estimates = question.plans.map(plan => Estimate(question, plan))
-  var comparisons = empty_comparisons(question)
+  var estimates = question.plans.map(plan => Estimate(question, plan, sampling.has_percent))
+  var comparisons = empty_comparisons(question, sampling.has_percent)
   spec compared = comparisons.map(comparison => comparison.variable)
   var fit_counts = List<Size>.filled(question.observations.size, 0)
   for number in 0..sampling.day_count {
@@ -339,12 +340,12 @@ fn examples_of(question: Question, day: Day, actual: [Value], rerun: [Value]) ->
   })
 }
 
-fn Estimate.new(question: Question, plan: Plan) -> Estimate {
+fn Estimate.new(question: Question, plan: Plan, has_percent: Bool) -> Estimate {
   claim result.pairs.size == 0 and result.answers(question, plan)
 
   var variables = Set.of(question.downstream(plan))
   variables.extend(question.outcomes)
-  rows = variables.keys().map(variable => Row { variable, effect: Effect() })
+  rows = variables.keys().map(variable => Row { variable, effect: Effect(has_percent) })
   Estimate { rows, spread: Spread(question, plan) }
 }
 
@@ -375,11 +376,15 @@ fn Estimate.add(
   @day_count += 1
 }
 
-fn empty_comparisons(question: Question) -> List<Comparison> {
+fn empty_comparisons(question: Question, has_percent: Bool) -> List<Comparison> {
   if question.plans.size < 2 { return [] }
 
   question.outcomes.map(variable => {
-    Comparison { variable, actual: Effect(), plans: question.plans.map(_ => Effect()) }
+    Comparison {
+      variable,
+      actual: Effect(has_percent),
+      plans: question.plans.map(_ => Effect(has_percent)),
+    }
   })
 }
 
