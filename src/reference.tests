@@ -13,7 +13,7 @@ type Ending = refused | undefined | too_large | no_estimate | estimate
 
 fn number_in(run: Run, name: Str) -> F64 { run[name] else panic("a pair has no undefined value") }
 
-fn compare(seed: u64, has_scenarios: Bool) -> Ending {
+fn compare(seed: u64, has_scenarios: Bool, has_percent: Bool) -> Ending {
   case = cases.make(seed, has_scenarios)
   text = cases.text_of(case)
   Log.line("seed {seed}: {text.replace("\n", "; ")}")  // A failure shows its model.
@@ -33,6 +33,7 @@ fn compare(seed: u64, has_scenarios: Bool) -> Ending {
     seed,
     day_count,
     example_count: day_count,
+    has_percent,
   }) catch mistake {
     if expected.undefined is some(stop) {
       expect mistake.message.cut_text(", where ").0.ends_with("is undefined {stop.when}")
@@ -54,6 +55,10 @@ fn compare(seed: u64, has_scenarios: Bool) -> Ending {
     expect found.estimates.is_empty() and found.comparisons.is_empty()
     return :no_estimate
   }
+
+  effects = found.estimates.flat_map(estimate => estimate.rows.map(row => row.effect))
+    + found.comparisons.flat_map(comparison => [comparison.actual] + comparison.plans)
+  expect effects.all(effect => effect.has_percent == has_percent)
 
   expect found.estimates.size == case.scenarios.size
   for at, estimate in found.estimates {
@@ -136,6 +141,19 @@ fn compare_effect(effect: Effect, name: Str, pairs: [Pair]) {
   expect (effect.mean_actual - mean_actual).abs() <= tolerance
   expect (effect.mean_rerun - mean_rerun).abs() <= tolerance
   expect (effect.mean_difference - (mean_rerun - mean_actual)).abs() <= tolerance
+  if effect.has_percent { compare_percentages(effect, values) }
+}
+
+fn compare_percentages(effect: Effect, values: [(F64, F64)]) {
+  (change, error) = slow.percentages(values)
+  tolerance = 1e-13 * values.sum(((actual, rerun)) => ((rerun - actual) / actual).abs())
+  for (found, expected) in [(effect.percent_change(), change), (effect.percent_error(), error)] {
+    if expected is some(exact) and exact.is_finite() {
+      expect found is some(number) and (number - exact).abs() <= tolerance
+    } else {
+      expect found is none
+    }
+  }
 }
 
 fn compare_paths(case: Case, question: Question, paths: [Route], outcome: Size, pairs: [Pair]) {
@@ -172,13 +190,16 @@ fn days_changing(names: [Text], pairs: [Pair]) -> Int {
   pairs.count(pair => names.all(name => pair.actual[name] != pair.rerun[name]))
 }
 
-test "a study agrees with the slow interpreter" (seed: u64) { _ = compare(seed, each(false, true)) }
+test "a study agrees with the slow interpreter" (seed: u64) {
+  _ = compare(seed, has_scenarios: each(false, true), has_percent: each(false, true))
+}
 
 // A quick run gives the test above only a few seeds, and these are always tried.
 test "studies of 5,000 models with a force and 5,000 with scenarios agree, and end in every common way" {
   set_time_limit(120s)
   has_scenarios = each(false, true)
-  endings = List.filled_by(5000, seed => compare(u64(seed), has_scenarios))
+  has_percent = each(false, true)
+  endings = List.filled_by(5000, seed => compare(u64(seed), has_scenarios, has_percent))
   expect endings.count(ending => ending is :estimate) > 2000
   expect [Ending.refused, :undefined, :no_estimate].all(ending => endings.has(ending))
 }

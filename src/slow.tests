@@ -186,6 +186,21 @@ pub fn Case.study(self, seed: u64, day_count: Size) -> Findings {
   findings
 }
 
+// The mean of the days' percent changes, and its standard error. A day at 0 leaves neither.
+pub fn percentages(values: [(F64, F64)]) -> (F64?, F64?) {
+  if values.any(((actual, _)) => actual == 0.0) { return (none, none) }
+
+  percents = values.map(((actual, rerun)) => 100.0 * (rerun - actual) / actual.abs())
+  count = F64(values.size)
+  mean = percents.sum() / count
+  if values.size == 1 { return (mean, none) }
+
+  // The deviations are scaled down, so that their squares can't overflow.
+  scale = 1.0 + percents.sum(percent => percent.abs())
+  variance = percents.sum(percent => ((percent - mean) / scale).powi(2)) / (count - 1.0)
+  (mean, scale * (variance / count).sqrt())
+}
+
 // The paths that the change traveled to a variable in one pair, written as "a b c".
 pub fn Case.paths_to(self, name: Str, pair: Pair) -> List<Text> {
   if pair.actual[name] == pair.rerun[name] { return [] }
