@@ -1,5 +1,6 @@
 // These tests run the real main on a simulated machine, and read the columns that --percent adds.
 import server/scenarios { CommandResult, run_command }
+import ./cases
 import ./main
 
 fn with_tool(scene: fn()) { scenarios.run(main.main, autostart: false, scene) }
@@ -260,5 +261,91 @@ test "a single survivor has a percentage, but no error for it" with scenarios {
     """
   with_tool(() => {
     expect run_command("- -n 1 --percent", input: model) == CommandResult { stdout: expected }
+  })
+}
+
+// Cuts the two columns out of every table that has a standard error, and leaves all else as it is.
+fn without_percentages(report: Str) -> Text {
+  report.split_text("\n\n")
+    .map(paragraph => {
+      [title, headings, ..] = paragraph.lines() else return "{paragraph}"
+      (before, some(after)) = headings.cut_text("std error") else return "{paragraph}"
+      expect after.words().list().join(" ").starts_with("% change % std error lower")
+
+      start = before.size + "std error".size
+      end = headings.size - (after.cut_text("% std error").1 else "").size
+      rows = paragraph.split('\n').list()[1..].map(row => {
+        if row.is_empty() { "" } else { row[..start] + row[end..] }
+      })
+
+      "{title}\n{rows.join("\n")}"
+    })
+    .join("\n\n")
+}
+
+// Checks that --percent only adds its columns, and returns what's printed with it.
+fn run_with_percent(options: Str, model: Str) -> CommandResult {
+  plain = run_command("- {options}", input: model)
+  printed = run_command("- {options} --percent", input: model)
+  expect CommandResult { ..printed, stdout: without_percentages(printed.stdout) } == plain
+  printed
+}
+
+fn rows_with_percent(model: Str) -> List<Text> {
+  run_with_percent("-n 10", model).stdout.lines().map(line => line.words().list().join(" "))
+}
+
+test "--percent only adds its columns to the reports of 600 made-up models" with scenarios {
+  has_scenarios = each(false, true)
+  with_tool(() => {
+    printed = List.filled_by(300, seed => {
+      run_with_percent("-n 12", cases.text_of(cases.make(u64(seed), has_scenarios)))
+    })
+
+    expect [0, 1, 2].all(code => printed.any(each => each.exit_code == code))
+    expect printed.count(each => each.stdout.contains(" n/a ")) > 50
+  })
+}
+
+test "a variable that's 0 on some days has no percentage, and the others keep theirs"
+    with scenarios {
+  model = "random busy ~ bernoulli(0.5)\nx = 1\nsurge = x * busy\nflag = x > 1\nforce x = 2"
+  with_tool(() => {
+    rows = rows_with_percent(model)
+    expect rows.has("x 1 2 +1 0 +100 0 0 0 10")
+    expect rows.has("surge 0.5 1 +0.5 0.17 n/a n/a 0 5 5")
+    expect rows.has("flag 0 1 +1 0 n/a n/a 0 0 10")
+
+    // A day that doesn't survive doesn't count.
+    expect rows_with_percent(model + "\nobserve busy").has("surge 1 2 +1 0 +100 0 0 0 5")
+  })
+}
+
+test "in a comparison, it's the first scenario's 0 that leaves no percentage" with scenarios {
+  with_tool(() => {
+    rows = rows_with_percent("x = 4\nscenario off: x = 0\nscenario on: x = 2")
+    expect rows.has("x 4 0 -4 0 -100 0 10 0 0")
+    expect rows.last_items(3)
+      == ["actual 4 +4 0 n/a n/a 0 0 10", "off 0 0 0 n/a n/a 0 10 0", "on 2 +2 0 n/a n/a 0 0 10"]
+    expect rows_with_percent("x = 0\nscenario on: x = 2\nscenario off: x = 0").last_items(3)
+      == ["actual 0 -2 0 -100 0 10 0 0", "on 2 0 0 0 0 0 10 0", "off 0 -2 0 -100 0 10 0 0"]
+  })
+}
+
+test "a percentage that overflows doesn't stop the report" with scenarios {
+  with_tool(() => {
+    expect rows_with_percent("x = 1e-300\nforce x = 1e10")
+      .has("x 1e-300 10000000000 +10000000000 0 n/a n/a 0 0 10")
+    expect rows_with_percent("x = 1\nscenario tiny: x = 1e-320\nscenario two: x = 2").last()
+      == "two 2 +2 0 n/a n/a 0 0 10"
+    expect run_with_percent("-n 10", "x = 1e308\nforce x = -x").exit_code == 2
+  })
+}
+
+test "--percent is in the help, and takes no value" with scenarios {
+  with_tool(() => {
+    expect run_command("--help").stdout.contains("  --percent  ")
+    expect run_command("--percent -", input: "x = 1\nforce x = 2").stdout.contains("% change")
+    expect run_command("- --percent=5", input: "x = 1\nforce x = 2").exit_code == 2
   })
 }
