@@ -26,29 +26,40 @@ pub type Effect {
   claim identical(@mean_actual, running_mean(@pairs, :actual))
   claim identical(@mean_rerun, running_mean(@pairs, :rerun))
   claim identical(@mean_difference, running_mean(@pairs, :difference))
-  claim identical(@spread, running_spread(@pairs))
+  claim identical(@spread, running_spread(@pairs, :difference))
+  claim if @has_percent {
+    identical(@mean_percent, running_mean(@pairs, :percent))
+      and identical(@percent_spread, running_spread(@pairs, :percent))
+  }
+  claim if @has_percent and @pairs.any(((actual, _)) => actual == 0.0) {
+    not @mean_percent.is_finite()
+  }
 
-type Column = actual | rerun | difference
+type Column = actual | rerun | difference | percent
 
-// These say that every pair is folded in once. How close they come to the exact values is tested.
-spec fn running_mean(pairs: [(F64, F64)], column: Column) -> F64 {
-  (actual, rerun) = pairs.last() else return 0.0
-  value = match column {
+spec fn value_in(pair: (F64, F64), column: Column) -> F64 {
+  (actual, rerun) = pair
+  match column {
     :actual => actual
     :rerun => rerun
     :difference => rerun - actual
+    :percent => 100.0 * ((rerun - actual) / actual.abs())
   }
-
-  earlier = running_mean(pairs[..pairs.size - 1], column)
-  earlier + (value - earlier) / count_of(pairs)
 }
 
-spec fn running_spread(pairs: [(F64, F64)]) -> F64 {
-  (actual, rerun) = pairs.last() else return 0.0
+// These say that every pair is folded in once. How close they come to the exact values is tested.
+spec fn running_mean(pairs: [(F64, F64)], column: Column) -> F64 {
+  pair = pairs.last() else return 0.0
+  earlier = running_mean(pairs[..pairs.size - 1], column)
+  earlier + (value_in(pair, column) - earlier) / count_of(pairs)
+}
+
+spec fn running_spread(pairs: [(F64, F64)], column: Column) -> F64 {
+  pair = pairs.last() else return 0.0
   earlier = pairs[..pairs.size - 1]
   count = count_of(pairs)
-  surprise = rerun - actual - running_mean(earlier, :difference)
-  running_spread(earlier).hypot(surprise * ((count - 1.0) / count).sqrt())
+  surprise = value_in(pair, column) - running_mean(earlier, column)
+  running_spread(earlier, column).hypot(surprise * ((count - 1.0) / count).sqrt())
 }
 
 // A list in a claim can be of any size, and only an Int converts to a float.
@@ -94,6 +105,11 @@ pub fn Effect.standard_error(self) -> F64? { @error_from(@spread) }
 // out would bias the mean, or if it overflowed.
 pub fn Effect.percent_change(self) -> F64? {
   require @has_percent
+  claim (result is not none) == running_mean(@pairs, :percent).is_finite()
+  claim if result is some(change) { identical(change, running_mean(@pairs, :percent)) }
+
+  // Nobody is given a percentage of nothing, or one that leaves out the days at 0.
+  claim if @pairs.any(((actual, _)) => actual == 0.0) { result is none }
 
   if_finite(@mean_percent)
 }
@@ -101,6 +117,7 @@ pub fn Effect.percent_change(self) -> F64? {
 // The standard error of that mean.
 pub fn Effect.percent_error(self) -> F64? {
   require @has_percent
+  claim if @pairs.any(((actual, _)) => actual == 0.0) { result is none }
 
   if @percent_change() is none { return none }
   if_finite(try @error_from(@percent_spread))
@@ -121,4 +138,16 @@ fn if_finite(number: F64) -> F64? {
 // This leaves out the percentages, since asking for them must never stop a study.
 pub fn Effect.has_overflowed(self) -> Bool {
   not [@mean_actual, @mean_rerun, @mean_difference, @spread].all(number => number.is_finite())
+}
+
+// Whether or not percentages are asked for, the same pairs give the same other numbers.
+pub proof fn percent_changes_nothing_else(one: Effect, other: Effect) {
+  require identical(one.pairs, other.pairs)
+
+  claim one.lower == other.lower and one.same == other.same and one.higher == other.higher
+  claim identical(one.mean_actual, other.mean_actual)
+  claim identical(one.mean_rerun, other.mean_rerun)
+  claim identical(one.mean_difference, other.mean_difference)
+  claim identical(one.standard_error(), other.standard_error())
+  claim one.has_overflowed() == other.has_overflowed()
 }
