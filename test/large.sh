@@ -54,6 +54,9 @@ awk 'BEGIN {
 timeout 20 "$PROGRAM" sweep -n 3 --pairs 0 > out
 test "$(grep -c '^  3  x -> y$' out)" = 100000
 grep -q '^  s100000  .* +199998 .* 0  *0  *3$' out
+timeout 20 "$PROGRAM" sweep -n 3 --pairs 0 --percent > out
+test "$(grep -c '^  x  .* n/a  *n/a  *0  *0  *3$' out)" = 100000
+grep -q '^  s100000  .* +199998  *[^ ]*  *+[0-9]*  *[0-9]*  *0  *0  *3$' out
 
 # One scenario that forces 100,000 variables, which all lead to one outcome.
 awk 'BEGIN {
@@ -83,3 +86,8 @@ nested 100000 | "$PROGRAM" - --force 'x = 2' 2>&1 | grep -q 'nested too deeply'
 printf 'random u ~ normal(0, 1)\nx = 1\ny = 2 * x + u\nforce x = 3\n' | "$PROGRAM" - -n 5000000 > out
 grep -q '^  5,000,000  x -> y$' out
 grep -q '^  y  .* +4 .* 0  *0  *5,000,000$' out
+
+# For u between 1 and 2, the mean of 100 / u is 100 * ln(2), and its deviation is 13.98.
+printf 'random u ~ uniform(1, 2)\nx = 0\ny = x + u\nforce x = 1\n' > shares
+"$PROGRAM" shares -n 5000000 --percent > out
+grep -q '^  y  .* +69\.3[0-9]*  *0\.0063  *0  *0  *5,000,000$' out
