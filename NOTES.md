@@ -22,7 +22,7 @@ A `force` counts here as a scenario that forces one variable.
 - A distribution can't depend on a variable, for the same reason. An equation can scale an input, or turn it into a count with `poisson_at` or `binomial_at`.
 - An observation is a condition, and a day fits if all of them are true. No tolerance is added, so a continuous quantity needs a range.
 - A random input's value depends only on the seed, the day's number, and its own name and distribution. Adding or moving other lines doesn't change it, but renaming it does. Two names with the same 64-bit hash have the same luck, which in practice takes a pair that was crafted for it.
-- A result that isn't a finite number, such as `1 / 0`, is undefined. That's harmless in a branch that isn't taken, on the side of an `and` or `or` that isn't needed, or on a day for which some observation is false. Anywhere else it stops the command with exit code 2, since skipping the day would bias the estimate.
+- A formula's result that isn't a finite number, such as `1 / 0`, is undefined. That's harmless in a branch that isn't taken, on the side of an `and` or `or` that isn't needed, or on a day for which some observation is false. Anywhere else it stops the command with exit code 2, since skipping the day would bias the estimate.
 - An equation that a scenario replaces may be undefined in that rerun, but not on the day as it happened.
 - If a scenario's forced value or rerun is undefined, the whole command stops, and the message names the scenario. It's about the earliest such day, and the first scenario that fails on it.
 - A model can't have both `force` and scenarios, two scenarios with one name, one named `actual`, or one that forces a variable twice. Like a second `force`, these are mistakes even if an option replaces those lines.

@@ -74,6 +74,24 @@ scenario held: bonus = 0, price = price
 
 A scenario's equations are replaced together, and each forced value is worked out on the day as it happened, so `a = b, b = a` swaps two variables. Scenarios are named like variables and may share a variable's name, but none can be called `actual`.
 
+## Effects as percentages
+With `--percent`, each table that has a `std error` gets two more columns, and the rest of the report stays the same. Without the bonus, waits would have been 16.5% longer, and prices 7.7% higher:
+
+```
+$ out/rerun examples/bonus.model --percent
+...
+  variable  actual  rerun  difference  std error  % change  % std error   lower   same  higher
+  bonus          4      0          -4          0      -100            0  11,236      0       0
+  drivers    250.8  218.8      -32.03     0.0045    -12.79       0.0057  11,236      0       0
+  price      12.07  13.01     +0.9379     0.0061     +7.73         0.05       0  1,649   9,587
+  requests   847.8  822.8      -24.94       0.16    -2.873        0.018   9,536  1,700       0
+  wait       4.949  5.764     +0.8144    0.00094    +16.52        0.022       0      0  11,236
+```
+
+A day's percent change is `100 * (rerun - actual) / abs(actual)`, so a loss that shrinks from -20 to -15 is +25. `% change` is the mean of those, and not the ratio of the two means, so days that start near 0 can dominate it. `% std error` is its standard error. Where scenarios are compared, the first one takes the place of `actual`.
+
+There's no percentage of 0. If a variable starts from 0 (or `false`) on any surviving day, both of its cells are `n/a`, since leaving those days out would bias the mean.
+
 ## The language
 ```
 random rain ~ bernoulli(0.3)     # a named random input
@@ -114,6 +132,7 @@ These hold for every parsed model, in terms of its own names and formulas, whene
 These are proved of one part, and stop where they say:
 - **Fresh days.** An input's luck comes from a hash of its whole name, and it never draws from the same 64 random bits on two days of a study. Its values can still coincide. That they're independent and have the right distribution is only tested.
 - **Paths.** All the links of a listed path were credited on one day. A link is credited on just those days when the change passed from one of its mentions, by the rule in NOTES.md, as far as a variable that changed. So it never passes through an operand that stayed the same, or a branch that the rerun didn't take. That includes days on which the rerun needs a part of a formula that was undefined: the proof fixes its stand-in, and which operands made it defined. A link into a forced variable is never credited. It's only tested that every link is there, has the right mentions and ends at that variable, that no path is missed, whether "the model has a path", that those listed are the commonest, and that their counts are right.
+- **Percentages.** A row that keeps percentages takes in the same pairs for them as for its differences, each once and by the formula above. It gives no percentage and no error if any of those pairs starts from 0, and otherwise gives the mean whenever that's finite. The same pairs give the same means, standard error, counts and overflow, with percentages or without. It's only tested that `--percent` turns them on for every row, that their spread becomes the right standard error, and that the rest of the printed report stays the same.
 - **Undefined values.** An `if` ignores the branch that it doesn't take, one side can settle an `and` or `or`, and nothing else hides an undefined operand. What the operators compute otherwise is only tested, and the proofs above take it as given.
 
 No proof says that a study finishes, that it doesn't panic, or that a good model isn't refused.
@@ -124,4 +143,4 @@ The compiler checks that working out an answer reads no clock, file or other out
 ### Only tested
 Besides what's named above: parsing and the options, which models are refused, that each random input gets the distribution that was written, which variables are outcomes, that all that's downstream has a row, the first pairs, when a study stops with an error, the exit codes and the printed report.
 
-The tests compare whole studies of over 10,000 made-up models with a separate slow interpreter, down to each path's count. Half have a `force`, and half have up to four scenarios. They use every operator and distribution, forced formulas, up to three observations and undefined values. The interpreter shares the random draws and the quantiles of counts with the code, and those are tested against published values and formulas. The exit codes, observation counts and paths of 600 printed reports are compared too, and made-up scenarios are run alone, together and in reverse. Scripts run the built command on models of up to 400,000 equations or 100,000 scenarios, and on 5 million days.
+The tests compare whole studies of over 10,000 made-up models with a separate slow interpreter, down to each path's count. Half have a `force`, and half have up to four scenarios. They use every operator and distribution, forced formulas, up to three observations and undefined values, and each is run with percentages and without. The interpreter shares the random draws and the quantiles of counts with the code, and those are tested against published values and formulas. The exit codes, observation counts and paths of 600 printed reports are compared too, and made-up scenarios are run alone, together and in reverse. Another 600 reports are compared byte for byte with and without `--percent`, once its columns are cut out. Scripts run the built command on models of up to 400,000 equations or 100,000 scenarios, and on 5 million days.
