@@ -261,6 +261,9 @@ fn add_day(
 
   var reruns = List<List<Value>>()
   for at, plan in question.plans {
+    // This spares the prover a long search for the size that `Comparison.add` requires.
+    invariant if not comparisons.is_empty() { reruns.size == at }
+
     rerun = checked_rerun(question, plan, day, actual) catch e { fail in_scenario(plan, e) }
     estimates[at].add(question, plan, example_count, day, actual, rerun)
     if not comparisons.is_empty() { reruns.push(rerun) }
