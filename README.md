@@ -120,27 +120,36 @@ Statements can come in any order. Each starts on a new line, and may run over se
 
 ## What's proved, and what's tested
 ### Proved
-These hold for every parsed model, in terms of its own names and formulas, whenever a study ends without an error. A `force` counts as a scenario. [src/meaning.stet](src/meaning.stet) states the first four, and `study.run` the next three.
-- A day and its reruns in all scenarios have the same value for each random input, whichever branches they take.
+The proofs start from the parsed model, and end before the report is printed. What each operator computes is only tested, and they take it as given. No proof says that a study finishes, that it doesn't panic, or that a good model isn't refused.
+
+These hold for every study that ends without an error. A `force` counts as a scenario. [src/meaning.stet](src/meaning.stet) states the first four, and `study.run` the rest.
+- A day and all of its reruns have the same value for each random input, whichever branches they take.
 - A scenario changes nothing but what it forces and what's downstream of that.
 - Every equation holds on the day as it happened. In a rerun, each forced variable has the value that its new formula had on that day, and every other equation still holds.
-- Given a day's random inputs, the values in a scenario's rerun don't depend on which other scenarios there are, or on their order. That its printed report has the same numbers and paths is only tested.
-- The survivors are exactly the sampled days on which every observation is true. Every scenario uses just those days, and there are estimates just when there are some. A day is only dropped for an observation that's false, and never for one that's undefined. Each observation's own count is exact too.
-- Each row's means, the spread of its differences and its lower, same and higher counts take in every survivor's pair of runs once, and nothing else. Turning that spread into a standard error is only tested, and so is that the running formulas match the textbook ones.
-- Two or more scenarios are compared on every outcome. Each row of a comparison takes in every survivor once, paired with the first scenario's rerun of that same day.
+- Given a day's random inputs, a scenario's rerun doesn't depend on which other scenarios there are, or on their order.
+- The survivors are exactly the sampled days on which every observation is true, and every scenario uses just those. There's an estimate if any day survives, and none otherwise.
+- A day is only dropped for an observation that's false, and never for one that's undefined. The number of days that fit each observation is exact.
+- Each row's means, its spread and its lower, same and higher counts take in every survivor once, and nothing else.
+- Two or more scenarios are compared on every outcome. Each row of a comparison takes in every survivor once, paired with the first scenario's rerun of the same day.
 
-These are proved of one part, and stop where they say:
-- **Fresh days.** An input's luck comes from a hash of its whole name, and it never draws from the same 64 random bits on two days of a study. Its values can still coincide. That they're independent and have the right distribution is only tested.
-- **Paths.** All the links of a listed path were credited on one day. A link is credited on just those days when the change passed from one of its mentions, by the rule in NOTES.md, as far as a variable that changed. So it never passes through an operand that stayed the same, or a branch that the rerun didn't take. That includes days on which the rerun needs a part of a formula that was undefined: the proof fixes its stand-in, and which operands made it defined. A link into a forced variable is never credited. It's only tested that every link is there, has the right mentions and ends at that variable, that no path is missed, whether "the model has a path", that those listed are the commonest, and that their counts are right.
-- **Percentages.** A row that keeps percentages takes in the same pairs for them as for its differences, each once and by the formula above. It gives no percentage and no error if any of those pairs starts from 0, and otherwise gives the mean whenever that's finite. The same pairs give the same means, standard error, counts and overflow, with percentages or without. It's only tested that `--percent` turns them on for every row, that their spread becomes the right standard error, and that the rest of the printed report stays the same.
-- **Undefined values.** An `if` ignores the branch that it doesn't take, one side can settle an `and` or `or`, and nothing else hides an undefined operand. What the operators compute otherwise is only tested, and the proofs above take it as given.
+These rules are only partly proved:
+- **Each day is a fresh draw.** It's proved that an input never draws from the same 64 random bits on two days of a study, though its values can still coincide. It's only tested that inputs with different names get different luck, and that draws are independent and have the right distribution.
+- **A path is listed only if the change traveled it.** A path is made of links, each from a variable to one whose equation mentions it. It's proved that all the links of a listed path were marked as carrying the change on the same day, and that a link into a forced variable is never marked. It's also proved that tracing a change back through a formula follows the rule in NOTES.md, even where a part of it was undefined. But it's only tested that the tracing starts from the right variables and marks the right links, and so that no listed path runs through a branch that the rerun didn't take.
+- **Percentages use the same days as differences.** It's proved that they take in each of those days once, that there's no percentage or error if any day starts from 0, and that otherwise there's a percentage unless it overflows. It's only tested that `--percent` turns them on for every row.
+- **`--percent` changes nothing else.** It's proved that the same days give a row the same means, standard error and counts with percentages or without, and that a percentage can't make the row too large to summarize. The rest of the report is only tested.
+- **An undefined value is never hidden where it's needed.** It's proved that only a branch that isn't taken, or the unneeded side of an `and` or `or`, can be undefined without making the result undefined. Which operations are undefined in the first place is only tested.
 
-No proof says that a study finishes, that it doesn't panic, or that a good model isn't refused.
+Means and spreads are updated a day at a time. For differences and percentages alike, it's only tested that they match the textbook formulas, up to rounding, and that a spread becomes the right standard error.
 
 ### Checked
 The compiler checks that working out an answer reads no clock, file or other outside state, so the same model, question and seed give the same answer. As a model is translated, it's checked at run time that no name gets two variables, that no scenario forces a random input or forces a variable twice, and that each step reads only earlier ones.
 
 ### Only tested
-Besides what's named above: parsing and the options, which models are refused, that each random input gets the distribution that was written, which variables are outcomes, that all that's downstream has a row, the first pairs, when a study stops with an error, the exit codes and the printed report.
+Besides what's named above:
+- Parsing, the options, which models are refused, and that each random input gets the distribution that was written.
+- Which variables are outcomes, that all that's downstream has a row, and the first pairs.
+- That no path is missed, that those listed are the commonest, their counts, and whether "the model has a path".
+- When a study stops with an error, and the exit codes.
+- The printed report, including that other scenarios change none of a scenario's numbers or paths.
 
 The tests compare whole studies of over 10,000 made-up models with a separate slow interpreter, down to each path's count. Half have a `force`, and half have up to four scenarios. They use every operator and distribution, forced formulas, up to three observations and undefined values, and each is run with percentages and without. The interpreter shares the random draws and the quantiles of counts with the code, and those are tested against published values and formulas. The exit codes, observation counts and paths of 600 printed reports are compared too, and made-up scenarios are run alone, together and in reverse. Another 600 reports are compared byte for byte with and without `--percent`, once its columns are cut out. Scripts run the built command on models of up to 400,000 equations or 100,000 scenarios, and on 5 million days.
