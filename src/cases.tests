@@ -126,13 +126,18 @@ fn Maker.condition(edit self, depth: Int) -> Tree {
     return if @case.is_condition(name) { name } else { @comparison(name, @number(0)) }
   }
 
-  match @rng.below(8) {
+  match @rng.below(9) {
     0..=2 => :call(@pick(["and", "or"]), [@condition(depth - 1), @condition(@rng.below(depth))])
     3 => :call("not", [@condition(depth - 1)])
     4 => :call("if", [@condition(depth - 1), @condition(0), @condition(0)])
     5 => {
       middle = @number(depth - 1)
       :call("and", [@comparison(@number(0), middle), @comparison(middle, @number(0))])
+    }
+    6 => {
+      // These are equal on paper, and often differ by rounding.
+      number = @number(depth - 1)
+      @comparison(number, :call("-", [:call("+", [number, :number(0.1)]), :number(0.1)]))
     }
     else => @comparison(@number(depth), @number(0))
   }

@@ -106,3 +106,28 @@ pub fn Operator.apply(self, a: Value, b: Value, c: Value) -> Value {
 
   if number.is_finite() { number } else { none }
 }
+
+spec fn Operator.holds(self, a: F64, b: F64) -> Bool { @apply(a, b, b) == true_value }
+
+// Rule 10: two numbers are exactly one of less, equal and greater, and all six comparisons agree.
+pub proof fn comparisons_agree(a: F64, b: F64) {
+  require a.is_finite(), b.is_finite()
+
+  spec is_less = Operator.below.holds(a, b)
+  spec is_equal = Operator.equal.holds(a, b)
+  spec is_greater = Operator.above.holds(a, b)
+  claim Int(is_less) + Int(is_equal) + Int(is_greater) == 1
+  claim Operator.at_most.holds(a, b) == (is_less or is_equal)
+  claim Operator.at_least.holds(a, b) == (is_greater or is_equal)
+  claim Operator.unequal.holds(a, b) == not is_equal
+
+  // Which of the three it is.
+  claim if is_less { a < b }
+  claim if is_greater { a > b }
+  claim is_equal
+    == if a == a.floor() and b == b.floor() {
+      a == b
+    } else {
+      (a - b).abs() <= 1e-12 * max(a.abs(), b.abs())
+    }
+}

@@ -46,6 +46,11 @@ fn one_if(holds: Bool) -> F64 {
   if holds { 1.0 } else { 0.0 }
 }
 
+fn are_equal(x: F64, y: F64) -> Bool {
+  if x.round() == x and y.round() == y { return x == y }
+  [x, y].any(each => (x - y).abs() <= 1e-12 * each.abs())
+}
+
 fn worked_out(operator: Str, operands: [F64?]) -> F64? {
   if operator == "or" and operands.has(1.0) { return 1.0 }
   if operator == "and" and operands.has(0.0) { return 0.0 }
@@ -55,12 +60,12 @@ fn worked_out(operator: Str, operands: [F64?]) -> F64? {
     ("or", _) => 0.0
     ("and", _) => 1.0
     ("not", [x]) => 1.0 - x
-    ("==", [x, y]) => one_if(x == y)
-    ("!=", [x, y]) => one_if(x != y)
-    ("<", [x, y]) => one_if(x < y)
-    ("<=", [x, y]) => one_if(x <= y)
-    (">", [x, y]) => one_if(x > y)
-    (">=", [x, y]) => one_if(x >= y)
+    ("==", [x, y]) => one_if(are_equal(x, y))
+    ("!=", [x, y]) => one_if(not are_equal(x, y))
+    ("<", [x, y]) => one_if(x < y and not are_equal(x, y))
+    ("<=", [x, y]) => one_if(x < y or are_equal(x, y))
+    (">", [x, y]) => one_if(x > y and not are_equal(x, y))
+    (">=", [x, y]) => one_if(x > y or are_equal(x, y))
     ("+", [x, y]) => x + y
     ("-", [x, y]) => x - y
     ("*", [x, y]) => x * y
