@@ -16,11 +16,12 @@ A `force` counts here as a scenario that forces one variable.
 7. Each day is a fresh draw, however many are sampled.
 8. A scenario's own numbers never depend on which other scenarios are run, or on their order.
 9. `--percent` only adds its two columns. Every other number and word of the report is the same with it as without, and so is the exit code.
+10. Two numbers are always exactly one of less, equal and greater, and all six comparisons agree on which.
 
 ## Other rules
 - A random input can't be forced, since all runs of a day share it. To ask "what if it hadn't rained?", write `rain = rain_luck < 0.3` and force `rain`.
 - A distribution can't depend on a variable, for the same reason. An equation can scale an input, or turn it into a count with `poisson_at` or `binomial_at`.
-- An observation is a condition, and a day fits if all of them are true. No tolerance is added, so a continuous quantity needs a range.
+- An observation is a condition, and a day fits if all of them are true. A comparison's slack only covers rounding, so a continuous quantity needs a range.
 - A random input's value depends only on the seed, the day's number, and its own name and distribution. Adding or moving other lines doesn't change it, but renaming it does. Two names with the same 64-bit hash have the same luck, which in practice takes a pair that was crafted for it.
 - A formula's result that isn't a finite number, such as `1 / 0`, is undefined. That's harmless in a branch that isn't taken, on the side of an `and` or `or` that isn't needed, or on a day for which some observation is false. Anywhere else it stops the command with exit code 2, since skipping the day would bias the estimate.
 - An equation that a scenario replaces may be undefined in that rerun, but not on the day as it happened.
@@ -28,7 +29,7 @@ A `force` counts here as a scenario that forces one variable.
 - A model can't have both `force` and scenarios, two scenarios with one name, one named `actual`, or one that forces a variable twice. Like a second `force`, these are mistakes even if an option replaces those lines.
 - Without `report`, all scenarios share their outcomes. So another scenario can add rows and paragraphs to a scenario's report, though it changes none of its numbers.
 - A condition can only be forced to a condition, so write `false` and not `0`.
-- Numbers are 64-bit floats and are compared exactly, so a difference that comes only from rounding counts as a change.
+- Numbers are 64-bit floats. Those from 2^52 up are all whole, so two of them are compared exactly.
 - `round` takes a half away from zero, so `round(-2.5)` is -3.
 - If working out a mean or its error overflows a float, as it can for values above 1e300, the command stops with exit code 2. That includes the gap between two scenarios. A percentage or its error that overflows is only shown as `n/a`.
 - A day's percentage is worked out by dividing first and then multiplying by 100, so a value that doubles is exactly +100, and one that drops to 0 is exactly -100.

@@ -116,11 +116,22 @@ Statements can come in any order. Each starts on a new line, and may run over se
 - A forced value may be a formula, which is worked out on the day as it happened. So `force price = 1.2 * price` raises each day's own price by a fifth.
 - Without `report`, the outcomes are the variables that no equation reads, and that are forced or downstream of one that is, in any scenario.
 
+### Comparing numbers
+Arithmetic rounds, so `0.1 + 0.2` comes out a hair above 0.3. In all six comparisons, wherever they're written, two numbers are therefore equal if they differ by at most 1e-12 times the larger absolute value. Equal numbers are neither `<` nor `>`. Two whole numbers are compared exactly.
+
+No rule can always know what's equal on paper, and this one has limits:
+- Only 0 equals 0. So `0.1 + 0.2 == 0.3` is true, but `0.1 + 0.2 - 0.3 == 0` is false. Compare two amounts, and not their difference with 0.
+- Subtracting large numbers can leave more rounding than the slack covers, so `1000000.1 - 1000000 == 0.1` is false. Use a range there.
+- A real difference within the slack is missed, so `1 + 1e-13 == 1` is true. And `a == b` and `b == c` needn't mean that `a == c`.
+- Nothing else gets this slack. `floor` and the other functions, the lower, same and higher counts, and whether a value changed along a path are all exact. So a difference that comes only from rounding counts as a change there.
+
 [NOTES.md](NOTES.md) has the finer points.
 
 ## What's proved, and what's tested
 ### Proved
-The proofs start from the parsed model, and end before the report is printed. What each operator computes is only tested, and they take it as given. No proof says that a study finishes, that it doesn't panic, or that a good model isn't refused.
+The proofs start from the parsed model, and end before the report is printed. Apart from the comparisons, what each operator computes is only tested, and they take it as given. No proof says that a study finishes, that it doesn't panic, or that a good model isn't refused.
+
+Any two numbers are exactly one of less, equal and greater, by the rule above, and all six comparisons agree on which.
 
 These hold for every study that ends without an error. A `force` counts as a scenario. [src/meaning.stet](src/meaning.stet) states the first four, and `study.run` the rest.
 - A day and all of its reruns have the same value for each random input, whichever branches they take.

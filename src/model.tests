@@ -44,8 +44,9 @@ test "other lines don't change a random input's value" (day: Day) {
   expect value_in("random t ~ normal(0, 1)\nx = t\nrandom u ~ normal(0, 0.5)", "u", day) == alone
 }
 
-test "numbers are compared exactly" {
-  expect value_of("0.1 + 0.2 == 0.3") == 0.0 and value_of("0.1 + 0.2 > 0.3") == 1.0
+test "rounding doesn't decide a comparison" {
+  expect value_of("0.1 + 0.2 == 0.3") == 1.0 and value_of("0.1 + 0.2 > 0.3") == 0.0
+  expect value_of("0.1 + 0.2 - 0.3 == 0") == 0.0 and value_of("1000000.1 - 1000000 == 0.1") == 0.0
 }
 
 test "a very long sum doesn't overflow the stack" {

@@ -44,6 +44,19 @@ fn truth(holds: Bool) -> F64 {
   if holds { true_value } else { false_value }
 }
 
+type Order = less | equal | greater
+
+// Numbers that are equal on paper can differ by rounding, so this much of their size is ignored.
+const comparison_slack = 1e-12
+
+fn compare(a: F64, b: F64) -> Order {
+  is_near = (a - b).abs() <= comparison_slack * max(a.abs(), b.abs())
+  if a == b or (is_near and not (is_whole(a) and is_whole(b))) { return :equal }
+  if a < b { :less } else { :greater }
+}
+
+fn is_whole(number: F64) -> Bool { number == number.floor() }
+
 // Operands past the operator's arity are ignored. An undefined operand makes the result undefined,
 // unless it's a branch that isn't taken, or the other side of an `and` or `or` settles the answer.
 pub fn Operator.apply(self, a: Value, b: Value, c: Value) -> Value {
@@ -79,12 +92,12 @@ pub fn Operator.apply(self, a: Value, b: Value, c: Value) -> Value {
     :either => if a == true_value or b == true_value { true_value } else { max(try a, try b) }
     :both => if a == false_value or b == false_value { false_value } else { min(try a, try b) }
     :invert => truth((try a) == false_value)
-    :equal => truth((try a) == (try b))
-    :unequal => truth((try a) != (try b))
-    :at_most => truth((try a) <= (try b))
-    :at_least => truth((try a) >= (try b))
-    :below => truth((try a) < (try b))
-    :above => truth((try a) > (try b))
+    :equal => truth(compare(try a, try b) is :equal)
+    :unequal => truth(compare(try a, try b) is not :equal)
+    :at_most => truth(compare(try a, try b) is not :greater)
+    :at_least => truth(compare(try a, try b) is not :less)
+    :below => truth(compare(try a, try b) is :less)
+    :above => truth(compare(try a, try b) is :greater)
     :add => (try a) + (try b)
     :subtract => (try a) - (try b)
     :multiply => (try a) * (try b)
