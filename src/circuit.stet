@@ -97,6 +97,39 @@ pub fn Circuit.run(self, day: Day) -> List<Value> {
   values
 }
 
+// A run in two stages, so that a day can be dropped after the first. Each has its slots in order.
+pub data Stages { early: List<Slot>, late: List<Slot> }
+
+// The early stage has these slots, and all that they read through some chain of steps.
+pub fn Circuit.stages_for(self, wanted: [Slot]) -> Stages {
+  var is_early = List.filled(@steps.size, false)
+  for slot in wanted { is_early[slot] = true }
+  for slot, step in reverse @steps {
+    if not is_early[slot] { continue }
+    match step {
+      :constant(_) | :random(_) => {}
+      :same_as(source) => is_early[source] = true
+      :apply(_, a, b, c) => for operand in [a, b, c] { is_early[operand] = true }
+    }
+  }
+
+  Stages { early: slots_marked(is_early, true), late: slots_marked(is_early, false) }
+}
+
+fn slots_marked(marks: [Bool], wanted: Bool) -> List<Slot> {
+  var slots = List<Slot>()
+  for slot, mark in marks {
+    if mark == wanted { slots.push(slot) }
+  }
+
+  slots
+}
+
+// Works out one stage, and leaves the other values as they are.
+pub fn Circuit.run_stage(self, slots: [Slot], day: Day, edit values: [Value]) {
+  for slot in slots { values[slot] = @steps[slot].evaluate(day, values) }
+}
+
 // A circuit in which some slots are to be forced together. Their sources may lie past its end, so a
 // rerun doesn't pay for the formulas that only the day as it happened needs.
 pub type Intervention {

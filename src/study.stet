@@ -199,6 +199,8 @@ pub fn run(question: Question, sampling: Sampling) -> Study {
   var comparisons = empty_comparisons(question, sampling.has_percent)
   spec compared = comparisons.map(comparison => comparison.variable)
   var fit_counts = List<Size>.filled(question.observations.size, 0)
+  stages = question.circuit.stages_for(question.observations.map(each => each.slot))
+  var actual = List<Value>.filled(question.circuit.steps.size, none)
   for number in 0..sampling.day_count {
     invariant estimates.size == question.plans.size and answer_plans(estimates, question)
     invariant estimates.all(each => each.days() == fitting_days(question, sampling.seed, number))
@@ -208,7 +210,7 @@ pub fn run(question: Question, sampling: Sampling) -> Study {
     invariant are_fit_counts(fit_counts, question, sampling.seed, number)
 
     day = Day { seed: sampling.seed, number }
-    actual = question.circuit.run(day)
+    question.circuit.run_stage(stages.early, day, edit actual)
     for index, observation in question.observations {
       invariant fit_counts.size == question.observations.size
       invariant every at, each in question.observations {
@@ -223,9 +225,11 @@ pub fn run(question: Question, sampling: Sampling) -> Study {
     prove fitting_days(question, sampling.seed, number + 1)
       == fitting_days(question, sampling.seed, number)
         + if day_fits(question, sampling.seed, number) { [day] } else { [] }
-    if is_kept(question, day, actual) {
-      add_day(edit estimates, edit comparisons, question, sampling.example_count, day, actual)
-    }
+    if question.observations.any(each => actual[each.slot] == false_value) { continue }
+
+    question.circuit.run_stage(stages.late, day, edit actual)
+    check_kept(question, day, actual)
+    add_day(edit estimates, edit comparisons, question, sampling.example_count, day, actual)
   }
 
   if estimates[0].day_count == 0 {
@@ -302,19 +306,13 @@ fn in_scenario(plan: Plan, mistake: Mistake) -> Mistake {
   Mistake { ..mistake, message: "in scenario `{name.text}`, {mistake.message}" }
 }
 
-fn is_kept(question: Question, day: Day, actual: [Value]) -> Bool {
-  claim if succeeds { result == all_are_true(question.observations, actual) }
-
-  if question.observations.any(observation => actual[observation.slot] == false_value) {
-    return false
-  }
+fn check_kept(question: Question, day: Day, actual: [Value]) {
+  claim if succeeds { all_are_true(question.observations, actual) }
 
   check_variables(question, actual, "on", day)
   for observation in question.observations {
     if actual[observation.slot] != true_value { fail undefined(observation, day) }
   }
-
-  true
 }
 
 fn undefined(reading: Reading, day: Day) -> Mistake {
