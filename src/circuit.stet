@@ -48,6 +48,19 @@ pub spec fn Circuit.is_run(self, day: Day, values: [Value]) -> Bool {
   values.size >= @steps.size and every slot in 0..@steps.size { @holds_at(slot, day, values) }
 }
 
+// The value that a slot has on a day, whether or not anything works it out.
+pub spec fn Circuit.value_on(self, day: Day, slot: Slot) -> Value {
+  decreases slot
+
+  match try @steps.get(slot) {
+    :constant(number) => number
+    :random(input) => input.value_on(day)
+    :same_as(source) => @value_on(day, source)
+    :apply(operator, a, b, c) =>
+      operator.apply(@value_on(day, a), @value_on(day, b), @value_on(day, c))
+  }
+}
+
 pub spec fn Circuit.extends(self, shorter: Circuit) -> Bool {
   shorter.steps.size <= @steps.size
     and every slot, step in shorter.steps { identical(@steps[slot], step) }
@@ -100,11 +113,47 @@ pub fn Circuit.run(self, day: Day) -> List<Value> {
 // A run in two stages, so that a day can be dropped after the first. Each has its slots in order.
 pub data Stages { early: List<Slot>, late: List<Slot> }
 
+// Whether each slot is in just one stage, and the early one reads nothing from the late one.
+pub spec fn Circuit.has_stages(self, stages: Stages) -> Bool {
+  @is_in_order(stages.early) and @is_in_order(stages.late) and every slot, step in @steps {
+    stages.early.has(slot) != stages.late.has(slot)
+      and if stages.early.has(slot) { step.reads_only(stages.early) }
+  }
+}
+
+pub spec fn Circuit.is_in_order(self, slots: [Slot]) -> Bool {
+  every at, slot in slots {
+    slot < @steps.size and every earlier in 0..at { slots[earlier] < slot }
+  }
+}
+
+spec fn Step.reads_only(self, slots: [Slot]) -> Bool {
+  match self {
+    :constant(_) | :random(_) => true
+    :same_as(source) => slots.has(source)
+    :apply(_, a, b, c) => slots.has(a) and slots.has(b) and slots.has(c)
+  }
+}
+
 // The early stage has these slots, and all that they read through some chain of steps.
 pub fn Circuit.stages_for(self, wanted: [Slot]) -> Stages {
+  claim @has_stages(result) and wanted.all(slot => result.early.has(slot))
+
   var is_early = List.filled(@steps.size, false)
   for slot in wanted { is_early[slot] = true }
   for slot, step in reverse @steps {
+    invariant is_early.size == @steps.size
+    invariant wanted.all(each => each < is_early.size and is_early[each])
+    invariant every done in slot..@steps.size {
+      if is_early[done] {
+        match @steps[done] {
+          :constant(_) | :random(_) => true
+          :same_as(source) => is_early[source]
+          :apply(_, a, b, c) => is_early[a] and is_early[b] and is_early[c]
+        }
+      }
+    }
+
     if not is_early[slot] { continue }
     match step {
       :constant(_) | :random(_) => {}
@@ -117,8 +166,24 @@ pub fn Circuit.stages_for(self, wanted: [Slot]) -> Stages {
 }
 
 fn slots_marked(marks: [Bool], wanted: Bool) -> List<Slot> {
+  claim every slot: Slot {
+    result.has(slot) == (slot < marks.size and marks[slot] == wanted)
+  }
+
+  claim every at, slot in result {
+    slot < marks.size and every earlier in 0..at { result[earlier] < slot }
+  }
+
   var slots = List<Slot>()
   for slot, mark in marks {
+    invariant every other: Slot {
+      slots.has(other) == (other < slot and marks[other] == wanted)
+    }
+
+    invariant every at, each in slots {
+      each < slot and every earlier in 0..at { slots[earlier] < each }
+    }
+
     if mark == wanted { slots.push(slot) }
   }
 
@@ -127,7 +192,66 @@ fn slots_marked(marks: [Bool], wanted: Bool) -> List<Slot> {
 
 // Works out one stage, and leaves the other values as they are.
 pub fn Circuit.run_stage(self, slots: [Slot], day: Day, edit values: [Value]) {
-  for slot in slots { values[slot] = @steps[slot].evaluate(day, values) }
+  proved require values.size == @steps.size, @is_in_order(slots)
+  claim slots.all(slot => @holds_at(slot, day, values))
+  claim every slot, value in values { slots.has(slot) or identical(value, (old values)[slot]) }
+
+  for at, slot in slots {
+    invariant every done in 0..at { @holds_at(slots[done], day, values) }
+    invariant every other, value in values {
+      slots.has(other) or identical(value, (old values)[other])
+    }
+
+    values[slot] = @steps[slot].evaluate(day, values)
+  }
+}
+
+// Slots that read only each other get their true values, whatever the other slots hold.
+pub proof fn value_is_final(
+  circuit: Circuit,
+  slots: [Slot],
+  day: Day,
+  values: [Value],
+  slot: Slot,
+) {
+  require slots.has(slot),
+    every each in slots {
+      each < circuit.steps.size <= values.size
+        and circuit.steps[each].reads_only(slots)
+        and circuit.holds_at(each, day, values)
+    }
+
+  decreases slot
+
+  claim identical(values[slot], circuit.value_on(day, slot))
+
+  match circuit.steps[slot] {
+    :constant(_) | :random(_) => {}
+    :same_as(source) => value_is_final(circuit, slots, day, values, source)
+    :apply(_, a, b, c) => {
+      value_is_final(circuit, slots, day, values, a)
+      value_is_final(circuit, slots, day, values, b)
+      value_is_final(circuit, slots, day, values, c)
+    }
+  }
+}
+
+// So does every slot of a whole run.
+pub proof fn run_has_value(circuit: Circuit, day: Day, values: [Value], slot: Slot) {
+  require circuit.is_run(day, values), slot < circuit.steps.size
+  decreases slot
+
+  claim identical(values[slot], circuit.value_on(day, slot))
+
+  match circuit.steps[slot] {
+    :constant(_) | :random(_) => {}
+    :same_as(source) => run_has_value(circuit, day, values, source)
+    :apply(_, a, b, c) => {
+      run_has_value(circuit, day, values, a)
+      run_has_value(circuit, day, values, b)
+      run_has_value(circuit, day, values, c)
+    }
+  }
 }
 
 // A circuit in which some slots are to be forced together. Their sources may lie past its end, so a

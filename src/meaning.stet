@@ -194,18 +194,19 @@ pub proof fn fitting_means_observed(
 ) {
   require question.asks(statements), question.circuit.is_run(day, values)
 
-  claim study.all_are_true(question.observations, values)
+  claim study.day_fits(question, day.seed, day.number)
     == every observed in statements.observations {
       World { layout: question.layout(), values }.value_of(observed.formula) == true_value
     }
 
   prove every at, observed in statements.observations {
     identical(
-      values[question.observations[at].slot],
+      question.circuit.value_on(day, question.observations[at].slot),
       World { layout: question.layout(), values }.value_of(observed.formula),
     )
   } by {
     formula_has_its_value(question, day, values, observed.formula, question.observations[at].slot)
+    circuit.run_has_value(question.circuit, day, values, question.observations[at].slot)
   }
 }
 

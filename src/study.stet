@@ -2,6 +2,7 @@
 part proofs/study
 
 import ./chance { Day }
+import ./circuit { Stages }
 import ./effect { Effect }
 import ./operators { Value, false_value, true_value }
 import ./question { Plan, Question, Reading }
@@ -40,27 +41,20 @@ pub data Study {
   comparisons: List<Comparison>,
 }
 
-// Whether every observation is true of a day. Only claims use this and the next three.
-fn day_fits(question: Question, seed: u64, number: Size) -> Bool {
-  all_are_true(question.observations, question.circuit.run(Day { seed, number }))
+// Whether every observation is true of a day.
+pub spec fn day_fits(question: Question, seed: u64, number: Size) -> Bool {
+  question.observations.all(observation => day_meets(question, observation, seed, number))
 }
 
-pub fn all_are_true(observations: [Reading], values: [Value]) -> Bool {
-  observations.all(
-    observation => values.get(observation.slot) is some(value) and value == true_value
-  )
+spec fn day_meets(question: Question, observation: Reading, seed: u64, number: Size) -> Bool {
+  question.circuit.value_on(Day { seed, number }, observation.slot) == true_value
 }
 
-fn day_meets(question: Question, observation: Reading, seed: u64, number: Size) -> Bool {
-  values = question.circuit.run(Day { seed, number })
-  values.get(observation.slot) is some(value) and value == true_value
-}
-
-fn is_day_in_doubt(question: Question, seed: u64, number: Size) -> Bool {
-  values = question.circuit.run(Day { seed, number })
-  not all_are_true(question.observations, values)
-    and not question.observations.any(
-      observation => values.get(observation.slot) is some(value) and value == false_value
+spec fn is_day_in_doubt(question: Question, seed: u64, number: Size) -> Bool {
+  not day_fits(question, seed, number)
+    and question.observations.all(
+      observation => question.circuit.value_on(Day { seed, number }, observation.slot)
+        != false_value
     )
 }
 
@@ -202,6 +196,7 @@ pub fn run(question: Question, sampling: Sampling) -> Study {
   stages = question.circuit.stages_for(question.observations.map(each => each.slot))
   var actual = List<Value>.filled(question.circuit.steps.size, none)
   for number in 0..sampling.day_count {
+    invariant actual.size == question.circuit.steps.size
     invariant estimates.size == question.plans.size and answer_plans(estimates, question)
     invariant estimates.all(each => each.days() == fitting_days(question, sampling.seed, number))
     invariant comparisons.map(comparison => comparison.variable) == compared
@@ -210,7 +205,7 @@ pub fn run(question: Question, sampling: Sampling) -> Study {
     invariant are_fit_counts(fit_counts, question, sampling.seed, number)
 
     day = Day { seed: sampling.seed, number }
-    question.circuit.run_stage(stages.early, day, edit actual)
+    run_observations(question, stages, day, edit actual)
     for index, observation in question.observations {
       invariant fit_counts.size == question.observations.size
       invariant every at, each in question.observations {
@@ -227,8 +222,7 @@ pub fn run(question: Question, sampling: Sampling) -> Study {
         + if day_fits(question, sampling.seed, number) { [day] } else { [] }
     if question.observations.any(each => actual[each.slot] == false_value) { continue }
 
-    question.circuit.run_stage(stages.late, day, edit actual)
-    check_kept(question, day, actual)
+    run_rest(question, stages, day, edit actual)
     add_day(edit estimates, edit comparisons, question, sampling.example_count, day, actual)
   }
 
@@ -306,9 +300,48 @@ fn in_scenario(plan: Plan, mistake: Mistake) -> Mistake {
   Mistake { ..mistake, message: "in scenario `{name.text}`, {mistake.message}" }
 }
 
-fn check_kept(question: Question, day: Day, actual: [Value]) {
-  claim if succeeds { all_are_true(question.observations, actual) }
+spec fn are_stages(stages: Stages, question: Question) -> Bool {
+  opaque
 
+  question.circuit.has_stages(stages)
+    and question.observations.all(observation => stages.early.has(observation.slot))
+}
+
+spec fn has_run_early(values: [Value], question: Question, stages: Stages, day: Day) -> Bool {
+  opaque
+
+  stages.early.all(
+    slot => slot < values.size == question.circuit.steps.size
+      and question.circuit.holds_at(slot, day, values)
+  )
+}
+
+// Works out just what the observations need. The other values are left over from earlier days.
+fn run_observations(question: Question, stages: Stages, day: Day, edit actual: [Value]) {
+  proved require are_stages(stages, question), actual.size == question.circuit.steps.size
+  claim has_run_early(actual, question, stages, day)
+  claim every observation in question.observations {
+    observation.slot < actual.size
+      and identical(actual[observation.slot], question.circuit.value_on(day, observation.slot))
+  } by {
+    circuit.value_is_final(question.circuit, stages.early, day, actual, observation.slot)
+  }
+
+  question.circuit.run_stage(stages.early, day, edit actual)
+}
+
+// Works out the rest of a day that no observation rules out.
+fn run_rest(question: Question, stages: Stages, day: Day, edit actual: [Value]) {
+  proved require are_stages(stages, question), actual.size == question.circuit.steps.size
+  proved require has_run_early(actual, question, stages, day)
+  claim question.circuit.is_run(day, actual)
+  claim if succeeds {
+    question.observations.all(
+      each => each.slot < actual.size and (old actual)[each.slot] == true_value
+    )
+  }
+
+  question.circuit.run_stage(stages.late, day, edit actual)
   check_variables(question, actual, "on", day)
   for observation in question.observations {
     if actual[observation.slot] != true_value { fail undefined(observation, day) }
