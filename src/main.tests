@@ -701,6 +701,105 @@ test "a comparison has a little slack, except between whole numbers and around 0
   })
 }
 
+test "a scenario for each of three zones" with scenarios {
+  model = """
+    random shock1 ~ normal(0, 1)
+    random shock2 ~ normal(0, 1)
+    random shock3 ~ normal(0, 1)
+    bonus1 = 0
+    demand1 = 900 * exp(0.15 * shock1)
+    drivers1 = 220 + 8 * bonus1
+    price1 = 12 * max(1, demand1 / (3.6 * drivers1))
+    requests1 = demand1 * (12 / price1) ^ 0.4
+    wait1 = 1 + 0.3 * (requests1 / drivers1) ^ 2
+    bonus2 = 0
+    demand2 = 900 * exp(0.15 * shock2)
+    drivers2 = 220 + 8 * bonus2
+    price2 = 12 * max(1, demand2 / (3.6 * drivers2))
+    requests2 = demand2 * (12 / price2) ^ 0.4
+    wait2 = 1 + 0.3 * (requests2 / drivers2) ^ 2
+    bonus3 = 0
+    demand3 = 900 * exp(0.15 * shock3)
+    drivers3 = 220 + 8 * bonus3
+    price3 = 12 * max(1, demand3 / (3.6 * drivers3))
+    requests3 = demand3 * (12 / price3) ^ 0.4
+    wait3 = 1 + 0.3 * (requests3 / drivers3) ^ 2
+    wait = (wait1 + wait2 + wait3) / 3
+    scenario zone1: bonus1 = 4
+    scenario zone2: bonus2 = 4
+    scenario zone3: bonus3 = 4
+    report wait
+    """
+  expected = """
+    Sampled 1,000 days with seed 1. Nothing was observed, so all survived.
+
+    Scenario zone1: reran 1,000 days with bonus1 = 4.
+
+    Means, paired differences (rerun - actual), and days by how the rerun compares:
+      variable   actual  rerun  difference  std error  lower  same  higher
+      bonus1          0      4          +4          0      0     0   1,000
+      drivers1      220    252         +32          0      0     0   1,000
+      price1       13.9  12.68      -1.212      0.026    805   195       0
+      requests1   851.9  883.9      +32.04       0.68      0   195     805
+      wait1        5.54   4.74        -0.8     0.0026  1,000     0       0
+      wait        5.568  5.301     -0.2667    0.00086  1,000     0       0
+
+    Paths from bonus1 to wait, and the days on which the change traveled each:
+      1,000  bonus1 -> drivers1 -> wait1 -> wait
+        805  bonus1 -> drivers1 -> price1 -> requests1 -> wait1 -> wait
+
+    Not downstream of bonus1, so the same in both runs:
+      shock1, shock2, shock3, demand1, bonus2, demand2, drivers2, price2, requests2, wait2, bonus3, demand3, drivers3, price3, requests3, wait3
+
+    Scenario zone2: reran 1,000 days with bonus2 = 4.
+
+    Means, paired differences (rerun - actual), and days by how the rerun compares:
+      variable   actual  rerun  difference  std error  lower  same  higher
+      bonus2          0      4          +4          0      0     0   1,000
+      drivers2      220    252         +32          0      0     0   1,000
+      price2      14.02  12.78       -1.24      0.027    798   202       0
+      requests2   856.6  889.2      +32.66       0.69      0   202     798
+      wait2       5.592  4.787     -0.8049     0.0026  1,000     0       0
+      wait        5.568  5.299     -0.2683    0.00086  1,000     0       0
+
+    Paths from bonus2 to wait, and the days on which the change traveled each:
+      1,000  bonus2 -> drivers2 -> wait2 -> wait
+        798  bonus2 -> drivers2 -> price2 -> requests2 -> wait2 -> wait
+
+    Not downstream of bonus2, so the same in both runs:
+      shock1, shock2, shock3, bonus1, demand1, drivers1, price1, requests1, wait1, demand2, bonus3, demand3, drivers3, price3, requests3, wait3
+
+    Scenario zone3: reran 1,000 days with bonus3 = 4.
+
+    Means, paired differences (rerun - actual), and days by how the rerun compares:
+      variable   actual  rerun  difference  std error  lower  same  higher
+      bonus3          0      4          +4          0      0     0   1,000
+      drivers3      220    252         +32          0      0     0   1,000
+      price3      14.01  12.75      -1.261      0.026    800   200       0
+      requests3   854.4  887.7       +33.3       0.68      0   200     800
+      wait3       5.571  4.776     -0.7952     0.0027  1,000     0       0
+      wait        5.568  5.302     -0.2651     0.0009  1,000     0       0
+
+    Paths from bonus3 to wait, and the days on which the change traveled each:
+      1,000  bonus3 -> drivers3 -> wait3 -> wait
+        800  bonus3 -> drivers3 -> price3 -> requests3 -> wait3 -> wait
+
+    Not downstream of bonus3, so the same in both runs:
+      shock1, shock2, shock3, bonus1, demand1, drivers1, price1, requests1, wait1, bonus2, demand2, drivers2, price2, requests2, wait2, demand3
+
+    Scenarios compared on wait (each - zone1):
+      scenario   mean  difference  std error  lower   same  higher
+      actual    5.568     +0.2667    0.00086      0      0   1,000
+      zone1     5.301           0          0      0  1,000       0
+      zone2     5.299   -0.001654     0.0013    507      0     493
+      zone3     5.302   +0.001582     0.0013    480      0     520
+
+    """
+  with_tool(() => {
+    expect run_command("- -n 1000 --pairs 0", input: model) == CommandResult { stdout: expected }
+  })
+}
+
 // Checks the exit code and the printed counts, with every observation given as an option.
 fn compare_report(seed: u64, has_scenarios: Bool) {
   case = cases.make(seed, has_scenarios)

@@ -23,3 +23,27 @@ grep -q '^  storm  *1,038$' out
 grep -q '^  wait24  *1.361  *14.19  *+12.83  *0.034  *0  *0  *1,038$' out
 grep -q '^  1,033  bonus -> drivers1 -> queue1$' out
 test "$(cksum < out)" = '2531057682 6287'  # The rest of the report.
+
+# Prints a model of 100 zones, with a scenario for each.
+zones() {
+  for z in $(seq 100); do
+    echo "random shock$z ~ normal(0, 1)"
+    echo "bonus$z = 0"
+    echo "demand$z = 900 * exp(0.15 * shock$z)"
+    echo "drivers$z = 220 + 8 * bonus$z"
+    echo "price$z = 12 * max(1, demand$z / (3.6 * drivers$z))"
+    echo "requests$z = demand$z * (12 / price$z) ^ 0.4"
+    echo "wait$z = 1 + 0.3 * (requests$z / drivers$z) ^ 2"
+    echo "scenario zone$z: bonus$z = 4"
+  done
+}
+
+# Which zone should get the bonus?
+{ zones; echo "wait = ($(seq -s ' + ' -f 'wait%g' 100)) / 100"; } > city
+timeout 60 "$PROGRAM" city --report wait > out
+test "$(grep -c '^  100,000  bonus[0-9]* -> drivers[0-9]* -> wait[0-9]* -> wait$' out)" = 100
+
+# Without the city's mean, each zone's wait is an outcome, which 99 scenarios leave alone.
+zones > apart
+timeout 60 "$PROGRAM" apart > out
+test "$(grep -c '^  wait[0-9]*  .* 0  *100,000  *0$' out)" = 9900
