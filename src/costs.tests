@@ -37,3 +37,28 @@ test "a dropped day pays only for what its observations need" (seed: u64) {
 
   expect found == expected
 }
+
+test "a scenario pays only for what's downstream of its forces" {
+  // The second of these needs a stand-in to be traced.
+  formula = each("x# + luck", "if x# > 0 then luck / x# else 0")
+  model = "random luck ~ uniform(0, 1)\n"
+    + lines(100, "x# = 0\ny# = {formula}\nscenario s#: x# = 1")
+    + each("\nreport y0", "")
+  ballast = lines(
+    1000,
+    each(
+      "random extra# ~ uniform(0, 1)",
+      "extra# = 2 * luck",
+      "extra# = if luck > 1 then 1 / 0 else 0",
+      "extra# = luck\nreport extra#",
+      "observe luck < 1 + #",
+    ),
+  )
+
+  found = tasks.isolated(limits: limits, () => {
+    study = studied(model + ballast, 1000) else panic("the model has no mistake")
+    study.estimates.map(estimate => estimate.rows[1].effect.higher)
+  })
+
+  expect found == List<Size>.filled(100, 1000)
+}
