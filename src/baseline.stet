@@ -1,11 +1,8 @@
 // What a rerun is compared with when a change is traced. That's the day as it happened, except that
 // a rerun can use a part of a formula that was undefined then, such as a guarded `requests /
 // drivers` with no drivers. Every number differs from undefined, so that part needs a stand-in.
-import ./circuit { Circuit, Slot, Step }
+import ./circuit { Intervention, Slot, Step }
 import ./operators { Operator, Value }
-
-// `repairs` are the operands whose new values made an undefined part defined, as `drivers` does.
-pub data Baseline { values: List<Value>, repairs: List<Slot> }
 
 // The claims put the rule of NOTES.md in other words. This is one operator, with what its operands
 // are compared with and their values in the rerun.
@@ -88,40 +85,32 @@ pub spec fn is_repair(steps: [Step], actual: [Value], rerun: [Value], slot: Slot
   }
 }
 
-// A stand-in has the rerun's values for its repairs, and the old ones for its other operands.
-pub fn Baseline.new(circuit: Circuit, actual: [Value], rerun: [Value]) -> Baseline {
-  claim result.values.size == circuit.steps.size and every slot, value in result.values {
-    identical(value, compared_value(circuit.steps, actual, rerun, slot))
+// Puts the stand-ins into `values`, a copy of the day's run. Returns the repairs, which are the
+// operands whose new values made an undefined part defined, as `drivers` does. A stand-in has the
+// rerun's values for its repairs, and the old ones for its other operands.
+pub fn add_stand_ins(
+  intervention: Intervention,
+  actual: [Value],
+  rerun: [Value],
+  edit values: [Value],
+) -> List<Slot> {
+  claim every slot, value in values {
+    identical(value, compared_value(intervention.circuit.steps, actual, rerun, slot))
   }
 
   claim every slot: Slot {
-    result.repairs.has(slot) == is_repair(circuit.steps, actual, rerun, slot)
+    result.has(slot) == is_repair(intervention.circuit.steps, actual, rerun, slot)
   }
 
   // Whatever the rule, nothing that was defined is replaced.
-  claim every slot, value in result.values {
-    actual[slot] is none or identical(value, actual[slot])
-  }
+  claim every slot, value in values { actual[slot] is none or identical(value, actual[slot]) }
 
-  steps = circuit.steps
-  var values = copy actual[..steps.size], repairs = List<Slot>()
-  for slot, step in steps {
-    invariant values.size == steps.size and every other, value in values {
-      identical(
-        value,
-        if other < slot { compared_value(steps, actual, rerun, other) } else { actual[other] },
-      )
-    }
-
-    invariant every other: Slot {
-      repairs.has(other) == any done in 0..slot {
-        repaired_part(steps, actual, rerun, done) is some(part) and part.is_repaired_by(other)
-      }
-    }
-
+  steps = intervention.circuit.steps
+  var repairs = List<Slot>()
+  for slot in intervention.affected {
     if actual[slot] is not none or rerun[slot] is none { continue }
 
-    :apply(operator, a, b, c) = step else panic("every variable of a kept day is defined")
+    :apply(operator, a, b, c) = steps[slot] else panic("every variable of a kept day is defined")
     operands = [a, b, c]
     spec part = part_of(operator, operands, values, rerun)
     prove repaired_part(steps, actual, rerun, slot) is some(found) and identical(found, part)
@@ -131,7 +120,7 @@ pub fn Baseline.new(circuit: Circuit, actual: [Value], rerun: [Value]) -> Baseli
     repairs.append(kept)
   }
 
-  Baseline { values, repairs }
+  repairs
 }
 
 // The operands that can't be taken back without leaving the result undefined. If those aren't

@@ -261,6 +261,7 @@ pub type Intervention {
   pub readonly forcings: List<Forcing>,
   pub readonly is_forced: List<Bool>,
   pub readonly is_affected: List<Bool>,
+  pub readonly affected: List<Slot>,  // A rerun visits only these, in order.
 }
   claim @circuit.allows(@forcings)
   claim @is_forced.size == @circuit.steps.size and @is_affected.size == @circuit.steps.size
@@ -304,7 +305,8 @@ pub fn Intervention.of(
     is_affected.push(is_forced[slot] or reads_affected)
   }
 
-  Intervention { circuit, forcings, is_forced, is_affected }
+  affected = slots_marked(is_affected, true)
+  Intervention { circuit, forcings, is_forced, is_affected, affected }
 }
 
 // Whether two runs are a day and its rerun. This gathers what `run` and `rerun` claim.
@@ -324,47 +326,40 @@ spec fn Forcing.holds(self, actual: [Value], rerun: [Value]) -> Bool {
   @target < rerun.size and @source < actual.size and identical(rerun[@target], actual[@source])
 }
 
-// Replays a day whose run was `actual`, with all of the targets forced.
-pub fn Intervention.rerun(self, day: Day, actual: [Value]) -> List<Value> {
+// Turns `values` from a copy of a day's run into its rerun, with all of the targets forced.
+pub fn Intervention.rerun(self, day: Day, actual: [Value], edit values: [Value]) {
   proved require @circuit.is_run(day, actual)
-  claim result.size == @circuit.steps.size
-  claim @is_pair(day, actual, result)
+  claim @is_pair(day, actual, values)
 
   // Paired runs share the value of each random input.
   claim every slot, step in @circuit.steps {
-    if step is :random(_) { identical(result[slot], actual[slot]) }
+    if step is :random(_) { identical(values[slot], actual[slot]) }
   }
 
   // Nothing changes unless it's downstream of a target.
-  claim every slot in 0..result.size {
-    if not @circuit.is_downstream(slot, @forcings) { identical(result[slot], actual[slot]) }
+  claim every slot in 0..values.size {
+    if not @circuit.is_downstream(slot, @forcings) { identical(values[slot], actual[slot]) }
   }
 
   // Each target has its new value, and every other equation still holds.
-  claim every forcing in @forcings { forcing.holds(actual, result) }
-  claim every slot in 0..result.size {
-    if not is_target(@forcings, slot) { @circuit.holds_at(slot, day, result) }
+  claim every forcing in @forcings { forcing.holds(actual, values) }
+  claim every slot in 0..values.size {
+    if not is_target(@forcings, slot) { @circuit.holds_at(slot, day, values) }
   }
 
-  var values = copy actual[..@circuit.steps.size]
   for at, forcing in @forcings {
     invariant every done in 0..at { @forcings[done].holds(actual, values) }
 
     values[forcing.target] = actual[forcing.source]
   }
 
-  for slot, step in @circuit.steps {
-    invariant every other in 0..values.size {
-      if not @is_affected[other] { identical(values[other], actual[other]) }
-    }
-
-    invariant every forcing in @forcings { forcing.holds(actual, values) }
-    invariant every done in 0..slot {
-      if not @is_forced[done] { @circuit.holds_at(done, day, values) }
-    }
-
-    if @is_affected[slot] and not @is_forced[slot] { values[slot] = step.evaluate(day, values) }
+  steps = @circuit.steps
+  for slot in @affected {
+    if not @is_forced[slot] { values[slot] = steps[slot].evaluate(day, values) }
   }
+}
 
-  values
+// Turns a rerun back into a copy of the day's run, which costs less than making a new one.
+pub fn Intervention.undo(self, actual: [Value], edit values: [Value]) {
+  for slot in @affected { values[slot] = actual[slot] }
 }

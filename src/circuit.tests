@@ -22,26 +22,36 @@ fn run_of(day: Day) -> List<Value> {
   circuit.run(day)
 }
 
+// It also checks that the rerun can be undone.
+fn rerun_of(intervention: Intervention, day: Day, actual: [Value]) -> List<Value> {
+  var values = copy actual[..5]
+  intervention.rerun(day, actual, edit values)
+  rerun = values
+  intervention.undo(actual, edit values)
+  expect values == actual[..5]
+  rerun
+}
+
 test "a rerun that takes the other branch meets the same chance events" (day: Day) {
   intervention = forcing([(0, 5)]) else panic("a constant can be forced")
   actual = run_of(day)
   expect actual[3] == actual[1]
-  expect intervention.rerun(day, actual) == [0.0, actual[1], actual[2], actual[2], actual[4]]
+  expect rerun_of(intervention, day, actual) == [0.0, actual[1], actual[2], actual[2], actual[4]]
   expect intervention.is_affected == [true, false, false, true, false]
 }
 
 test "forcing an effect leaves its causes alone" (day: Day) {
   intervention = forcing([(3, 6)]) else panic("a choice can be forced")
   actual = run_of(day)
-  expect intervention.rerun(day, actual) == [1.0, actual[1], actual[2], 9.0, actual[4]]
+  expect rerun_of(intervention, day, actual) == [1.0, actual[1], actual[2], 9.0, actual[4]]
 }
 
 test "slots that are forced together take their values from the day as it happened" (day: Day) {
   actual = run_of(day)
   swap = forcing([(3, 4), (4, 3)]) else panic("both can be forced")
-  expect swap.rerun(day, actual) == [1.0, actual[1], actual[2], actual[4], actual[3]]
+  expect rerun_of(swap, day, actual) == [1.0, actual[1], actual[2], actual[4], actual[3]]
   hold = forcing([(0, 5), (3, 3)]) else panic("both can be forced")
-  expect hold.rerun(day, actual) == [0.0, actual[1], actual[2], actual[3], actual[4]]
+  expect rerun_of(hold, day, actual) == [0.0, actual[1], actual[2], actual[3], actual[4]]
 }
 
 test "a random input can't be forced" {

@@ -1,7 +1,7 @@
 // Records which links between variables carried the change on each day.
 import bitset { BitSet }
-import ./baseline { Baseline, mixed, value_at }
-import ./circuit { Circuit, Slot, Step }
+import ./baseline { mixed, value_at }
+import ./circuit { Intervention, Slot, Step }
 import ./operators { Operator, Value, true_value }
 import ./question { Plan, Question }
 
@@ -167,95 +167,110 @@ proof fn only_membership_matters(
   }
 }
 
+// Room to trace one day's reruns in. Each leaves it as it found it, with a copy of the day's run
+// and no marks, and so only pays for the slots that it affects.
+pub data Scratch { compared: List<Value>, carries: List<Bool> }
+
+pub fn Scratch.new(actual: [Value]) -> Scratch {
+  Scratch { compared: actual, carries: List.filled(actual.size, false) }
+}
+
 // `day` is the pair's position among the kept days. Every variable has to be defined in both runs.
-pub fn Spread.record(edit self, day: Size, circuit: Circuit, actual: [Value], rerun: [Value]) {
+pub fn Spread.record(
+  edit self,
+  day: Size,
+  intervention: Intervention,
+  actual: [Value],
+  rerun: [Value],
+  edit scratch: Scratch,
+) {
   // A link gains this day just when one of its reads gets credit, and its other days stay.
   claim @links.size == (old @links).size and @downstream_slots == old @downstream_slots
   claim every index, link in @links {
     before = (old @links)[index]
-    has_credit =
-      link.slots.any(slot => Runs { actual, rerun }.credits(circuit.steps, @downstream_slots, slot))
+    has_credit = link.slots.any(
+      slot => Runs { actual, rerun }.credits(intervention.circuit.steps, @downstream_slots, slot)
+    )
 
     link.effect == before.effect and link.slots == before.slots and every n: Int {
       link.days.has(n) == (before.days.has(n) or (n == day and has_credit))
     }
   }
 
-  is_credited = credited_slots(circuit, @downstream_slots, actual, rerun)
+  mark_credited(edit scratch, intervention, @downstream_slots, actual, rerun)
   for edit link in @links {
-    if link.slots.any(slot => is_credited[slot]) { link.days.add(day) }
+    if link.slots.any(slot => scratch.carries[slot]) { link.days.add(day) }
   }
+
+  unmark(edit scratch.carries, intervention)
 }
 
-fn credited_slots(
-  circuit: Circuit,
+fn unmark(edit carries: [Bool], intervention: Intervention) {
+  for slot in intervention.affected { carries[slot] = false }
+}
+
+fn mark_credited(
+  edit scratch: Scratch,
+  intervention: Intervention,
   variables: [Slot],
   actual: [Value],
   rerun: [Value],
-) -> List<Bool> {
-  claim result.size == circuit.steps.size
-  claim every slot, is_credited in result {
-    is_credited == Runs { actual, rerun }.credits(circuit.steps, variables, slot)
+) {
+  claim every slot, is_credited in scratch.carries {
+    is_credited == Runs { actual, rerun }.credits(intervention.circuit.steps, variables, slot)
   }
 
   // Whatever the stand-ins, nothing that kept its value gets credit.
-  claim every slot, is_credited in result {
+  claim every slot, is_credited in scratch.carries {
     if is_credited and value_at(actual, slot) is not none {
       Runs { actual, rerun }.has_changed(slot)
     }
   }
 
+  spec steps = intervention.circuit.steps
   spec runs = Runs { actual, rerun }
-  carries = carriers(circuit, variables, actual, rerun)
-  if not any slot, value in actual[..carries.size] { value is none and carries[slot] } {
-    prove not runs.needs_stand_ins(circuit.steps, variables)
-    return carries
+  mark_carriers(edit scratch.carries, intervention, variables, actual, rerun)
+  if not intervention.affected.any(slot => actual[slot] is none and scratch.carries[slot]) {
+    prove not runs.needs_stand_ins(steps, variables)
+    return
   }
 
-  prove runs.needs_stand_ins(circuit.steps, variables)
-  var compared = Baseline(circuit, actual, rerun)
-  compared.repairs.retain(slot => carries[slot])
-  spec ends = variables + compared.repairs
-  spec filled = runs.with_stand_ins(circuit.steps)
-  spec used = runs.used_repairs(circuit.steps, variables)
-  prove identical(filled.actual, compared.values)
-  prove identical(filled, Runs { actual: compared.values, rerun })
-  prove every slot: Slot { compared.repairs.has(slot) == used.has(slot) }
-  prove every slot in 0..circuit.steps.size {
-    filled.carries(circuit.steps, ends, slot) == runs.credits(circuit.steps, variables, slot)
+  prove runs.needs_stand_ins(steps, variables)
+  var repairs = baseline.add_stand_ins(intervention, actual, rerun, edit scratch.compared)
+  repairs.retain(slot => scratch.carries[slot])
+  spec ends = variables + repairs
+  spec filled = runs.with_stand_ins(steps)
+  spec used = runs.used_repairs(steps, variables)
+  prove identical(filled.actual, scratch.compared)
+  prove identical(filled, Runs { actual: scratch.compared, rerun })
+  prove every slot: Slot { repairs.has(slot) == used.has(slot) }
+  prove every slot in 0..steps.size {
+    filled.carries(steps, ends, slot) == runs.credits(steps, variables, slot)
   } by {
-    only_membership_matters(filled, circuit.steps, ends, variables + used, slot)
+    only_membership_matters(filled, steps, ends, variables + used, slot)
   }
 
-  carriers(circuit, variables + compared.repairs, compared.values, rerun)
+  unmark(edit scratch.carries, intervention)
+  mark_carriers(edit scratch.carries, intervention, variables + repairs, scratch.compared, rerun)
+  intervention.undo(actual, edit scratch.compared)
 }
 
 // Works back from each of `ends` that changed, through its formula, to the reads that changed it.
-fn carriers(circuit: Circuit, ends: [Slot], actual: [Value], rerun: [Value]) -> List<Bool> {
-  claim result.size == circuit.steps.size
-  claim every slot, does_carry in result {
-    does_carry == Runs { actual, rerun }.carries(circuit.steps, ends, slot)
+fn mark_carriers(
+  edit carries: [Bool],
+  intervention: Intervention,
+  ends: [Slot],
+  actual: [Value],
+  rerun: [Value],
+) {
+  claim every slot, does_carry in carries {
+    does_carry == Runs { actual, rerun }.carries(intervention.circuit.steps, ends, slot)
   }
 
-  steps = circuit.steps
+  steps = intervention.circuit.steps
   spec runs = Runs { actual, rerun }
-  var carries = List.filled(steps.size, false)
   for slot in ends { carries[slot] = actual[slot] != rerun[slot] }
-  for slot in reverse 0..steps.size {
-    invariant every other in 0..steps.size {
-      if carries[other] { runs.carries(steps, ends, other) }
-    }
-
-    invariant every end in ends {
-      if runs.has_changed(end) { end < carries.size and carries[end] }
-    }
-
-    invariant every later in slot..steps.size {
-      carries[later] == runs.carries(steps, ends, later) and every other in 0..later {
-        if carries[later] and runs.passes_into(steps[later], other) { carries[other] }
-      }
-    }
-
+  for slot in reverse intervention.affected {
     if not carries[slot] { continue }
     match steps[slot] {
       :constant(_) | :random(_) => {}
@@ -263,8 +278,6 @@ fn carriers(circuit: Circuit, ends: [Slot], actual: [Value], rerun: [Value]) -> 
       :apply(operator, a, b, c) => mark_causes(edit carries, operator, [a, b, c], actual, rerun)
     }
   }
-
-  carries
 }
 
 // Marks the operands that account for a changed result. One does if taking back its change would

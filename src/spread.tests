@@ -9,9 +9,12 @@ fn causes_of(formula: Str) -> Text {
   plan = question.plans[0]
   day = Day { seed: 1, number: 0 }
   actual = question.circuit.run(day)
-  rerun = plan.intervention.rerun(day, actual)
+  unforced = actual[..plan.intervention.circuit.steps.size]
+  var rerun = copy unforced, scratch = Scratch(unforced)
+  plan.intervention.rerun(day, actual, edit rerun)
   var spread = Spread(question, plan)
-  spread.record(0, plan.intervention.circuit.value, actual, rerun)
+  spread.record(0, plan.intervention, actual, rerun, edit scratch)
+  expect scratch == Scratch(unforced)
   carriers = spread.links.filter(link => question.name_of(link.effect) == "y" and link.days.has(0))
   carriers.map(link => question.name_of(link.cause)).join(" ")
 }

@@ -2,12 +2,12 @@
 part proofs/study
 
 import ./chance { Day }
-import ./circuit { Stages }
+import ./circuit { Slot, Stages }
 import ./effect { Effect }
 import ./operators { Value, false_value, true_value }
 import ./question { Plan, Question, Reading }
 import ./source { Mistake }
-import ./spread { Runs, Spread }
+import ./spread { Runs, Scratch, Spread }
 
 // The first `example_count` days that are kept have their outcomes saved, to be shown. With
 // `has_percent`, every effect is also worked out as a percentage.
@@ -257,14 +257,22 @@ fn add_day(
       and comparisons.map(each => each.variable) == (old comparisons).map(each => each.variable)
   }
 
+  // The plans take turns with these, since a copy for each would cost more than a small rerun.
+  var rerun = copy actual[..question.plans[0].intervention.circuit.steps.size]
+  var scratch = Scratch(rerun)
   var reruns = List<List<Value>>()
   for at, plan in question.plans {
     // This spares the prover a long search for the size that `Comparison.add` requires.
     invariant if not comparisons.is_empty() { reruns.size == at }
 
-    rerun = checked_rerun(question, plan, day, actual) catch e { fail in_scenario(plan, e) }
-    estimates[at].add(question, plan, example_count, day, actual, rerun)
+    downstream = estimates[at].spread.downstream_slots
+    checked_rerun(question, plan, downstream, day, actual, edit rerun) catch e {
+      fail in_scenario(plan, e)
+    }
+
+    estimates[at].add(question, plan, example_count, day, actual, rerun, edit scratch)
     if not comparisons.is_empty() { reruns.push(rerun) }
+    plan.intervention.undo(actual, edit rerun)
   }
 
   for at in 0..comparisons.size {
@@ -282,17 +290,25 @@ fn add_day(
   }
 }
 
-fn checked_rerun(question: Question, plan: Plan, day: Day, actual: [Value]) -> List<Value> {
+fn checked_rerun(
+  question: Question,
+  plan: Plan,
+  downstream: [Slot],
+  day: Day,
+  actual: [Value],
+  edit rerun: [Value],
+) {
   proved require plan.intervention.circuit.is_run(day, actual)
-  claim if succeeds { plan.intervention.is_pair(day, actual, result) }
+  claim if succeeds { plan.intervention.is_pair(day, actual, rerun) }
 
   for forced in plan.forced {
     if actual[forced.value.slot] is none { fail undefined(forced.value, day) }
   }
 
-  rerun = plan.intervention.rerun(day, actual)
-  check_variables(question, rerun, "in the rerun of", day)
-  rerun
+  plan.intervention.rerun(day, actual, edit rerun)
+  if downstream.any(slot => rerun[slot] is none) {
+    check_variables(question, rerun, "in the rerun of", day)
+  }
 }
 
 fn in_scenario(plan: Plan, mistake: Mistake) -> Mistake {
@@ -391,6 +407,7 @@ fn Estimate.add(
   day: Day,
   actual: [Value],
   rerun: [Value],
+  edit scratch: Scratch,
 ) {
   proved require @answers(question, plan), Pair { day, actual, rerun }.answers(question, plan)
   claim @gains(old self, Pair { day, actual, rerun })
@@ -406,7 +423,7 @@ fn Estimate.add(
     row.effect.add(defined(actual[slot]), defined(rerun[slot]))
   }
 
-  @spread.record(@day_count, plan.intervention.circuit.value, actual, rerun)
+  @spread.record(@day_count, plan.intervention, actual, rerun, edit scratch)
   @day_count += 1
 }
 
