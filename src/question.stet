@@ -215,6 +215,11 @@ pub fn Question.downstream(self, plan: Plan) -> List<Size> {
   affected(@variables, slot => plan.intervention.is_affected[slot])
 }
 
+// Whether a plan forces a variable, or has it downstream.
+pub fn Question.affects(self, plan: Plan, variable: Size) -> Bool {
+  plan.intervention.is_affected[@variables[variable].slot]
+}
+
 pub spec fn Question.is_target(self, plan: Plan, variable: Size) -> Bool {
   @variables.get(variable) is some(found)
     and circuit.is_target(plan.intervention.forcings, found.slot)

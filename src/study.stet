@@ -41,6 +41,16 @@ pub data Study {
   comparisons: List<Comparison>,
 }
 
+// What's added up for the outcomes, beside the estimates. While days are sampled, a plan has rows
+// only for what it affects. It gets its other outcomes at the end, from rows that all plans share.
+data Outcomes {
+  unaffected: List<Row>,  // These pair each day with itself.
+
+  // The rest are for the comparisons, so they pair a run with the first plan's rerun.
+  actual_gaps: List<Row>,
+  plan_gaps: List<List<Row>>,  // Each plan's are sorted by variable.
+}
+
 // Whether every observation is true of a day.
 pub spec fn day_fits(question: Question, seed: u64, number: Size) -> Bool {
   question.observations.all(observation => day_meets(question, observation, seed, number))
@@ -190,8 +200,7 @@ pub fn run(question: Question, sampling: Sampling) -> Study {
   }
 
   var estimates = question.plans.map(plan => Estimate(question, plan, sampling.has_percent))
-  var comparisons = empty_comparisons(question, sampling.has_percent)
-  spec compared = comparisons.map(comparison => comparison.variable)
+  var outcomes = Outcomes(question, sampling.has_percent)
   var fit_counts = List<Size>.filled(question.observations.size, 0)
   stages = question.circuit.stages_for(question.observations.map(each => each.slot))
   var actual = List<Value>.filled(question.circuit.steps.size, none)
@@ -199,8 +208,6 @@ pub fn run(question: Question, sampling: Sampling) -> Study {
     invariant actual.size == question.circuit.steps.size
     invariant estimates.size == question.plans.size and answer_plans(estimates, question)
     invariant estimates.all(each => each.days() == fitting_days(question, sampling.seed, number))
-    invariant comparisons.map(comparison => comparison.variable) == compared
-    invariant comparisons.all(comparison => comparison.covers(question, estimates))
     invariant every done in 0..number { not is_day_in_doubt(question, sampling.seed, done) }
     invariant are_fit_counts(fit_counts, question, sampling.seed, number)
 
@@ -223,11 +230,16 @@ pub fn run(question: Question, sampling: Sampling) -> Study {
     if question.observations.any(each => actual[each.slot] == false_value) { continue }
 
     run_rest(question, stages, day, edit actual)
-    add_day(edit estimates, edit comparisons, question, sampling.example_count, day, actual)
+    add_day(edit estimates, edit outcomes, question, sampling.example_count, day, actual)
   }
 
   if estimates[0].day_count == 0 {
     return Study { sampling, fit_counts, estimates: [], comparisons: [] }
+  }
+
+  comparisons = outcomes.actual_gaps.map(row => outcomes.comparison(question, row))
+  for at, plan in question.plans {
+    estimates[at].add_unaffected(question, plan, outcomes.unaffected)
   }
 
   found = Study { sampling, fit_counts, estimates, comparisons }
@@ -238,7 +250,7 @@ pub fn run(question: Question, sampling: Sampling) -> Study {
 // Reruns a kept day once for each plan.
 fn add_day(
   edit estimates: [Estimate],
-  edit comparisons: [Comparison],
+  edit outcomes: Outcomes,
   question: Question,
   example_count: Size,
   day: Day,
@@ -246,48 +258,29 @@ fn add_day(
 ) {
   proved require question.circuit.is_run(day, actual)
   proved require estimates.size == question.plans.size, answer_plans(estimates, question)
-  proved require comparisons.all(each => each.covers(question, estimates))
   claim if succeeds {
     answer_plans(estimates, question)
       and every at, estimate in estimates { estimate.days() == (old estimates)[at].days() + [day] }
   }
 
-  claim if succeeds {
-    comparisons.all(each => each.covers(question, estimates))
-      and comparisons.map(each => each.variable) == (old comparisons).map(each => each.variable)
-  }
-
   // The plans take turns with these, since a copy for each would cost more than a small rerun.
   var rerun = copy actual[..question.plans[0].intervention.circuit.steps.size]
   var scratch = Scratch(rerun)
-  var reruns = List<List<Value>>()
+  var base = List<Value>()
   for at, plan in question.plans {
-    // This spares the prover a long search for the size that `Comparison.add` requires.
-    invariant if not comparisons.is_empty() { reruns.size == at }
-
     downstream = estimates[at].spread.downstream_slots
     checked_rerun(question, plan, downstream, day, actual, edit rerun) catch e {
       fail in_scenario(plan, e)
     }
 
     estimates[at].add(question, plan, example_count, day, actual, rerun, edit scratch)
-    if not comparisons.is_empty() { reruns.push(rerun) }
+    if at == 0 and not outcomes.actual_gaps.is_empty() { base = rerun }
+    add_pair(edit outcomes.plan_gaps[at], question, base, rerun)
     plan.intervention.undo(actual, edit rerun)
   }
 
-  for at in 0..comparisons.size {
-    comparisons[at].add(question, actual, reruns)
-    proof comparison_keeps_up(
-      (old comparisons)[at],
-      comparisons[at],
-      question,
-      old estimates,
-      estimates,
-      day,
-      actual,
-      reruns,
-    )
-  }
+  add_pair(edit outcomes.actual_gaps, question, base, actual)
+  add_pair(edit outcomes.unaffected, question, actual, actual)
 }
 
 fn checked_rerun(
@@ -393,10 +386,10 @@ fn examples_of(question: Question, day: Day, actual: [Value], rerun: [Value]) ->
 fn Estimate.new(question: Question, plan: Plan, has_percent: Bool) -> Estimate {
   claim result.pairs.size == 0 and result.answers(question, plan)
 
-  var variables = Set.of(question.downstream(plan))
-  variables.extend(question.outcomes)
-  rows = variables.keys().map(variable => Row { variable, effect: Effect(has_percent) })
-  Estimate { rows, spread: Spread(question, plan) }
+  Estimate {
+    rows: empty_rows(question.downstream(plan), has_percent),
+    spread: Spread(question, plan),
+  }
 }
 
 fn Estimate.add(
@@ -418,35 +411,60 @@ fn Estimate.add(
 
   if @day_count < example_count { @examples.append(examples_of(question, day, actual, rerun)) }
   @pairs = proof_only(@pairs + [Pair { day, actual, rerun }])
-  for edit row in @rows {
-    slot = question.variables[row.variable].slot
-    row.effect.add(defined(actual[slot]), defined(rerun[slot]))
-  }
-
+  add_pair(edit @rows, question, actual, rerun)
   @spread.record(@day_count, plan.intervention, actual, rerun, edit scratch)
   @day_count += 1
 }
 
-fn empty_comparisons(question: Question, has_percent: Bool) -> List<Comparison> {
-  if question.plans.size < 2 { return [] }
-
-  question.outcomes.map(variable => {
-    Comparison {
-      variable,
-      actual: Effect(has_percent),
-      plans: question.plans.map(_ => Effect(has_percent)),
-    }
-  })
+fn Estimate.add_unaffected(edit self, question: Question, plan: Plan, shared_rows: [Row]) {
+  @rows.append(shared_rows.filter(row => not question.affects(plan, row.variable)))
 }
 
-fn Comparison.add(edit self, question: Question, actual: [Value], reruns: [List<Value>]) {
-  proved require @plans.size == reruns.size
-  claim @gains(old self, question, actual, reruns)
+fn empty_rows(variables: [Size], has_percent: Bool) -> List<Row> {
+  variables.map(variable => Row { variable, effect: Effect(has_percent) })
+}
 
-  slot = question.variables[@variable].slot
-  base = defined(reruns[0][slot])
-  @actual.add(base, defined(actual[slot]))
-  for at, rerun in reruns { @plans[at].add(base, defined(rerun[slot])) }
+fn add_pair(edit rows: [Row], question: Question, base: [Value], values: [Value]) {
+  for edit row in rows {
+    slot = question.variables[row.variable].slot
+    row.effect.add(defined(base[slot]), defined(values[slot]))
+  }
+}
+
+fn Outcomes.new(question: Question, has_percent: Bool) -> Outcomes {
+  unaffected =
+    question.outcomes.filter(each => question.plans.any(plan => not question.affects(plan, each)))
+  compared: List<Size> = if question.plans.size > 1 { question.outcomes } else { [] }
+  Outcomes {
+    unaffected: empty_rows(unaffected, has_percent),
+    actual_gaps: empty_rows(compared, has_percent),
+    plan_gaps: question.plans.map(plan => {
+      empty_rows(compared.filter(each => question.affects(plan, each)).sorted(), has_percent)
+    }),
+  }
+}
+
+// A plan that doesn't affect an outcome has the same gap as the day that happened.
+fn Outcomes.comparison(self, question: Question, actual_gap: Row) -> Comparison {
+  variable = actual_gap.variable
+  var plans = List<Effect>()
+  for at, plan in question.plans {
+    gap = if question.affects(plan, variable) {
+      row_of(@plan_gaps[at], variable)
+    } else {
+      actual_gap
+    }
+
+    plans.push(gap.effect)
+  }
+
+  Comparison { variable, actual: actual_gap.effect, plans }
+}
+
+fn row_of(sorted_rows: [Row], variable: Size) -> Row {
+  at = sorted_rows.partition_point(row => row.variable < variable)
+  sorted_rows[at..].first_where(row => row.variable == variable)
+    else panic("a plan has a gap for each outcome that it affects")
 }
 
 // A comparison's `actual` has the numbers of the first plan's row, so it needs no check of its own.
