@@ -38,12 +38,26 @@ zones() {
   done
 }
 
-# Which zone should get the bonus?
 { zones; echo "wait = ($(seq -s ' + ' -f 'wait%g' 100)) / 100"; } > city
-timeout 60 "$PROGRAM" city --report wait > out
-test "$(grep -c '^  100,000  bonus[0-9]* -> drivers[0-9]* -> wait[0-9]* -> wait$' out)" = 100
+
+# One scenario that forces every zone sets the pace for this machine. A scenario for each zone takes
+# two or three times as long, and 15 to 25 times if each pays for the whole model.
+start=$(date +%s)
+"$PROGRAM" city -n 30000 --scenario "all: $(seq -s , -f 'bonus%g = 4' 100)" > out
+limit=$((8 * ($(date +%s) - start + 1)))
+timeout "$limit" "$PROGRAM" city -n 30000 > out
+test "$(grep -c '^  30,000  bonus[0-9]* -> drivers[0-9]* -> wait[0-9]* -> wait$' out)" = 100
 
 # Without the city's mean, each zone's wait is an outcome, which 99 scenarios leave alone.
 zones > apart
-timeout 60 "$PROGRAM" apart > out
-test "$(grep -c '^  wait[0-9]*  .* 0  *100,000  *0$' out)" = 9900
+timeout "$limit" "$PROGRAM" apart -n 30000 > out
+test "$(grep -c '^  wait[0-9]*  .* 0  *30,000  *0$' out)" = 9900
+
+# 400 scenarios beside a formula of 200,000 steps, which none of them has time even to copy.
+awk 'BEGIN {
+  printf "long = 0"; for (i = 1; i <= 100000; i++) printf " + 1"
+  print "\nx = 0\ny = if x > 0 then long / x else 0"
+  for (i = 1; i <= 400; i++) print "scenario s" i ": x = " i
+}' > beside
+timeout 30 "$PROGRAM" beside -n 1500 > out
+test "$(grep -c '^  1,500  x -> y$' out)" = 400
