@@ -94,6 +94,8 @@ pub fn add_stand_ins(
   rerun: [Value],
   edit values: [Value],
 ) -> List<Slot> {
+  proved require intervention.is_copy(actual, values), intervention.spares(actual, rerun)
+  claim intervention.spares(actual, values)
   claim every slot, value in values {
     identical(value, compared_value(intervention.circuit.steps, actual, rerun, slot))
   }
@@ -107,7 +109,22 @@ pub fn add_stand_ins(
 
   steps = intervention.circuit.steps
   var repairs = List<Slot>()
-  for slot in intervention.affected {
+  for at, slot in intervention.affected {
+    invariant intervention.spares(actual, values)
+    invariant every other, value in values {
+      is_left = intervention.affected[at..].has(other)
+      identical(
+        value,
+        if is_left { actual[other] } else { compared_value(steps, actual, rerun, other) },
+      )
+    }
+
+    invariant every other: Slot {
+      repairs.has(other) == any done in intervention.affected[..at] {
+        repaired_part(steps, actual, rerun, done) is some(part) and part.is_repaired_by(other)
+      }
+    }
+
     if actual[slot] is not none or rerun[slot] is none { continue }
 
     :apply(operator, a, b, c) = steps[slot] else panic("every variable of a kept day is defined")

@@ -5,8 +5,10 @@ import ./operators { Operator, Value }
 
 pub type Slot = Size
 
+pub type Finite = F64 where it.is_finite()
+
 pub type Step =
-  | constant(F64)
+  | constant(Finite)
   | random(Input)
   | same_as(Slot)
   | apply(Operator, Slot, Slot, Slot)  // An operator with fewer operands repeats its last.
@@ -269,6 +271,8 @@ pub type Intervention {
   claim every slot, is_affected in @is_affected {
     is_affected == @circuit.is_downstream(slot, @forcings)
   }
+  claim @circuit.is_in_order(@affected)
+  claim every slot, is_affected in @is_affected { is_affected == @affected.has(slot) }
 
 // Whether no target is a random input, and none is forced twice.
 pub spec fn Circuit.allows(self, forcings: [Forcing]) -> Bool {
@@ -326,9 +330,31 @@ spec fn Forcing.holds(self, actual: [Value], rerun: [Value]) -> Bool {
   @target < rerun.size and @source < actual.size and identical(rerun[@target], actual[@source])
 }
 
+// Whether these values are those of a run, for just this circuit's slots.
+pub spec fn Intervention.is_copy(self, actual: [Value], values: [Value]) -> Bool {
+  @circuit.steps.size == values.size <= actual.size
+    and every slot, value in values { identical(value, actual[slot]) }
+}
+
+// Whether the values that aren't affected are those of a run.
+pub spec fn Intervention.spares(self, actual: [Value], values: [Value]) -> Bool {
+  @circuit.steps.size == values.size <= actual.size
+    and every slot, value in values { @is_affected[slot] or identical(value, actual[slot]) }
+}
+
+// A run has no NaN, which would differ from itself, and so seem to have changed.
+pub proof fn value_equals_itself(circuit: Circuit, day: Day, values: [Value], slot: Slot) {
+  require circuit.is_run(day, values), slot < circuit.steps.size
+  decreases slot
+
+  claim values[slot] == values[slot]
+
+  if circuit.steps[slot] is :same_as(source) { value_equals_itself(circuit, day, values, source) }
+}
+
 // Turns `values` from a copy of a day's run into its rerun, with all of the targets forced.
 pub fn Intervention.rerun(self, day: Day, actual: [Value], edit values: [Value]) {
-  proved require @circuit.is_run(day, actual)
+  proved require @circuit.is_run(day, actual), @is_copy(actual, values)
   claim @is_pair(day, actual, values)
 
   // Paired runs share the value of each random input.
@@ -354,12 +380,26 @@ pub fn Intervention.rerun(self, day: Day, actual: [Value], edit values: [Value])
   }
 
   steps = @circuit.steps
-  for slot in @affected {
+  for at, slot in @affected {
+    invariant @spares(actual, values)
+    invariant every forcing in @forcings { forcing.holds(actual, values) }
+    invariant every done in 0..at {
+      @is_forced[@affected[done]] or @circuit.holds_at(@affected[done], day, values)
+    }
+
     if not @is_forced[slot] { values[slot] = steps[slot].evaluate(day, values) }
   }
 }
 
 // Turns a rerun back into a copy of the day's run, which costs less than making a new one.
 pub fn Intervention.undo(self, actual: [Value], edit values: [Value]) {
-  for slot in @affected { values[slot] = actual[slot] }
+  proved require @spares(actual, values)
+  claim @is_copy(actual, values)
+
+  for at, slot in @affected {
+    invariant @spares(actual, values)
+    invariant every done in 0..at { identical(values[@affected[done]], actual[@affected[done]]) }
+
+    values[slot] = actual[slot]
+  }
 }

@@ -24,6 +24,9 @@ pub type Question {
 }
   claim @plans.size > 0 and @outcomes.all(outcome => outcome < @variables.size)
   claim every plan in @plans { @circuit.extends(plan.intervention.circuit.value) }
+  claim every plan in @plans {
+    plan.intervention.circuit.steps.size == @plans[0].intervention.circuit.steps.size
+  }
 
 pub spec fn Question.layout(self) -> Layout {
   Layout { steps: @circuit.steps, variables: @variables }
@@ -212,11 +215,19 @@ fn affected(variables: [Variable], is_affected: fn(Slot) -> Bool) -> List<Size> 
 
 // The variables that a plan forces and those downstream of them, with causes before their effects.
 pub fn Question.downstream(self, plan: Plan) -> List<Size> {
+  claim every index in 0..@variables.size { @spares(plan, index) or result.has(index) }
+
   affected(@variables, slot => plan.intervention.is_affected[slot])
+}
+
+pub spec fn Question.spares(self, plan: Plan, variable: Size) -> Bool {
+  @variables.get(variable) is some(found) and plan.intervention.is_affected.get(found.slot) == false
 }
 
 // Whether a plan forces a variable, or has it downstream.
 pub fn Question.affects(self, plan: Plan, variable: Size) -> Bool {
+  claim result == not @spares(plan, variable)
+
   plan.intervention.is_affected[@variables[variable].slot]
 }
 

@@ -175,6 +175,18 @@ pub fn Scratch.new(actual: [Value]) -> Scratch {
   Scratch { compared: actual, carries: List.filled(actual.size, false) }
 }
 
+pub spec fn Scratch.is_clean(self, actual: [Value], size: Int) -> Bool {
+  @compared.size == size <= actual.size and @carries.size == size and every slot in 0..size {
+    identical(@compared[slot], actual[slot]) and not @carries[slot]
+  }
+}
+
+// Whether only affected slots differ between two runs.
+pub spec fn is_confined(intervention: Intervention, actual: [Value], rerun: [Value]) -> Bool {
+  intervention.spares(actual, rerun)
+    and every slot, value in rerun { intervention.is_affected[slot] or actual[slot] == value }
+}
+
 // `day` is the pair's position among the kept days. Every variable has to be defined in both runs.
 pub fn Spread.record(
   edit self,
@@ -184,6 +196,10 @@ pub fn Spread.record(
   rerun: [Value],
   edit scratch: Scratch,
 ) {
+  proved require is_confined(intervention, actual, rerun)
+  proved require scratch.is_clean(actual, rerun.size)
+  claim scratch.is_clean(actual, rerun.size)
+
   // A link gains this day just when one of its reads gets credit, and its other days stay.
   claim @links.size == (old @links).size and @downstream_slots == old @downstream_slots
   claim every index, link in @links {
@@ -206,7 +222,20 @@ pub fn Spread.record(
 }
 
 fn unmark(edit carries: [Bool], intervention: Intervention) {
-  for slot in intervention.affected { carries[slot] = false }
+  proved require carries.size == intervention.is_affected.size
+  proved require every slot, is_marked in carries {
+    intervention.is_affected[slot] or not is_marked
+  }
+
+  claim not carries.has(true)
+
+  for at, slot in intervention.affected {
+    invariant every other, is_marked in carries {
+      not is_marked or intervention.affected[at..].has(other)
+    }
+
+    carries[slot] = false
+  }
 }
 
 fn mark_credited(
@@ -216,6 +245,13 @@ fn mark_credited(
   actual: [Value],
   rerun: [Value],
 ) {
+  proved require is_confined(intervention, actual, rerun)
+  proved require scratch.is_clean(actual, rerun.size)
+  claim intervention.is_copy(actual, scratch.compared) and scratch.carries.size == rerun.size
+  claim every slot, is_credited in scratch.carries {
+    intervention.is_affected[slot] or not is_credited
+  }
+
   claim every slot, is_credited in scratch.carries {
     is_credited == Runs { actual, rerun }.credits(intervention.circuit.steps, variables, slot)
   }
@@ -263,6 +299,8 @@ fn mark_carriers(
   actual: [Value],
   rerun: [Value],
 ) {
+  proved require is_confined(intervention, actual, rerun)
+  proved require carries.size == rerun.size, not carries.has(true)
   claim every slot, does_carry in carries {
     does_carry == Runs { actual, rerun }.carries(intervention.circuit.steps, ends, slot)
   }
@@ -270,7 +308,24 @@ fn mark_carriers(
   steps = intervention.circuit.steps
   spec runs = Runs { actual, rerun }
   for slot in ends { carries[slot] = actual[slot] != rerun[slot] }
-  for slot in reverse intervention.affected {
+  affected = intervention.affected
+  for at, slot in reverse affected {
+    invariant every other in 0..steps.size {
+      if carries[other] { runs.carries(steps, ends, other) }
+    }
+
+    invariant every end in ends {
+      if runs.has_changed(end) { end < carries.size and carries[end] }
+    }
+
+    invariant every later in 0..steps.size {
+      if not affected[..at].has(later) {
+        carries[later] == runs.carries(steps, ends, later) and every other in 0..later {
+          if carries[later] and runs.passes_into(steps[later], other) { carries[other] }
+        }
+      }
+    }
+
     if not carries[slot] { continue }
     match steps[slot] {
       :constant(_) | :random(_) => {}

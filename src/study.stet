@@ -88,9 +88,7 @@ spec fn Row.summarizes(self, question: Question, pairs: [Pair]) -> Bool {
   }
 }
 
-spec fn Estimate.has_rows_for(self, variables: [Size]) -> Bool {
-  variables.all(variable => @rows.map(row => row.variable).has(variable))
-}
+spec fn variables_of(rows: [Row]) -> List<Size> { rows.map(row => row.variable) }
 
 // Whether each link has just those pairs in which one of its reads gets credit for the change.
 spec fn Estimate.has_true_links(self, plan: Plan) -> Bool {
@@ -117,13 +115,13 @@ spec fn Estimate.spares_forced(self, question: Question, plan: Plan) -> Bool {
 }
 
 // Whether an estimate's pairs were rerun by this plan, and all of its rows and links take in just
-// those pairs. No outcome is left without a row.
+// those pairs. No outcome that the plan affects is left without a row.
 spec fn Estimate.answers(self, question: Question, plan: Plan) -> Bool {
   opaque
 
   @pairs.all(pair => pair.answers(question, plan))
     and @rows.all(row => row.summarizes(question, @pairs))
-    and @has_rows_for(question.outcomes)
+    and question.outcomes.all(each => question.spares(plan, each) or variables_of(@rows).has(each))
     and @has_true_links(plan)
     and @spares_forced(question, plan)
 }
@@ -156,6 +154,49 @@ spec fn pairs_up(effect: Effect, slot: Size, base: [List<Value>], runs: [List<Va
   }
 }
 
+spec fn Estimate.actuals(self) -> List<List<Value>> { @pairs.map(pair => pair.actual) }
+spec fn Estimate.reruns(self) -> List<List<Value>> { @pairs.map(pair => pair.rerun) }
+
+spec fn Row.pairs_up(self, question: Question, base: [List<Value>], runs: [List<Value>]) -> Bool {
+  question.variables.get(@variable) is some(variable)
+    and pairs_up(@effect, variable.slot, base, runs)
+}
+
+spec fn all_pair_up(
+  rows: [Row],
+  question: Question,
+  base: [List<Value>],
+  runs: [List<Value>],
+) -> Bool {
+  opaque
+
+  rows.all(row => row.pairs_up(question, base, runs))
+}
+
+// Whether these rows take in the estimates' days, and none that's needed at the end is missing.
+spec fn Outcomes.covers(self, question: Question, estimates: [Estimate]) -> Bool {
+  opaque
+
+  first = estimates.first() else return false
+  all_pair_up(@unaffected, question, first.actuals(), first.actuals())
+    and all_pair_up(@actual_gaps, question, first.reruns(), first.actuals())
+    and @plan_gaps.size == estimates.size
+    and every at, estimate in estimates {
+      identical(estimate.actuals(), first.actuals())
+        and all_pair_up(@plan_gaps[at], question, first.reruns(), estimate.reruns())
+    }
+    and variables_of(@actual_gaps) == compared_outcomes(question)
+    and every plan in question.plans { has_spared(variables_of(@unaffected), question, plan) }
+}
+
+spec fn compared_outcomes(question: Question) -> List<Size> {
+  if question.plans.size > 1 { question.outcomes } else { [] }
+}
+
+spec fn has_spared(variables: [Size], question: Question, plan: Plan) -> Bool {
+  question.outcomes.all(outcome => not question.spares(plan, outcome) or variables.has(outcome))
+}
+
 spec fn fitting_days(question: Question, seed: u64, day_count: Size) -> List<Day> {
   range_list(0, day_count)
     .filter(number => day_fits(question, seed, number))
@@ -179,6 +220,13 @@ pub fn run(question: Question, sampling: Sampling) -> Study {
 
   // Each estimate comes from its own plan's reruns, and from nothing else.
   claim if succeeds { answer_plans(result.estimates, question) }
+
+  // No outcome is left without a row.
+  claim if succeeds {
+    every estimate in result.estimates {
+      question.outcomes.all(outcome => variables_of(estimate.rows).has(outcome))
+    }
+  }
 
   // Two or more plans are compared on every outcome, day by day.
   claim if succeeds {
@@ -208,6 +256,7 @@ pub fn run(question: Question, sampling: Sampling) -> Study {
     invariant actual.size == question.circuit.steps.size
     invariant estimates.size == question.plans.size and answer_plans(estimates, question)
     invariant estimates.all(each => each.days() == fitting_days(question, sampling.seed, number))
+    invariant outcomes.covers(question, estimates)
     invariant every done in 0..number { not is_day_in_doubt(question, sampling.seed, done) }
     invariant are_fit_counts(fit_counts, question, sampling.seed, number)
 
@@ -237,14 +286,45 @@ pub fn run(question: Question, sampling: Sampling) -> Study {
     return Study { sampling, fit_counts, estimates: [], comparisons: [] }
   }
 
-  comparisons = outcomes.actual_gaps.map(row => outcomes.comparison(question, row))
-  for at, plan in question.plans {
-    estimates[at].add_unaffected(question, plan, outcomes.unaffected)
-  }
-
+  comparisons = finish(edit estimates, outcomes, question)
   found = Study { sampling, fit_counts, estimates, comparisons }
   found.check_for_overflow(question)
   found
+}
+
+// Gives each plan its rows for the outcomes that it doesn't affect, and makes the comparisons.
+fn finish(edit estimates: [Estimate], outcomes: Outcomes, question: Question) -> List<Comparison> {
+  proved require estimates.size == question.plans.size, answer_plans(estimates, question)
+  proved require outcomes.covers(question, estimates)
+  claim answer_plans(estimates, question) and every at, estimate in estimates {
+    identical(estimate.pairs, (old estimates)[at].pairs)
+      and question.outcomes.all(outcome => variables_of(estimate.rows).has(outcome))
+  }
+
+  claim result.map(comparison => comparison.variable) == compared_outcomes(question)
+  claim result.all(comparison => comparison.covers(question, estimates))
+
+  for at, plan in question.plans {
+    invariant answer_plans(estimates, question) and every other, estimate in estimates {
+      identical(estimate.pairs, (old estimates)[other].pairs)
+        and if other < at {
+          question.outcomes.all(each => variables_of(estimate.rows).has(each))
+        }
+    }
+
+    estimates[at].add_unaffected(question, plan, outcomes.unaffected)
+  }
+
+  prove outcomes.covers(question, estimates)
+  var comparisons = List<Comparison>()
+  for at, row in outcomes.actual_gaps {
+    invariant comparisons.map(each => each.variable) == variables_of(outcomes.actual_gaps[..at])
+    invariant comparisons.all(each => each.covers(question, estimates))
+
+    comparisons.push(outcomes.comparison(question, proof_only(estimates), row))
+  }
+
+  comparisons
 }
 
 // Reruns a kept day once for each plan.
@@ -258,6 +338,8 @@ fn add_day(
 ) {
   proved require question.circuit.is_run(day, actual)
   proved require estimates.size == question.plans.size, answer_plans(estimates, question)
+  proved require outcomes.covers(question, estimates)
+  claim if succeeds { outcomes.covers(question, estimates) }
   claim if succeeds {
     answer_plans(estimates, question)
       and every at, estimate in estimates { estimate.days() == (old estimates)[at].days() + [day] }
@@ -267,20 +349,57 @@ fn add_day(
   var rerun = copy actual[..question.plans[0].intervention.circuit.steps.size]
   var scratch = Scratch(rerun)
   var base = List<Value>()
+  spec var reruns = List<List<Value>>()
   for at, plan in question.plans {
+    invariant rerun.size == question.plans[0].intervention.circuit.steps.size
+    invariant question.plans[0].intervention.is_copy(actual, rerun)
+      and scratch.is_clean(actual, rerun.size)
+    invariant answer_plans(estimates, question)
+    invariant outcomes.plan_gaps.size == estimates.size
+    invariant identical(outcomes.actual_gaps, (old outcomes).actual_gaps)
+    invariant identical(outcomes.unaffected, (old outcomes).unaffected)
+    invariant every other in at..estimates.size {
+      identical(estimates[other], (old estimates)[other])
+        and identical(outcomes.plan_gaps[other], (old outcomes).plan_gaps[other])
+    }
+
+    invariant reruns.size == at and every done in 0..at {
+      estimates[done].gains((old estimates)[done], Pair { day, actual, rerun: reruns[done] })
+        and all_gain(
+          outcomes.plan_gaps[done],
+          (old outcomes).plan_gaps[done],
+          question,
+          reruns[0],
+          reruns[done],
+        )
+    }
+
+    invariant if at > 0 { identical(base, reruns[0]) }
+
     downstream = estimates[at].spread.downstream_slots
     checked_rerun(question, plan, downstream, day, actual, edit rerun) catch e {
       fail in_scenario(plan, e)
     }
 
     estimates[at].add(question, plan, example_count, day, actual, rerun, edit scratch)
-    if at == 0 and not outcomes.actual_gaps.is_empty() { base = rerun }
+    spec reruns = reruns + [rerun]
+    if at == 0 { base = rerun }
     add_pair(edit outcomes.plan_gaps[at], question, base, rerun)
     plan.intervention.undo(actual, edit rerun)
   }
 
   add_pair(edit outcomes.actual_gaps, question, base, actual)
   add_pair(edit outcomes.unaffected, question, actual, actual)
+  proof outcomes_keep_up(
+    old outcomes,
+    outcomes,
+    question,
+    old estimates,
+    estimates,
+    day,
+    actual,
+    reruns,
+  )
 }
 
 fn checked_rerun(
@@ -291,7 +410,8 @@ fn checked_rerun(
   actual: [Value],
   edit rerun: [Value],
 ) {
-  proved require plan.intervention.circuit.is_run(day, actual)
+  proved require plan.intervention.circuit.is_run(day, actual),
+    plan.intervention.is_copy(actual, rerun)
   claim if succeeds { plan.intervention.is_pair(day, actual, rerun) }
 
   for forced in plan.forced {
@@ -403,6 +523,8 @@ fn Estimate.add(
   edit scratch: Scratch,
 ) {
   proved require @answers(question, plan), Pair { day, actual, rerun }.answers(question, plan)
+  proved require scratch.is_clean(actual, rerun.size)
+  claim scratch.is_clean(actual, rerun.size)
   claim @gains(old self, Pair { day, actual, rerun })
   claim @rows.all(row => row.summarizes(question, @pairs))
   claim @rows.map(row => row.variable) == (old @rows).map(row => row.variable)
@@ -412,19 +534,32 @@ fn Estimate.add(
   if @day_count < example_count { @examples.append(examples_of(question, day, actual, rerun)) }
   @pairs = proof_only(@pairs + [Pair { day, actual, rerun }])
   add_pair(edit @rows, question, actual, rerun)
+  prove every slot in 0..rerun.size { actual[slot] == actual[slot] } by {
+    circuit.value_equals_itself(question.circuit, day, actual, slot)
+  }
+
   @spread.record(@day_count, plan.intervention, actual, rerun, edit scratch)
   @day_count += 1
 }
 
 fn Estimate.add_unaffected(edit self, question: Question, plan: Plan, shared_rows: [Row]) {
+  proved require @answers(question, plan), has_spared(variables_of(shared_rows), question, plan)
+  proved require all_pair_up(shared_rows, question, @actuals(), @actuals())
+  claim identical(@pairs, old @pairs) and @answers(question, plan)
+  claim question.outcomes.all(outcome => variables_of(@rows).has(outcome))
+
   @rows.append(shared_rows.filter(row => not question.affects(plan, row.variable)))
 }
 
 fn empty_rows(variables: [Size], has_percent: Bool) -> List<Row> {
+  claim variables_of(result) == variables and result.all(row => row.effect.pairs.size == 0)
+
   variables.map(variable => Row { variable, effect: Effect(has_percent) })
 }
 
 fn add_pair(edit rows: [Row], question: Question, base: [Value], values: [Value]) {
+  claim all_gain(rows, old rows, question, base, values)
+
   for edit row in rows {
     slot = question.variables[row.variable].slot
     row.effect.add(defined(base[slot]), defined(values[slot]))
@@ -432,6 +567,13 @@ fn add_pair(edit rows: [Row], question: Question, base: [Value], values: [Value]
 }
 
 fn Outcomes.new(question: Question, has_percent: Bool) -> Outcomes {
+  claim all_pair_up(result.unaffected, question, [], [])
+    and all_pair_up(result.actual_gaps, question, [], [])
+  claim result.plan_gaps.size == question.plans.size
+  claim result.plan_gaps.all(rows => all_pair_up(rows, question, [], []))
+  claim variables_of(result.actual_gaps) == compared_outcomes(question)
+  claim every plan in question.plans { has_spared(variables_of(result.unaffected), question, plan) }
+
   unaffected =
     question.outcomes.filter(each => question.plans.any(plan => not question.affects(plan, each)))
   compared: List<Size> = if question.plans.size > 1 { question.outcomes } else { [] }
@@ -445,10 +587,25 @@ fn Outcomes.new(question: Question, has_percent: Bool) -> Outcomes {
 }
 
 // A plan that doesn't affect an outcome has the same gap as the day that happened.
-fn Outcomes.comparison(self, question: Question, actual_gap: Row) -> Comparison {
+fn Outcomes.comparison(
+  self,
+  question: Question,
+  estimates: ProofOnly<[Estimate]>,
+  actual_gap: Row,
+) -> Comparison {
+  proved require estimates.size == question.plans.size, answer_plans(estimates, question)
+  proved require @covers(question, estimates)
+  proved require actual_gap.pairs_up(question, estimates[0].reruns(), estimates[0].actuals())
+  claim result.variable == actual_gap.variable and result.covers(question, estimates)
+
   variable = actual_gap.variable
   var plans = List<Effect>()
   for at, plan in question.plans {
+    invariant plans.size == at and every done, effect in plans {
+      Row { variable, effect }.pairs_up(question, estimates[0].reruns(), estimates[done].reruns())
+    }
+
+    proof spared_row_pairs_up(actual_gap, question, plan, estimates[at], estimates[0].reruns())
     gap = if question.affects(plan, variable) {
       row_of(@plan_gaps[at], variable)
     } else {
@@ -462,6 +619,8 @@ fn Outcomes.comparison(self, question: Question, actual_gap: Row) -> Comparison 
 }
 
 fn row_of(sorted_rows: [Row], variable: Size) -> Row {
+  claim result.variable == variable and sorted_rows.any(row => identical(row, result))
+
   at = sorted_rows.partition_point(row => row.variable < variable)
   sorted_rows[at..].first_where(row => row.variable == variable)
     else panic("a plan has a gap for each outcome that it affects")

@@ -17,3 +17,90 @@ spec fn gains_pair(
     and is_at(base, slot, pair.0)
     and is_at(values, slot, pair.1)
 }
+
+spec fn all_gain(
+  rows: [Row],
+  before: [Row],
+  question: Question,
+  base: [Value],
+  values: [Value],
+) -> Bool {
+  rows.size == before.size and every at, row in rows {
+    row.variable == before[at].variable
+      and question.variables.get(row.variable) is some(variable)
+      and gains_pair(row.effect, before[at].effect, variable.slot, base, values)
+  }
+}
+
+proof fn rows_keep_up(
+  older: [Row],
+  newer: [Row],
+  question: Question,
+  bases: [List<Value>],
+  runs: [List<Value>],
+  base: List<Value>,
+  values: List<Value>,
+) {
+  require all_pair_up(older, question, bases, runs), all_gain(newer, older, question, base, values)
+
+  claim all_pair_up(newer, question, bases + [base], runs + [values])
+  claim variables_of(newer) == variables_of(older)
+}
+
+proof fn outcomes_keep_up(
+  older: Outcomes,
+  newer: Outcomes,
+  question: Question,
+  before: [Estimate],
+  after: [Estimate],
+  day: Day,
+  actual: [Value],
+  reruns: [List<Value>],
+) {
+  require older.covers(question, before)
+  require before.size == after.size == reruns.size == newer.plan_gaps.size == older.plan_gaps.size,
+    before.size > 0
+  require all_gain(newer.unaffected, older.unaffected, question, actual, actual)
+  require all_gain(newer.actual_gaps, older.actual_gaps, question, reruns[0], actual)
+  require every at, rerun in reruns {
+    after[at].gains(before[at], Pair { day, actual, rerun })
+      and all_gain(newer.plan_gaps[at], older.plan_gaps[at], question, reruns[0], rerun)
+  }
+
+  claim newer.covers(question, after)
+
+  (actuals, bases) = (before[0].actuals(), before[0].reruns())
+  prove every at, estimate in after {
+    identical(estimate.actuals(), actuals + [actual])
+      and identical(estimate.reruns(), before[at].reruns() + [reruns[at]])
+  }
+
+  rows_keep_up(older.unaffected, newer.unaffected, question, actuals, actuals, actual, actual)
+  rows_keep_up(older.actual_gaps, newer.actual_gaps, question, bases, actuals, reruns[0], actual)
+  prove every at, estimate in after {
+    all_pair_up(newer.plan_gaps[at], question, after[0].reruns(), estimate.reruns())
+  } by {
+    rows_keep_up(
+      older.plan_gaps[at],
+      newer.plan_gaps[at],
+      question,
+      bases,
+      before[at].reruns(),
+      reruns[0],
+      reruns[at],
+    )
+  }
+}
+
+// For a variable that a plan doesn't affect, the days as they happened can stand for its reruns.
+proof fn spared_row_pairs_up(
+  row: Row,
+  question: Question,
+  plan: Plan,
+  estimate: Estimate,
+  base: [List<Value>],
+) {
+  require estimate.answers(question, plan), row.pairs_up(question, base, estimate.actuals())
+
+  claim if question.spares(plan, row.variable) { row.pairs_up(question, base, estimate.reruns()) }
+}
