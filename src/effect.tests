@@ -80,3 +80,42 @@ test "a percentage is kept if only its error overflows" {
   expect effect.percent_change() is some(change) and (change / 2e307 - 1.0).abs() < 1e-12
   expect effect.percent_error() is none and not effect.has_overflowed()
 }
+
+fn means_of(effect: Effect) -> List<F64?> {
+  [effect.mean_actual, effect.mean_rerun, effect.mean_difference, effect.percent_change()]
+}
+
+test "whole numbers have a mean of 0 just when they cancel, and otherwise one with the right digits" (
+  drawn: List<(i32, i32)>,
+) {
+  // Their sizes add up to less than 1e15. One more pair brings each column to this total.
+  totals = [each(-1, 0, 1), each(-1, 0, 1)]
+  var pairs = drawn.first_items(50).map(pair => (Int(pair.0) * 1000, Int(pair.1) * 1000))
+  pairs.push((totals[0] - pairs.sum(pair => pair.0), totals[1] - pairs.sum(pair => pair.1)))
+  means = means_of(with_percent(pairs.map(pair => (F64(pair.0), F64(pair.1)))))
+  for at, total in [totals[0], totals[1], totals[1] - totals[0]] {
+    exact = F64(total) / F64(pairs.size)
+    expect means[at] is some(mean) and (mean - exact).abs() <= 1e-6 * exact.abs()
+  }
+}
+
+test "percentages of whole numbers cancel as they do on paper" (groups: List<(u16, List<i16>)>) {
+  // In each group the days start from one number, and their changes add up to 0.
+  var pairs = List<(F64, F64)>()
+  for (size, changes) in groups {
+    start = F64(size) + 1.0
+    for change in changes { pairs.push((start, start + F64(change))) }
+    pairs.push((start, start - changes.sum(change => F64(change))))
+  }
+
+  expect with_percent(pairs).percent_change() == 0.0
+}
+
+test "a long study cancels too, and one day more is an effect" {
+  size = each(1.0, 0.1, 1e-20, 1e9)
+  ups = List.filled(90_000, (3.0 * size, 4.0 * size))
+  var effect = with_percent(ups + ups.map(_ => (3.0 * size, 2.0 * size)))
+  expect means_of(effect)[2..] == [0.0, 0.0]
+  effect.add(3.0 * size, 4.0 * size)
+  expect means_of(effect).all(mean => mean is some(number) and number > 0.0)
+}
