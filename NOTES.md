@@ -1,8 +1,7 @@
 # Notes
 
 ## Open questions about the spec
-- What should `--percent` show for a variable that's 0 on some surviving day? The formula divides by that 0. Leaving the day out would break rule 4, and stopping would break rule 9, so both of that row's cells are `n/a`. One such day is enough.
-- Should a day that goes from 0 to 0 count as a change of 0%? The formula gives 0 / 0, so for now it makes the row `n/a` too.
+None.
 
 ## Rules that must always hold
 A `force` counts here as a scenario that forces one variable.
@@ -35,6 +34,7 @@ A `force` counts here as a scenario that forces one variable.
 - Numbers are 64-bit floats. Those from 2^52 up are all whole, so two of them are compared exactly.
 - `round` takes a half away from zero, so `round(-2.5)` is -3.
 - If working out a mean or its error overflows a float, as it can for values above 1e300, the command stops with exit code 2. That includes the gap between two scenarios. A percentage or its error that overflows is only shown as `n/a`.
+- A base of 0 on any surviving day makes both of a row's percentage cells `n/a`, even if that day stays at 0.
 - A day's percentage is worked out by dividing first and then multiplying by 100, so a value that doubles is exactly +100, and one that drops to 0 is exactly -100.
 - A change never passes through a branch that the rerun didn't take. It passes through any other operand if taking it back would alter that operator's result in the rerun. If none of those matters alone, as when both sides of an `or` became true, it passes through all of them that changed, except a third that isn't enough by itself when each of the other two is.
 - A rerun can use a part of a formula that was undefined on the actual day, such as a guarded `requests / drivers` with no drivers. The change passes through whatever made it defined, here `drivers`. For everything else, the part is compared with a stand-in, here the old `requests` over the new `drivers`.

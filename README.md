@@ -92,6 +92,11 @@ A day's percent change is `100 * (rerun - actual) / abs(actual)`, so a loss that
 
 There's no percentage of 0. If a variable starts from 0 (or `false`) on any surviving day, both of its cells are `n/a`, since leaving those days out would bias the mean.
 
+## Means that cancel
+A mean is shown as `0` if its days add up to at most 1e-15 times the sum of their absolute values, since that much can be left by rounding alone. This goes for every mean, difference and `% change`, in every table. So whole numbers that cancel have a mean of `0`, and so do their percentages if those cancel on paper. An effect that's merely tiny, such as 1e-20 on each day, is still shown.
+
+The rule has limits. A real remainder below that share is hidden, which for whole numbers takes absolute values that add up to 1e15. And days that cancel on paper can still get a tiny sign if their formulas round by more, as when 1000 moves by 0.3 on one day and by -0.1 on three, or if their absolute values add up to over 1e308.
+
 ## The language
 ```
 random rain ~ bernoulli(0.3)     # a named random input
@@ -150,7 +155,7 @@ These rules are only partly proved:
 - **`--percent` changes nothing else.** It's proved that the same days give a row the same means, standard error and counts with percentages or without, and that a percentage can't make the row too large to summarize. The rest of the report is only tested.
 - **An undefined value is never hidden where it's needed.** It's proved that only a branch that isn't taken, or the unneeded side of an `and` or `or`, can be undefined without making the result undefined. Which operations are undefined in the first place is only tested.
 
-Means and spreads are updated a day at a time. For differences and percentages alike, it's only tested that they match the textbook formulas, up to rounding, and that a spread becomes the right standard error.
+Means and spreads are updated a day at a time. For differences and percentages alike, it's only tested that they match the textbook formulas, up to rounding, that days that cancel give 0, and that a spread becomes the right standard error.
 
 ### Checked
 The compiler checks that working out an answer reads no clock, file or other outside state, so the same model, question and seed give the same answer. As a model is translated, it's checked at run time that no name gets two variables, that no scenario forces a random input or forces a variable twice, and that each step reads only earlier ones.

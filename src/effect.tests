@@ -11,9 +11,9 @@ test "the running statistics match the textbook formulas" (pairs: List<(i8, i8)>
 
   count = F64(pairs.size)
   mean = differences.sum() / count
-  expect (effect.mean_actual - pairs.sum(pair => F64(pair.0)) / count).abs() < 1e-9
-  expect (effect.mean_rerun - pairs.sum(pair => F64(pair.1)) / count).abs() < 1e-9
-  expect (effect.mean_difference - mean).abs() < 1e-9
+  expect (effect.mean_actual() - pairs.sum(pair => F64(pair.0)) / count).abs() < 1e-9
+  expect (effect.mean_rerun() - pairs.sum(pair => F64(pair.1)) / count).abs() < 1e-9
+  expect (effect.mean_difference() - mean).abs() < 1e-9
   if effect.standard_error() is some(error) {
     variance = differences.sum(each => (each - mean) * (each - mean)) / (count - 1.0)
     expect (error - (variance / count).sqrt()).abs() < 1e-9
@@ -82,7 +82,7 @@ test "a percentage is kept if only its error overflows" {
 }
 
 fn means_of(effect: Effect) -> List<F64?> {
-  [effect.mean_actual, effect.mean_rerun, effect.mean_difference, effect.percent_change()]
+  [effect.mean_actual(), effect.mean_rerun(), effect.mean_difference(), effect.percent_change()]
 }
 
 test "whole numbers have a mean of 0 just when they cancel, and otherwise one with the right digits" (
@@ -118,4 +118,9 @@ test "a long study cancels too, and one day more is an effect" {
   expect means_of(effect)[2..] == [0.0, 0.0]
   effect.add(3.0 * size, 4.0 * size)
   expect means_of(effect).all(mean => mean is some(number) and number > 0.0)
+}
+
+test "values whose total overflows keep their mean" {
+  effect = with_percent(List.filled_by(100, n => (1e308, if n % 2 == 0 { 3e307 } else { -1e307 })))
+  expect effect.mean_actual() == 1e308 and (effect.mean_rerun() / 1e307 - 1.0).abs() < 1e-12
 }

@@ -138,15 +138,16 @@ fn compare_effect(effect: Effect, name: Str, pairs: [Pair]) {
   mean_actual = values.sum(value => value.0 / count)
   mean_rerun = values.sum(value => value.1 / count)
   tolerance = 1e-13 * largest(name, pairs) + 1e-300
-  expect (effect.mean_actual - mean_actual).abs() <= tolerance
-  expect (effect.mean_rerun - mean_rerun).abs() <= tolerance
-  expect (effect.mean_difference - (mean_rerun - mean_actual)).abs() <= tolerance
+  expect (effect.mean_actual() - mean_actual).abs() <= tolerance
+  expect (effect.mean_rerun() - mean_rerun).abs() <= tolerance
+  expect (effect.mean_difference() - (mean_rerun - mean_actual)).abs() <= tolerance
 
   // Sums of small whole numbers are exact.
   if values.all(pair => [pair.0, pair.1].all(each => each == each.round() and each.abs() < 1e9)) {
     (actual_sum, rerun_sum) = (values.sum(value => value.0), values.sum(value => value.1))
-    expect [effect.mean_actual, effect.mean_rerun, effect.mean_difference].map(mean => mean == 0.0)
-      == [actual_sum == 0.0, rerun_sum == 0.0, actual_sum == rerun_sum]
+    expect [effect.mean_actual(), effect.mean_rerun(), effect.mean_difference()].map(
+      mean => mean == 0.0
+    ) == [actual_sum == 0.0, rerun_sum == 0.0, actual_sum == rerun_sum]
   }
 
   if effect.has_percent { compare_percentages(effect, values) }

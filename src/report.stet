@@ -86,7 +86,7 @@ fn describe_estimate(
 fn effects_table(question: Question, estimate: Estimate, has_percent: Bool) -> Text {
   var rows: List<List<Text>> = [["variable", "actual", "rerun"] + change_headings(has_percent)]
   for row in estimate.rows {
-    cells: List<Text> = [question.name_of(row.variable), rounded(row.effect.mean_actual)]
+    cells: List<Text> = [question.name_of(row.variable), rounded(row.effect.mean_actual())]
     rows.push(cells + rerun_cells(row.effect))
   }
 
@@ -114,8 +114,8 @@ fn change_headings(has_percent: Bool) -> List<Text> {
 // The second run's mean, and how it compares with the first.
 fn rerun_cells(effect: Effect) -> List<Text> {
   var cells: List<Text> = [
-    rounded(effect.mean_rerun),
-    signed(effect.mean_difference),
+    rounded(effect.mean_rerun()),
+    signed(effect.mean_difference()),
     error_cell(effect.standard_error()),
   ]
   if effect.has_percent {
