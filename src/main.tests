@@ -107,6 +107,33 @@ test "an observation after a comment and a lone carriage return still counts" wi
   })
 }
 
+test "a force after a comment and a lone carriage return still counts" with scenarios {
+  model = """
+    x = 1
+    y = x
+    z = x
+    """
+  expected = """
+    Sampled 1 day with seed 1. Nothing was observed, so all survived.
+
+    Scenario a: reran 1 day with y = 0, z = 5.
+    Careful: that's too few to trust the means and their errors.
+
+    Means, paired differences (rerun - actual), and days by how the rerun compares:
+      variable  actual  rerun  difference  std error  lower  same  higher
+      y              1      0          -1        n/a      1     0       0
+      z              1      5          +4        n/a      0     0       1
+
+    Not downstream of y or z, so the same in both runs:
+      x
+
+    """
+  with_tool(() => {
+    expect run_command("- -n 1 --pairs 0 --scenario 'a: y = 0 # note\r, z = 5'", input: model)
+      == CommandResult { stdout: expected }
+  })
+}
+
 test "a model means the same, however any one of its lines ends" with scenarios {
   model = each(shop, shop + "\nreport missing")
   ending = each("", "  # note") + each("\n", "\r\n", "\r")
