@@ -147,6 +147,28 @@ test "a model means the same, however any one of its lines ends" with scenarios 
   })
 }
 
+// A valid value for each option, with spaces wherever a line may end.
+table sample_of(option: Option) -> Str {
+  :observe  => "wait > 1 and drivers > 99"
+  :force    => "bonus = 1 + 2"
+  :scenario => "a : bonus = 1 , drivers = 5"
+  :report   => "wait , drivers"
+}
+
+test "an option means the same, however any one of its lines ends" with scenarios {
+  option = each(Option.all)
+  value = " {sample_of(option)} {each("", "missing")}"
+  (comment, ending) = (each("", " # note"), each("\r\n", "\r"))
+  with_tool(() => {
+    for at, byte in value.bytes {
+      if byte != ' ' { continue }
+
+      (start, end) = ("shop -n 9 --{option.name} '{value[..at]}{comment}", "{value[at..]}'")
+      expect run_command(start + ending + end) == run_command(start + "\n" + end)
+    }
+  })
+}
+
 test "if no sample fits, there's no estimate" with scenarios {
   expected = """
     Sampled 10 days with seed 1, and 0 survived the observations.
