@@ -44,5 +44,5 @@ A `force` counts here as a scenario that forces one variable.
 - With fewer than 30 survivors the report has a warning, and with one it has no standard error.
 - Poisson and binomial counts with a variance above 10,000 come from a series, which on rare draws is off by one.
 - An `if` in the middle of a formula takes all that follows as its `else`, so `2 * if c then 1 else 2 + 3` is 2 or 10.
-- A line ends with LF, CR LF or a lone CR.
+- A line ends with LF, CR LF or a lone CR, in a model and in an option.
 - A formula can nest 1,000 levels deep, where each `else if` is a level.

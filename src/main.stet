@@ -47,10 +47,7 @@ fn Options.statement_options(self) -> List<(Option, Text)> {
 
 fn read_model(model: cli.FileOrDash) -> Source {
   contents = io.reader_or_stdin(model.path()).read_all()
-
-  // The parser only ends a line or a comment at LF, but an editor ends one at a lone CR too.
-  text = contents.utf8_lossy().replace("\r\n", "\n").replace("\r", "\n")
-  Source { name: model.text(), text: text.trim_prefix("\u{feff}") }
+  Source(model.text(), contents.utf8_lossy().trim_prefix("\u{feff}"))
 }
 
 data Answer { text: Text, has_estimate: Bool }
@@ -59,18 +56,18 @@ data Answer { text: Text, has_estimate: Bool }
 fn sources_of(options: Options, model: Source) -> List<Source> {
   var sources: List<Source> = [model]
   for (option, text) in options.statement_options() {
-    sources.push(Source { name: "--{option.name}", text })
+    sources.push(Source("--{option.name}", text))
   }
 
   sources
 }
 
 // It can't read the clock or any other port, so the same question always gets the same answer.
-fn answer(options: Options, model: Source) -> Answer uses nothing {
-  var parsed = statements.parse(model.text, 0)
+fn answer(options: Options, sources: [Source]) -> Answer uses nothing {
+  var parsed = statements.parse(sources[0].text, 0)
   if options.force is not none or not options.scenario.is_empty() { parsed.clear_scenarios() }
-  for index, (option, text) in options.statement_options() {
-    parsed.apply_option(option, text, index + 1)
+  for index, (option, _) in options.statement_options() {
+    parsed.apply_option(option, sources[index + 1].text, index + 1)
   }
 
   question = Question(parsed)
@@ -89,8 +86,9 @@ fn answer(options: Options, model: Source) -> Answer uses nothing {
 fn main() -> u8 {
   options = cli.read<Options>("rerun", reject_repeats: true) catch e { return cli.report(e) }
   model = read_model(options.model) catch e { return io.report(exit_mistake, "rerun: {e}") }
-  found = answer(options, model) catch mistake {
-    io.print_error("rerun: {mistake.describe(sources_of(options, model))}")
+  sources = sources_of(options, model)
+  found = answer(options, sources) catch mistake {
+    io.print_error("rerun: {mistake.describe(sources)}")
     return exit_mistake
   }
 

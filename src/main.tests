@@ -937,7 +937,7 @@ test "a damaged model gets an answer or a message" (position: u16, new_byte: u8?
   var input = copy model.bytes
   index = Int(position) % input.size
   if new_byte is some(byte) { input[index] = byte } else { input.truncate(index) }
-  sources = [Source { name: "m", text: input.utf8_lossy() }]
+  sources = [Source("m", input.utf8_lossy())]
   _ = tasks.isolated(limits: tasks.Limits { cpu: :total(1s), memory: 1 << 28 }, () => {
     {
       question = Question(statements.parse(sources[0].text, 0))

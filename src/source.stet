@@ -2,7 +2,12 @@
 import scan
 
 // A model's file, or the value of one command-line option.
-pub data Source { name: Text, text: Text }
+pub type Source { name: Text, pub readonly text: Text }
+
+// The parser only ends a line or a comment at LF, but an editor ends one at a lone CR too.
+pub fn Source.new(name: Str, text: Str) -> Source {
+  Source { name, text: text.replace("\r\n", "\n").replace("\r", "\n") }
+}
 
 // `source` is an index into the list of sources.
 pub data Place { source: Size, offset: Size }
