@@ -1,5 +1,7 @@
 // A model's equations as a list of steps, each of which reads only earlier ones. A step's position
 // is its slot, and a run of a day has one value for each slot. This module runs and reruns days.
+part proofs/circuit
+
 import ./chance { Day, Input }
 import ./operators { Operator, Value }
 
@@ -208,54 +210,6 @@ pub fn Circuit.run_stage(self, slots: [Slot], day: Day, edit values: [Value]) {
   }
 }
 
-// Slots that read only each other get their true values, whatever the other slots hold.
-pub proof fn value_is_final(
-  circuit: Circuit,
-  slots: [Slot],
-  day: Day,
-  values: [Value],
-  slot: Slot,
-) {
-  require slots.has(slot),
-    every each in slots {
-      each < circuit.steps.size <= values.size
-        and circuit.steps[each].reads_only(slots)
-        and circuit.holds_at(each, day, values)
-    }
-
-  decreases slot
-
-  claim identical(values[slot], circuit.value_on(day, slot))
-
-  match circuit.steps[slot] {
-    :constant(_) | :random(_) => {}
-    :same_as(source) => value_is_final(circuit, slots, day, values, source)
-    :apply(_, a, b, c) => {
-      value_is_final(circuit, slots, day, values, a)
-      value_is_final(circuit, slots, day, values, b)
-      value_is_final(circuit, slots, day, values, c)
-    }
-  }
-}
-
-// So does every slot of a whole run.
-pub proof fn run_has_value(circuit: Circuit, day: Day, values: [Value], slot: Slot) {
-  require circuit.is_run(day, values), slot < circuit.steps.size
-  decreases slot
-
-  claim identical(values[slot], circuit.value_on(day, slot))
-
-  match circuit.steps[slot] {
-    :constant(_) | :random(_) => {}
-    :same_as(source) => run_has_value(circuit, day, values, source)
-    :apply(_, a, b, c) => {
-      run_has_value(circuit, day, values, a)
-      run_has_value(circuit, day, values, b)
-      run_has_value(circuit, day, values, c)
-    }
-  }
-}
-
 // A circuit in which some slots are to be forced together. Their sources may lie past its end, so a
 // rerun doesn't pay for the formulas that only the day as it happened needs.
 pub type Intervention {
@@ -340,16 +294,6 @@ pub spec fn Intervention.is_copy(self, actual: [Value], values: [Value]) -> Bool
 pub spec fn Intervention.spares(self, actual: [Value], values: [Value]) -> Bool {
   @circuit.steps.size == values.size <= actual.size
     and every slot, value in values { @is_affected[slot] or identical(value, actual[slot]) }
-}
-
-// A run has no NaN, which would differ from itself, and so seem to have changed.
-pub proof fn value_equals_itself(circuit: Circuit, day: Day, values: [Value], slot: Slot) {
-  require circuit.is_run(day, values), slot < circuit.steps.size
-  decreases slot
-
-  claim values[slot] == values[slot]
-
-  if circuit.steps[slot] is :same_as(source) { value_equals_itself(circuit, day, values, source) }
 }
 
 // Turns `values` from a copy of a day's run into its rerun, with all of the targets forced.
