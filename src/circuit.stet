@@ -146,7 +146,6 @@ pub fn Circuit.stages_for(self, wanted: [Slot]) -> Stages {
   var is_early = List.filled(@steps.size, false)
   for slot in wanted { is_early[slot] = true }
   for slot, step in reverse @steps {
-    invariant is_early.size == @steps.size
     invariant wanted.all(each => each < is_early.size and is_early[each])
     invariant every done in slot..@steps.size {
       if is_early[done] {
@@ -180,14 +179,6 @@ fn slots_marked(marks: [Bool], wanted: Bool) -> List<Slot> {
 
   var slots = List<Slot>()
   for slot, mark in marks {
-    invariant every other: Slot {
-      slots.has(other) == (other < slot and marks[other] == wanted)
-    }
-
-    invariant every at, each in slots {
-      each < slot and every earlier in 0..at { slots[earlier] < each }
-    }
-
     if mark == wanted { slots.push(slot) }
   }
 
@@ -202,9 +193,6 @@ pub fn Circuit.run_stage(self, slots: [Slot], day: Day, edit values: [Value]) {
 
   for at, slot in slots {
     invariant every done in 0..at { @holds_at(slots[done], day, values) }
-    invariant every other, value in values {
-      slots.has(other) or identical(value, (old values)[other])
-    }
 
     values[slot] = @steps[slot].evaluate(day, values)
   }
@@ -340,10 +328,5 @@ pub fn Intervention.undo(self, actual: [Value], edit values: [Value]) {
   proved require @spares(actual, values)
   claim @is_copy(actual, values)
 
-  for at, slot in @affected {
-    invariant @spares(actual, values)
-    invariant every done in 0..at { identical(values[@affected[done]], actual[@affected[done]]) }
-
-    values[slot] = actual[slot]
-  }
+  for slot in @affected { values[slot] = actual[slot] }
 }

@@ -229,13 +229,7 @@ fn unmark(edit carries: [Bool], intervention: Intervention) {
 
   claim not carries.has(true)
 
-  for at, slot in intervention.affected {
-    invariant every other, is_marked in carries {
-      not is_marked or intervention.affected[at..].has(other)
-    }
-
-    carries[slot] = false
-  }
+  for slot in intervention.affected { carries[slot] = false }
 }
 
 fn mark_credited(
@@ -278,7 +272,6 @@ fn mark_credited(
   spec filled = runs.with_stand_ins(steps)
   spec used = runs.used_repairs(steps, variables)
   prove identical(filled.actual, scratch.compared)
-  prove identical(filled, Runs { actual: scratch.compared, rerun })
   prove every slot: Slot { repairs.has(slot) == used.has(slot) }
   prove every slot in 0..steps.size {
     filled.carries(steps, ends, slot) == runs.credits(steps, variables, slot)

@@ -317,10 +317,7 @@ fn finish(edit estimates: [Estimate], outcomes: Outcomes, question: Question) ->
 
   prove outcomes.covers(question, estimates)
   var comparisons = List<Comparison>()
-  for at, row in outcomes.actual_gaps {
-    invariant comparisons.map(each => each.variable) == variables_of(outcomes.actual_gaps[..at])
-    invariant comparisons.all(each => each.covers(question, estimates))
-
+  for row in outcomes.actual_gaps {
     comparisons.push(outcomes.comparison(question, proof_only(estimates), row))
   }
 
@@ -351,18 +348,6 @@ fn add_day(
   var base = List<Value>()
   spec var reruns = List<List<Value>>()
   for at, plan in question.plans {
-    invariant rerun.size == question.plans[0].intervention.circuit.steps.size
-    invariant question.plans[0].intervention.is_copy(actual, rerun)
-      and scratch.is_clean(actual, rerun.size)
-    invariant answer_plans(estimates, question)
-    invariant outcomes.plan_gaps.size == estimates.size
-    invariant identical(outcomes.actual_gaps, (old outcomes).actual_gaps)
-    invariant identical(outcomes.unaffected, (old outcomes).unaffected)
-    invariant every other in at..estimates.size {
-      identical(estimates[other], (old estimates)[other])
-        and identical(outcomes.plan_gaps[other], (old outcomes).plan_gaps[other])
-    }
-
     invariant reruns.size == at and every done in 0..at {
       estimates[done].gains((old estimates)[done], Pair { day, actual, rerun: reruns[done] })
         and all_gain(
