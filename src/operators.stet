@@ -134,6 +134,11 @@ pub proof fn comparisons_agree(a: F64, b: F64) {
   claim Operator.at_least.holds(a, b) == (is_greater or is_equal)
   claim Operator.unequal.holds(a, b) == not is_equal
 
+  // One that doesn't hold is false, and not undefined.
+  claim every each in [Operator.below, :at_most, :equal, :unequal, :at_least, :above] {
+    each.holds(a, b) or each.apply(a, b, b) == false_value
+  }
+
   // Which of the three it is.
   claim if is_less { a < b }
   claim if is_greater { a > b }
