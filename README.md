@@ -165,7 +165,8 @@ Besides what's named above:
 - Parsing, the options, which models are refused, and that each random input gets the distribution that was written.
 - Which variables are outcomes, that all that's downstream has a row, and the first pairs.
 - That no path is missed, that those listed are the commonest, their counts, and whether "the model has a path".
+- That a dropped day costs only what its observations mention, and a scenario only what's downstream of its forces.
 - When a study stops with an error, and the exit codes.
 - The printed report, including that other scenarios change none of a scenario's numbers or paths.
 
-The tests compare whole studies of over 10,000 made-up models with a separate slow interpreter, down to each path's count. Half have a `force`, and half have up to four scenarios. They use every operator and distribution, forced formulas, up to three observations and undefined values, and each is run with percentages and without. The interpreter shares the random draws and the quantiles of counts with the code, and those are tested against published values and formulas. The exit codes, observation counts and paths of 600 printed reports are compared too, and made-up scenarios are run alone, together and in reverse. Another 600 reports are compared byte for byte with and without `--percent`, once its columns are cut out. Scripts run the built command on models of up to 400,000 equations or 100,000 scenarios, and on 5 million days.
+The tests compare whole studies of over 10,000 made-up models with a separate slow interpreter, down to each path's count. Half have a `force`, and half have up to four scenarios. They use every operator and distribution, near ties, forced formulas, up to three observations and undefined values, and each is run with percentages and without. The interpreter shares the random draws and the quantiles of counts with the code, and those are tested against published values and formulas. The exit codes, observation counts and paths of 600 printed reports are compared too, and made-up scenarios are run alone, together and in reverse. Another 600 reports are compared byte for byte with and without `--percent`, once its columns are cut out. Scripts run the built command on models of up to 400,000 equations or 100,000 scenarios, and on 5 million days, and time a rare observation and a scenario for each of 100 zones.

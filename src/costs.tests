@@ -5,7 +5,7 @@ import ./question { Question }
 import ./statements
 import ./study { Sampling, Study }
 
-// Each study takes a small part of this, and many times more if it pays for the ballast.
+// Each study takes a small part of this, and runs out if it pays for the ballast.
 const limits = tasks.Limits { cpu: :total(3s) }
 
 // Returns none if the model is refused, or the study stops with an error.
