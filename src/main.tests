@@ -3,35 +3,7 @@ import tasks
 import server/scenarios { CommandResult, run_command, start_command }
 import ./cases
 import ./slow { Case }
-
-const shop = """
-  random rain ~ bernoulli(0.5)
-  bonus = 2 * rain
-  drivers = 10 + 5 * bonus
-  wait = (40 + 40 * rain) / drivers
-  observe bonus > 0
-  force bonus = 0
-  """
-
-const bonuses = """
-  random rain ~ bernoulli(0.3)
-  random crowd ~ uniform(600, 1100)
-  random driver_luck ~ uniform(0, 1)
-  bonus = if rain then 0 else 4
-  drivers = binomial_at(driver_luck, 400, 0.55 + 0.02 * bonus)
-  price = max(12, 3 * crowd / drivers)
-  requests = crowd - 10 * price
-  wait = 1 + requests / drivers
-  observe not rain
-  scenario none: bonus = 0
-  scenario held: bonus = 0, price = price
-  scenario double: bonus = 2 * bonus
-  report wait
-  """
-
-fn with_tool(scene: fn()) {
-  scenarios.run(main, autostart: false, files: [("shop", shop), ("bonuses", bonuses)], scene)
-}
+import ./tool { bonuses, shop, unpadded_lines, with_tool }
 
 test "a whole report" with scenarios {
   expected = """
@@ -68,8 +40,8 @@ test "options add observations, and replace the force and the outcomes" with sce
       run_command(`shop -n 100 --observe 'wait < 5' --force 'drivers = 40' --report rain`).stdout
     expect output.contains("bonus > 0") and output.contains("wait < 5")
     expect output.contains("Reran 41 days with drivers = 40.")
-    expect output.lines().any(line => line.words().list().join(" ") == "wait 4 2 -2 0 41 0 0")
-    expect output.lines().any(line => line.words().list().join(" ") == "rain 1 1 0 0 0 41 0")
+    expect unpadded_lines(output).has("wait 4 2 -2 0 41 0 0")
+    expect unpadded_lines(output).has("rain 1 1 0 0 0 41 0")
   })
 }
 
@@ -263,8 +235,8 @@ test "each number of a noisy effect is printed in its own column" with scenarios
   // It rains on 41 of these 100 days, so the error is 8 * sqrt(0.41 * 0.59 / 99).
   model = "random rain ~ bernoulli(0.5)\nx = 1\ny = if rain then 5 * x else 20 - 3 * x\nforce x = 2"
   with_tool(() => {
-    rows = run_command("- -n 100", input: model).stdout.lines().map(line => line.words().list())
-    expect rows.any(row => row.join(" ") == "y 12.08 12.36 +0.28 0.4 59 0 41")
+    rows = unpadded_lines(run_command("- -n 100", input: model).stdout)
+    expect rows.has("y 12.08 12.36 +0.28 0.4 59 0 41")
   })
 }
 
@@ -864,7 +836,7 @@ fn compare_report(seed: u64, has_scenarios: Bool) {
     return
   }
 
-  rows = printed.stdout.lines().map(line => line.words().list().join(" "))
+  rows = unpadded_lines(printed.stdout)
   for at, text in observed { expect rows[2 + at] == "{text} {expected.fit_counts[at]}" }
   if expected.pairs[0].is_empty() {
     expect printed.exit_code == 1 and not printed.stdout.lower_ascii().contains("reran")
@@ -901,7 +873,7 @@ test "the reports of 600 made-up models agree with the slow interpreter" with sc
 fn printed_scenarios(case: Case) -> List<List<Text>> {
   output = run_command("- -n 12 --paths 2", input: cases.text_of(case)).stdout
   parts = output.cut_text("\nScenarios compared").0.split_text("\nScenario ").list()
-  parts[1..].map(part => part.lines().map(line => line.words().list().join(" ")))
+  parts[1..].map(part => unpadded_lines(part))
 }
 
 test "a scenario's numbers are the same alone, among others and in any order" with scenarios {

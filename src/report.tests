@@ -1,24 +1,10 @@
 // These tests run the real main on a simulated machine, and read the columns that --percent adds.
 import server/scenarios { CommandResult, run_command }
 import ./cases
-import ./main
-
-fn with_tool(scene: fn()) { scenarios.run(main.main, autostart: false, scene) }
+import ./tool { rides, unpadded_lines, with_tool }
 
 test "a whole report with percentages" with scenarios {
-  model = """
-    random rain ~ bernoulli(0.3)
-    random crowd ~ uniform(600, 1100)
-    random driver_luck ~ uniform(0, 1)
-    bonus = if rain then 0 else 4
-    drivers = binomial_at(driver_luck, 400, 0.55 + 0.02 * bonus)
-    price = max(12, 3 * crowd / drivers)
-    requests = crowd - 10 * price
-    wait = 1 + requests / drivers
-    observe not rain
-    force bonus = 0
-    report wait
-    """
+  model = rides + "force bonus = 0"
   expected = """
     Sampled 1,000 days with seed 1, and 724 survived the observations.
       observation  days that fit
@@ -138,20 +124,10 @@ test "a loss that shrinks is a positive percentage" with scenarios {
 }
 
 test "scenarios are compared in percentages of the first one" with scenarios {
-  model = """
-    random rain ~ bernoulli(0.3)
-    random crowd ~ uniform(600, 1100)
-    random driver_luck ~ uniform(0, 1)
-    bonus = if rain then 0 else 4
-    drivers = binomial_at(driver_luck, 400, 0.55 + 0.02 * bonus)
-    price = max(12, 3 * crowd / drivers)
-    requests = crowd - 10 * price
-    wait = 1 + requests / drivers
-    observe not rain
+  model = rides + """
     scenario small: bonus = 1
     scenario held: bonus = 1, price = price
     scenario double: bonus = 2 * bonus
-    report wait
     """
   expected = """
     Sampled 1,000 days with seed 1, and 724 survived the observations.
@@ -331,7 +307,7 @@ fn without_percentages(report: Str) -> Text {
     .map(paragraph => {
       [title, headings, ..] = paragraph.lines() else return "{paragraph}"
       (before, some(after)) = headings.cut_text("std error") else return "{paragraph}"
-      expect after.words().list().join(" ").starts_with("% change % std error lower")
+      expect unpadded_lines(after)[0].starts_with("% change % std error lower")
 
       start = before.size + "std error".size
       end = headings.size - (after.cut_text("% std error").1 else "").size
@@ -353,7 +329,7 @@ fn run_with_percent(options: Str, model: Str) -> CommandResult {
 }
 
 fn rows_with_percent(model: Str) -> List<Text> {
-  run_with_percent("-n 10", model).stdout.lines().map(line => line.words().list().join(" "))
+  unpadded_lines(run_with_percent("-n 10", model).stdout)
 }
 
 test "--percent only adds its columns to the reports of 600 made-up models" with scenarios {
