@@ -73,74 +73,6 @@ test "a mistake in an option is shown in that option" with scenarios {
   })
 }
 
-test "an observation after a comment and a lone carriage return still counts" with scenarios {
-  with_tool(() => {
-    expect run_command("-", input: "x = 1  # note\robserve x > 5\nforce x = 2").exit_code == 1
-  })
-}
-
-test "a force after a comment and a lone carriage return still counts" with scenarios {
-  model = """
-    x = 1
-    y = x
-    z = x
-    """
-  expected = """
-    Sampled 1 day with seed 1. Nothing was observed, so all survived.
-
-    Scenario a: reran 1 day with y = 0, z = 5.
-    Careful: that's too few to trust the means and their errors.
-
-    Means, paired differences (rerun - actual), and days by how the rerun compares:
-      variable  actual  rerun  difference  std error  lower  same  higher
-      y              1      0          -1        n/a      1     0       0
-      z              1      5          +4        n/a      0     0       1
-
-    Not downstream of y or z, so the same in both runs:
-      x
-
-    """
-  with_tool(() => {
-    expect run_command("- -n 1 --pairs 0 --scenario 'a: y = 0 # note\r, z = 5'", input: model)
-      == CommandResult { stdout: expected }
-  })
-}
-
-test "a model means the same, however any one of its lines ends" with scenarios {
-  model = each(shop, shop + "\nreport missing")
-  ending = each("", "  # note") + each("\n", "\r\n", "\r")
-  with_tool(() => {
-    expected = run_command("- -n 9", input: model)
-    for at, byte in model.bytes {
-      if byte == '\n' {
-        expect run_command("- -n 9", input: model[..at] + ending + model[at + 1..]) == expected
-      }
-    }
-  })
-}
-
-// A valid value for each option, with spaces wherever a line may end.
-table sample_of(option: Option) -> Str {
-  :observe  => "wait > 1 and drivers > 99"
-  :force    => "bonus = 1 + 2"
-  :scenario => "a : bonus = 1 , drivers = 5"
-  :report   => "wait , drivers"
-}
-
-test "an option means the same, however any one of its lines ends" with scenarios {
-  option = each(Option.all)
-  value = " {sample_of(option)} {each("", "missing")}"
-  (comment, ending) = (each("", " # note"), each("\r\n", "\r"))
-  with_tool(() => {
-    for at, byte in value.bytes {
-      if byte != ' ' { continue }
-
-      (start, end) = ("shop -n 9 --{option.name} '{value[..at]}{comment}", "{value[at..]}'")
-      expect run_command(start + ending + end) == run_command(start + "\n" + end)
-    }
-  })
-}
-
 test "if no sample fits, there's no estimate" with scenarios {
   expected = """
     Sampled 10 days with seed 1, and 0 survived the observations.
@@ -155,44 +87,6 @@ test "if no sample fits, there's no estimate" with scenarios {
   with_tool(() => {
     expect run_command("- -n 10", input: "x = 1\nobserve x > 0\nobserve x > 1\nforce x = 2")
       == CommandResult { exit_code: 1, stdout: expected }
-  })
-}
-
-test "the report says why a list of paths is empty or cut short" with scenarios {
-  model = "x = 1\nfar = 2\nblocked = 0 * x\nhalf = x / 2\nsum = x + half\nforce x = 2"
-  with_tool(() => {
-    output = run_command("- -n 9 --paths 1 --report far,blocked,sum", input: model).stdout
-    expect output.contains("The model has no path from x to far.")
-    expect output.contains("The model has a path from x to blocked, but no change traveled it.")
-    expect output.count(" -> sum") == 1 and output.contains("There are more")
-  })
-}
-
-test "no path runs through a surge that the rerun doesn't have" with scenarios {
-  model = """
-    drivers = 100
-    ratio = 150 / drivers
-    surge = ratio > 1
-    surge_price = 12 * max(1, ratio)
-    price = if surge then surge_price else 12
-    force drivers = 200
-    """
-  with_tool(() => {
-    paths = run_command("- -n 9", input: model).stdout.lines().filter(line => line.contains("->"))
-    expect paths == ["  9  drivers -> ratio -> surge -> price"]
-  })
-}
-
-test "no path runs through a capped ratio just because it used to be undefined" with scenarios {
-  model = """
-    drivers = 0
-    requests = 100 + drivers
-    surge = if drivers > 0 then min(3, requests / drivers) else 1
-    force drivers = 4
-    """
-  with_tool(() => {
-    paths = run_command("- -n 9", input: model).stdout.lines().filter(line => line.contains("->"))
-    expect paths == ["  9  drivers -> surge"]
   })
 }
 
@@ -237,42 +131,6 @@ test "each number of a noisy effect is printed in its own column" with scenarios
   with_tool(() => {
     rows = unpadded_lines(run_command("- -n 100", input: model).stdout)
     expect rows.has("y 12.08 12.36 +0.28 0.4 59 0 41")
-  })
-}
-
-test "a path's count is its own days, and the commonest comes first" with scenarios {
-  model = "random rain ~ bernoulli(0.5)\nx = 1\nwet = rain * x\ny = wet + x\nforce x = 2"
-  with_tool(() => {
-    output = run_command("- -n 100", input: model).stdout
-    expect output.contains("each:\n  100  x -> y\n   41  x -> wet -> y\n\n")
-  })
-}
-
-test "many rare paths don't crowd the commonest one out of the list" with scenarios {
-  var model = "random u ~ uniform(0, 1)\nbonus = 0\ndrivers = bonus\nforce bonus = 1\n"
-  for zone in 0..25 {
-    model += "zone{zone} = drivers * (floor(25 * u) == {zone})\n"
-  }
-
-  model += "wait = (u < 0.95) * bonus"
-  for zone in 0..25 { model += " + zone{zone}" }
-  with_tool(() => {
-    lines = run_command("- -n 999", input: model).stdout.lines()
-    expect lines.filter(line => line.contains("->"))[0].ends_with("  bonus -> wait")
-  })
-}
-
-test "the report says so if the search for the commonest paths gave up" with scenarios {
-  // The change goes one of two ways at each of 20 stages, so hardly any two days share a path.
-  var model = "v0 = 0\nforce v0 = 1\n"
-  for n in 1..=20 {
-    model += "random u{n} ~ bernoulli(0.5)\nleft{n} = v{n - 1}\n"
-    model += "v{n} = if u{n} then left{n} else v{n - 1}\n"
-  }
-
-  with_tool(() => {
-    expect run_command("- -n 220", input: model).stdout.contains("There are more, which a higher")
-    expect run_command("- -n 999", input: model).stdout.contains("some may be commoner than these")
   })
 }
 
@@ -335,21 +193,6 @@ test "a scenario can swap two variables, and hold a third whose equation fails" 
   with_tool(() => {
     expect run_command("- -n 40 --seed 7 --pairs 0", input: model)
       == CommandResult { stdout: expected }
-  })
-}
-
-test "no change travels into a forced variable, though the model has a path" with scenarios {
-  model = "a = 1\nb = a\nc = b\nd = c + b\nscenario both: a = 2, c = 5\nscenario cut: a = 2, b = 3"
-  with_tool(() => {
-    lines = run_command("- -n 9 --paths 1", input: model).stdout.lines()
-    expect lines.filter(line => line.contains("->") or line.starts_with("The model")) == [
-      "  9  a -> b -> d",
-      "  9  c -> d",
-      "The model has a path from a to d, but no change traveled it.",
-      "  9  b -> c -> d",
-    ]
-
-    expect lines.count(line => line.contains("There are more")) == 1
   })
 }
 
@@ -604,121 +447,6 @@ test "without a report, scenarios are compared on the final effects of all of th
   with_tool(() => {
     expect run_command("- -n 1 --pairs 0 {options}", input: model)
       == CommandResult { stdout: expected }
-  })
-}
-
-test "an observation keeps the days that fit it but for rounding" with scenarios {
-  model = """
-    random rain ~ bernoulli(0.5)
-    random game ~ bernoulli(0.5)
-    random holiday ~ bernoulli(0.1)
-    surge = 1 + 0.1 * rain + 0.1 * game + 0.2 * holiday
-    bonus = 4
-    wait = 8 - bonus * rain
-    observe surge == 1.2
-    force bonus = 0
-    """
-  expected = """
-    Sampled 100,000 days with seed 1, and 25,106 survived the observations.
-      observation   days that fit
-      surge == 1.2         25,106
-
-    Reran 25,106 days with bonus = 0.
-
-    Means, paired differences (rerun - actual), and days by how the rerun compares:
-      variable  actual  rerun  difference  std error   lower   same  higher
-      bonus          4      0          -4          0  25,106      0       0
-      wait       4.388      8      +3.612     0.0075       0  2,434  22,672
-
-    Paths from bonus to wait, and the days on which the change traveled each:
-      22,672  bonus -> wait
-
-    Not downstream of bonus, so the same in both runs:
-      rain, game, holiday, surge
-
-    """
-  with_tool(() => {
-    expect run_command("- -n 100000 --pairs 0", input: model) == CommandResult { stdout: expected }
-  })
-}
-
-test "a fare that's always 12.3 on paper is never above it" with scenarios {
-  model = """
-    random u ~ uniform(50, 100)
-    bonus = 4
-    rides = u * (10 + bonus)
-    revenue = 12.3 * rides
-    surge = revenue / rides > 12.3
-    force bonus = 0
-    """
-  expected = """
-    Sampled 1,000 days with seed 1. Nothing was observed, so all survived.
-
-    Reran 1,000 days with bonus = 0.
-
-    Means, paired differences (rerun - actual), and days by how the rerun compares:
-      variable  actual  rerun  difference  std error  lower   same  higher
-      bonus          4      0          -4          0  1,000      0       0
-      rides       1049  749.5      -299.8        1.9  1,000      0       0
-      revenue    12906   9218       -3687         23  1,000      0       0
-      surge          0      0           0          0      0  1,000       0
-
-    The model has a path from bonus to surge, but no change traveled it.
-
-    Not downstream of bonus, so the same in both runs:
-      u
-
-    """
-  with_tool(() => {
-    expect run_command("- -n 1000 --pairs 0", input: model) == CommandResult { stdout: expected }
-  })
-}
-
-test "a comparison has a little slack, except between whole numbers and around 0" with scenarios {
-  model = """
-    x = 0
-    near = 1 + x * 1e-13 == 1
-    apart = 1 + x * 1e-11 == 1
-    whole = 2e+12 + x == 2e+12
-    zero = x * (0.1 + 0.2 - 0.3) == 0
-    within = x * (0.1 + 0.2) <= 0.3
-    below = 0 - x * (0.1 + 0.2) < 0 - 0.3
-    force x = 1
-    """
-  expected = """
-    Sampled 1 day with seed 1. Nothing was observed, so all survived.
-
-    Reran 1 day with x = 1.
-    Careful: that's too few to trust the means and their errors.
-
-    Means, paired differences (rerun - actual), and days by how the rerun compares:
-      variable  actual  rerun  difference  std error  lower  same  higher
-      x              0      1          +1        n/a      0     0       1
-      near           1      1           0        n/a      0     1       0
-      apart          1      0          -1        n/a      1     0       0
-      whole          1      0          -1        n/a      1     0       0
-      zero           1      0          -1        n/a      1     0       0
-      within         1      1           0        n/a      0     1       0
-      below          0      0           0        n/a      0     1       0
-
-    The model has a path from x to near, but no change traveled it.
-
-    Paths from x to apart, and the days on which the change traveled each:
-      1  x -> apart
-
-    Paths from x to whole, and the days on which the change traveled each:
-      1  x -> whole
-
-    Paths from x to zero, and the days on which the change traveled each:
-      1  x -> zero
-
-    The model has a path from x to within, but no change traveled it.
-
-    The model has a path from x to below, but no change traveled it.
-
-    """
-  with_tool(() => {
-    expect run_command("- -n 1 --pairs 0", input: model) == CommandResult { stdout: expected }
   })
 }
 

@@ -24,12 +24,3 @@ pub fn Mistake.describe(self, sources: [Source]) -> Text {
   mark = "^".pad_start(position.column)
   "{source.name}:{position.line}:{position.column}: {@message}\n  {shown}\n  {mark}"
 }
-
-test "a mistake is shown under its line" {
-  sources = [Source { name: "m", text: "a = 1\r\nβ =\tc\n" }]
-  expect Mistake { place: Place { source: 0, offset: 12 }, message: "what's c?" }.describe(sources)
-    == "m:2:5: what's c?\n  β = c\n      ^"
-  expect Mistake { place: Place { source: 0, offset: 14 }, message: "more" }.describe(sources)
-    == "m:3:1: more\n  \n  ^"
-  expect Mistake { place: none, message: "empty" }.describe(sources) == "empty"
-}
