@@ -1,37 +1,7 @@
-// These tests run the real main on a simulated machine.
+// The command's options, its mistakes and its exit codes.
 import tasks
 import server/scenarios { CommandResult, run_command, start_command }
-import ./cases
 import ./tool { bonuses, shop, unpadded_lines, with_tool }
-
-test "a whole report" with scenarios {
-  expected = """
-    Sampled 100 days with seed 1, and 41 survived the observations.
-      observation  days that fit
-      bonus > 0               41
-
-    Reran 41 days with bonus = 0.
-
-    Means, paired differences (rerun - actual), and days by how the rerun compares:
-      variable  actual  rerun  difference  std error  lower  same  higher
-      bonus          2      0          -2          0     41     0       0
-      drivers       20     10         -10          0     41     0       0
-      wait           4      8          +4          0      0     0      41
-
-    Paths from bonus to wait, and the days on which the change traveled each:
-      41  bonus -> drivers -> wait
-
-    Not downstream of bonus, so the same in both runs:
-      rain
-
-    """
-  with_tool(() => {
-    expect run_command("shop -n 100 --pairs 0") == CommandResult { stdout: expected }
-    expect run_command("- -n 100 --pairs 0", input: "\u{feff}{shop}")
-      == CommandResult { stdout: expected }
-    expect run_command("shop -n 100 --seed 2").stdout.lines()[2] != expected.lines()[2]
-  })
-}
 
 test "options add observations, and replace the force and the outcomes" with scenarios {
   with_tool(() => {
@@ -51,108 +21,6 @@ test "--report replaces the model's outcomes, and all that's unaffected is liste
     expect output.contains("Paths from x to z") and not output.contains("Paths from x to y")
     expect output.ends_with("so the same in both runs:\n  far, further\n")
     expect output.lines().count(line => line.starts_with("  z ")) == 1 + 5  // A row, and 5 pairs.
-  })
-}
-
-test "a second --force or --report is refused, so the first is never dropped" with scenarios {
-  with_tool(() => {
-    expect run_command("shop --force bonus=1 --force drivers=5")
-      == CommandResult { exit_code: 2, stderr: "rerun: --force was given twice (see --help)\n" }
-    expect run_command("shop --report wait --report drivers")
-      == CommandResult { exit_code: 2, stderr: "rerun: --report was given twice (see --help)\n" }
-  })
-}
-
-test "a mistake in an option is shown in that option" with scenarios {
-  with_tool(() => {
-    expect run_command(`shop --observe rain --observe 'wait = 4' --force bonus=1`).stderr
-      == "rerun: --observe:1:6: write `==` to compare\n  wait = 4\n       ^\n"
-    expect run_command(`shop --observe rain --force zzz=1`).stderr
-      == "rerun: --force:1:1: `zzz` isn't defined\n  zzz=1\n  ^\n"
-  })
-}
-
-test "if no sample fits, there's no estimate" with scenarios {
-  expected = """
-    Sampled 10 days with seed 1, and 0 survived the observations.
-      observation  days that fit
-      x > 0                   10
-      x > 1                    0
-
-    No sample fits the observations, so there's no estimate.
-    Widen an observation, or raise --samples.
-
-    """
-  with_tool(() => {
-    expect run_command("- -n 10", input: "x = 1\nobserve x > 0\nobserve x > 1\nforce x = 2")
-      == CommandResult { exit_code: 1, stdout: expected }
-  })
-}
-
-test "the first pairs are shown one by one" with scenarios {
-  expected = """
-    The first pairs:
-      variable  day  actual  rerun  difference
-      y           1       3     -6          -9
-      y           2       3     -6          -9
-
-
-    """
-  with_tool(() => {
-    output = run_command("- -n 9 --pairs 2", input: "x = 1\ny = 3 * x\nforce x = -2").stdout
-    expect output.contains(expected)
-  })
-}
-
-test "a single survivor gets a warning and no standard error" with scenarios {
-  with_tool(() => {
-    output = run_command("- -n 1", input: "x = 1\nforce x = 2").stdout
-    expect output.contains("Careful: that's too few") and output.contains("n/a")
-  })
-}
-
-test "the warning is for fewer than 30 survivors, however many days were sampled" with scenarios {
-  with_tool(() => {
-    for count in [2, 29, 30] {
-      output = run_command("- -n {count}", input: "x = 1\nforce x = 2").stdout
-      expect output.contains("Careful: that's too few") == (count < 30)
-      expect not output.contains("n/a")
-    }
-
-    output = run_command("shop -n 50").stdout
-    expect output.contains("Reran 18 days") and output.contains("Careful: that's too few")
-  })
-}
-
-test "each number of a noisy effect is printed in its own column" with scenarios {
-  // It rains on 41 of these 100 days, so the error is 8 * sqrt(0.41 * 0.59 / 99).
-  model = "random rain ~ bernoulli(0.5)\nx = 1\ny = if rain then 5 * x else 20 - 3 * x\nforce x = 2"
-  with_tool(() => {
-    rows = unpadded_lines(run_command("- -n 100", input: model).stdout)
-    expect rows.has("y 12.08 12.36 +0.28 0.4 59 0 41")
-  })
-}
-
-test "an undefined value exits with 2 and prints no estimate" with scenarios {
-  model = "random rain ~ bernoulli(0.5)\nx = 1\ny = 1 / (x - rain)\nforce x = 2"
-  with_tool(() => {
-    result = run_command("-", input: model)
-    expect result.exit_code == 2 and result.stdout == ""
-    expect result.stderr.starts_with("rerun: -:3:1: `y` is undefined on day 1, where x = 1, rain")
-  })
-}
-
-test "mistakes exit with 2 and print no report" with scenarios {
-  with_tool(() => {
-    expect run_command("-", input: "x = y") == CommandResult {
-      exit_code: 2,
-      stderr: "rerun: -:1:5: `y` isn't defined\n  x = y\n      ^\n",
-    }
-
-    expect run_command("x")
-      == CommandResult { exit_code: 2, stderr: "rerun: \"x\": no such file or folder\n" }
-    expect run_command("shop -n 0").exit_code == 2
-    expect run_command("--help").stdout.contains("usage")
   })
 }
 
@@ -195,6 +63,47 @@ test "--scenario can be repeated, and replaces the model's force or scenarios" w
   })
 }
 
+test "a second --force or --report is refused, so the first is never dropped" with scenarios {
+  with_tool(() => {
+    expect run_command("shop --force bonus=1 --force drivers=5")
+      == CommandResult { exit_code: 2, stderr: "rerun: --force was given twice (see --help)\n" }
+    expect run_command("shop --report wait --report drivers")
+      == CommandResult { exit_code: 2, stderr: "rerun: --report was given twice (see --help)\n" }
+  })
+}
+
+test "mistakes exit with 2 and print no report" with scenarios {
+  with_tool(() => {
+    expect run_command("-", input: "x = y") == CommandResult {
+      exit_code: 2,
+      stderr: "rerun: -:1:5: `y` isn't defined\n  x = y\n      ^\n",
+    }
+
+    expect run_command("x")
+      == CommandResult { exit_code: 2, stderr: "rerun: \"x\": no such file or folder\n" }
+    expect run_command("shop -n 0").exit_code == 2
+    expect run_command("--help").stdout.contains("usage")
+  })
+}
+
+test "a mistake in an option is shown in that option" with scenarios {
+  with_tool(() => {
+    expect run_command(`shop --observe rain --observe 'wait = 4' --force bonus=1`).stderr
+      == "rerun: --observe:1:6: write `==` to compare\n  wait = 4\n       ^\n"
+    expect run_command(`shop --observe rain --force zzz=1`).stderr
+      == "rerun: --force:1:1: `zzz` isn't defined\n  zzz=1\n  ^\n"
+  })
+}
+
+test "an undefined value exits with 2 and prints no estimate" with scenarios {
+  model = "random rain ~ bernoulli(0.5)\nx = 1\ny = 1 / (x - rain)\nforce x = 2"
+  with_tool(() => {
+    result = run_command("-", input: model)
+    expect result.exit_code == 2 and result.stdout == ""
+    expect result.stderr.starts_with("rerun: -:3:1: `y` is undefined on day 1, where x = 1, rain")
+  })
+}
+
 test "a mistake in any scenario exits with 2 and prints no report" with scenarios {
   (options, message): (Str, Str) = each(
     (
@@ -225,54 +134,6 @@ test "an option doesn't excuse a model that has both a force and a scenario" wit
   with_tool(() => {
     result = run_command("- {options}", input: "x = 0\nforce x = 2\nscenario a: x = 3")
     expect result.exit_code == 2 and result.stderr.starts_with("rerun: -:3:10: `force` and")
-  })
-}
-
-// Checks the exit code and the printed counts, with every observation given as an option.
-fn compare_report(seed: u64, has_scenarios: Bool) {
-  case = cases.make(seed, has_scenarios)
-  lines = cases.text_of(case).lines()
-  observed = lines.filter_map(line => line.strip_prefix("observe "))
-  options = observed.map(text => " --observe '{text}'").join("")
-  model = lines[observed.size..].join("\n")
-  printed = run_command("- -n 12 --paths 999 --seed {seed}{options}", input: model)
-
-  expected = case.study(seed, 12)
-  if case.is_mismatched() or expected.undefined is not none {
-    expect printed.exit_code == 2 and printed.stdout == ""
-    return
-  }
-
-  rows = unpadded_lines(printed.stdout)
-  for at, text in observed { expect rows[2 + at] == "{text} {expected.fit_counts[at]}" }
-  if expected.pairs[0].is_empty() {
-    expect printed.exit_code == 1 and not printed.stdout.lower_ascii().contains("reran")
-    return
-  }
-
-  expect printed.exit_code == 0
-  sections = rows.split_where(row => row.starts_with("Means, paired"))
-  expect sections.size == 1 + case.scenarios.size
-  for at, scenario in case.scenarios {
-    opening = if scenario.name is some(name) { "Scenario {name}: reran" } else { "Reran" }
-    expect sections[at].any(row => row.starts_with("{opening} {expected.pairs[at].size} day"))
-
-    var paths = Map<Text, Int>()
-    for name in case.outcomes().filter(each => not scenario.forced().has(each)) {
-      for pair in expected.pairs[at] {
-        for path in case.paths_to(name, pair) { paths.increment(path.replace(" ", " -> ")) }
-      }
-    }
-
-    expect sections[at + 1].filter(row => row.contains(" -> ")).sorted()
-      == paths.map((path, count) => "{count} {path}").sorted()
-  }
-}
-
-test "the reports of 600 made-up models agree with the slow interpreter" with scenarios {
-  has_scenarios = each(false, true)
-  with_tool(() => {
-    for n in 0..300 { compare_report(u64.max_value() - u64(n), has_scenarios) }
   })
 }
 

@@ -1,4 +1,5 @@
-// Compares whole studies of made-up models with the slow interpreter.
+// Compares whole studies of made-up models, and their printed reports, with the slow interpreter.
+import server/scenarios { run_command }
 import ./cases
 import ./effect { Effect }
 import ./question { Plan, Question }
@@ -6,6 +7,7 @@ import ./routes { Route }
 import ./slow { Case, Pair, Run }
 import ./statements
 import ./study { Comparison, Estimate, Sampling }
+import ./tool { unpadded_lines, with_tool }
 
 const day_count = 12
 
@@ -211,4 +213,52 @@ test "studies of 5,000 models with a force and 5,000 with scenarios agree, and e
   endings = List.filled_by(5000, seed => compare(u64(seed), has_scenarios, has_percent))
   expect endings.count(ending => ending is :estimate) > 2000
   expect [Ending.refused, :undefined, :no_estimate].all(ending => endings.has(ending))
+}
+
+// Checks the exit code and the printed counts, with every observation given as an option.
+fn compare_report(seed: u64, has_scenarios: Bool) {
+  case = cases.make(seed, has_scenarios)
+  lines = cases.text_of(case).lines()
+  observed = lines.filter_map(line => line.strip_prefix("observe "))
+  options = observed.map(text => " --observe '{text}'").join("")
+  model = lines[observed.size..].join("\n")
+  printed = run_command("- -n 12 --paths 999 --seed {seed}{options}", input: model)
+
+  expected = case.study(seed, 12)
+  if case.is_mismatched() or expected.undefined is not none {
+    expect printed.exit_code == 2 and printed.stdout == ""
+    return
+  }
+
+  rows = unpadded_lines(printed.stdout)
+  for at, text in observed { expect rows[2 + at] == "{text} {expected.fit_counts[at]}" }
+  if expected.pairs[0].is_empty() {
+    expect printed.exit_code == 1 and not printed.stdout.lower_ascii().contains("reran")
+    return
+  }
+
+  expect printed.exit_code == 0
+  sections = rows.split_where(row => row.starts_with("Means, paired"))
+  expect sections.size == 1 + case.scenarios.size
+  for at, scenario in case.scenarios {
+    opening = if scenario.name is some(name) { "Scenario {name}: reran" } else { "Reran" }
+    expect sections[at].any(row => row.starts_with("{opening} {expected.pairs[at].size} day"))
+
+    var paths = Map<Text, Int>()
+    for name in case.outcomes().filter(each => not scenario.forced().has(each)) {
+      for pair in expected.pairs[at] {
+        for path in case.paths_to(name, pair) { paths.increment(path.replace(" ", " -> ")) }
+      }
+    }
+
+    expect sections[at + 1].filter(row => row.contains(" -> ")).sorted()
+      == paths.map((path, count) => "{count} {path}").sorted()
+  }
+}
+
+test "the reports of 600 made-up models agree with the slow interpreter" with scenarios {
+  has_scenarios = each(false, true)
+  with_tool(() => {
+    for n in 0..300 { compare_report(u64.max_value() - u64(n), has_scenarios) }
+  })
 }

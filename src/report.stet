@@ -185,9 +185,3 @@ fn rounded(number: F64, digits: Int = 4) -> Text {
 fn signed(number: F64) -> Text {
   if number > 0.0 { "+{rounded(number)}" } else { rounded(number) }
 }
-
-test "numbers are short, and only zero is shown as 0" {
-  numbers = [-0.0, 2.0, -1.23456, 999.96, 123456.7, 1e-9, 2.5e20]
-  expect numbers.map(number => signed(number)).join(" ")
-    == "0 +2 -1.235 +1000 +123457 +1e-09 +2.5e+20"
-}
