@@ -14,6 +14,55 @@ test "options add observations, and replace the force and the outcomes" with sce
   })
 }
 
+test "a whole report on a question that options have changed" with scenarios {
+  model = """
+    random rain ~ bernoulli(0.3)
+    random crowd ~ uniform(600, 1100)
+    bonus = if rain then 0 else 4
+    drivers = 220 + 8 * bonus
+    price = max(12, 3 * crowd / drivers)
+    requests = crowd - 10 * price
+    wait = 1 + requests / drivers
+    observe not rain
+    force bonus = 0
+    report price
+    """
+  expected = """
+    Sampled 500 days with seed 1, and 215 survived the observations.
+      observation  days that fit
+      not rain               364
+      crowd > 800            292
+
+    Reran 215 days with bonus = 0.
+
+    Means, paired differences (rerun - actual), and days by how the rerun compares:
+      variable  actual  rerun  difference  std error  lower  same  higher
+      bonus          4      0          -4          0    215     0       0
+      drivers      252    220         -32          0    215     0       0
+      price      12.17  13.08     +0.9119       0.05      0    53     162
+      requests   827.6  818.5      -9.119        0.5    162    53       0
+      wait       4.284   4.72     +0.4362     0.0011      0     0     215
+
+    The first pairs:
+      variable  day  actual  rerun  difference
+      wait        1   4.689  5.142     +0.4535
+
+    Paths from bonus to wait, and the days on which the change traveled each:
+      215  bonus -> drivers -> wait
+      There are more, which a higher --paths will show.
+
+    Not downstream of bonus, so the same in both runs:
+      rain, crowd
+
+    """
+  with_tool(() => {
+    expect run_command(
+      "- -n 500 --pairs 1 --observe 'crowd > 800' --report wait --paths 1",
+      input: model,
+    ) == CommandResult { stdout: expected }
+  })
+}
+
 test "--report replaces the model's outcomes, and all that's unaffected is listed" with scenarios {
   model = "x = 1\nfar = 2\nfurther = far\ny = x + far\nz = x\nforce x = 2\nreport y"
   with_tool(() => {
@@ -101,6 +150,25 @@ test "an undefined value exits with 2 and prints no estimate" with scenarios {
     result = run_command("-", input: model)
     expect result.exit_code == 2 and result.stdout == ""
     expect result.stderr.starts_with("rerun: -:3:1: `y` is undefined on day 1, where x = 1, rain")
+  })
+}
+
+test "a cycle, or a gap that's too large, exits with 2 and prints no report" with scenarios {
+  (model, message): (Str, Str) = each(
+    (
+      "wait = requests / 4\nrequests = 900 - 10 * price\nprice = 2 * wait\nforce price = 12",
+      "`wait` depends on itself: wait needs requests needs price needs wait",
+    ),
+    (
+      "m = 0\nscenario up: m = 1e308\nscenario down: m = -1e308",
+      "in scenario `down`, `m` is too large to summarize",
+    ),
+  )
+
+  with_tool(() => {
+    result = run_command("- -n 5", input: model)
+    expect result.exit_code == 2 and result.stdout == ""
+    expect result.stderr.starts_with("rerun: -:1:1: {message}\n")
   })
 }
 

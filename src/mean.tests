@@ -62,3 +62,34 @@ test "a tiny real effect is still shown" with scenarios {
     expect run_command("- -n 40 --pairs 0", input: model) == CommandResult { stdout: expected }
   })
 }
+
+test "a small remainder of large days keeps its digits" with scenarios {
+  model = """
+    random u ~ bernoulli(0.5)
+    x = 0
+    y = x * (1e+06 * (2 * u - 1) + 0.5 ^ 26)
+    force x = 1
+    """
+  expected = """
+    Sampled 10 days with seed 3. Nothing was observed, so all survived.
+
+    Reran 10 days with x = 1.
+    Careful: that's too few to trust the means and their errors.
+
+    Means, paired differences (rerun - actual), and days by how the rerun compares:
+      variable  actual     rerun  difference  std error  lower  same  higher
+      x              0         1          +1          0      0     0      10
+      y              0  1.49e-08   +1.49e-08     333333      5     0       5
+
+    Paths from x to y, and the days on which the change traveled each:
+      10  x -> y
+
+    Not downstream of x, so the same in both runs:
+      u
+
+    """
+  with_tool(() => {
+    expect run_command("- -n 10 --seed 3 --pairs 0", input: model)
+      == CommandResult { stdout: expected }
+  })
+}

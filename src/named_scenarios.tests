@@ -126,6 +126,66 @@ test "a scenario can swap two variables, and hold a third whose equation fails" 
   })
 }
 
+test "a cap holds the price as it happened, and an `else` takes the rest of a sum" with scenarios {
+  // The cap is never reached, yet the price doesn't rise. The bonus is 2 in the rain, and not 3.
+  model = """
+    random u ~ uniform(0, 10)
+    rain = true
+    weekend = true
+    bonus = if rain then 2 else 0 + if weekend then 1 else 0
+    price = 1200 + u - bonus * (u + 40)
+    fare = price
+    scenario dry: rain = false
+    scenario cap: rain = false, price = min(price, 5000)
+    report fare
+    """
+  expected = """
+    Sampled 100 days with seed 1. Nothing was observed, so all survived.
+
+    Scenario dry: reran 100 days with rain = false.
+
+    Means, paired differences (rerun - actual), and days by how the rerun compares:
+      variable  actual  rerun  difference  std error  % change  % std error  lower  same  higher
+      rain           1      0          -1          0      -100            0    100     0       0
+      bonus          2      1          -1          0       -50            0    100     0       0
+      price       1115   1160      +44.95       0.27    +4.032        0.026      0     0     100
+      fare        1115   1160      +44.95       0.27    +4.032        0.026      0     0     100
+
+    Paths from rain to fare, and the days on which the change traveled each:
+      100  rain -> bonus -> price -> fare
+
+    Not downstream of rain, so the same in both runs:
+      u, weekend
+
+    Scenario cap: reran 100 days with rain = false, price = min(price, 5000).
+
+    Means, paired differences (rerun - actual), and days by how the rerun compares:
+      variable  actual  rerun  difference  std error  % change  % std error  lower  same  higher
+      rain           1      0          -1          0      -100            0    100     0       0
+      bonus          2      1          -1          0       -50            0    100     0       0
+      price       1115   1115           0          0         0            0      0   100       0
+      fare        1115   1115           0          0         0            0      0   100       0
+
+    The model has a path from rain to fare, but no change traveled it.
+
+    The model has a path from price to fare, but no change traveled it.
+
+    Not downstream of rain or price, so the same in both runs:
+      u, weekend
+
+    Scenarios compared on fare (each - dry):
+      scenario  mean  difference  std error  % change  % std error  lower  same  higher
+      actual    1115      -44.95       0.27    -3.875        0.024    100     0       0
+      dry       1160           0          0         0            0      0   100       0
+      cap       1115      -44.95       0.27    -3.875        0.024    100     0       0
+
+    """
+  with_tool(() => {
+    expect run_command("- -n 100 --pairs 0 --percent --percent", input: model)
+      == CommandResult { stdout: expected }
+  })
+}
+
 test "without a report, scenarios are compared on the final effects of all of them" with scenarios {
   model = """
     random traffic ~ uniform(0, 2)
@@ -204,6 +264,115 @@ test "without a report, scenarios are compared on the final effects of all of th
   options = "--scenario 'free: toll = 0' --scenario 'rich: bonus = 6, cost = 120'"
   with_tool(() => {
     expect run_command("- -n 1 --pairs 0 {options}", input: model)
+      == CommandResult { stdout: expected }
+  })
+}
+
+test "every scenario has a row and a gap for the outcomes that it doesn't affect" with scenarios {
+  model = """
+    random traffic ~ poisson(2)
+    bonus = 4
+    toll = 3
+    wait = 9 - bonus + traffic
+    fare = 10 + toll * traffic
+    fuel = 1 + traffic
+    scenario free: toll = 0
+    scenario rich: bonus = 6
+    scenario both: toll = 1, bonus = 5
+    report fuel, fare, wait
+    """
+  expected = """
+    Sampled 63 days with seed 4. Nothing was observed, so all survived.
+
+    Scenario free: reran 63 days with toll = 0.
+
+    Means, paired differences (rerun - actual), and days by how the rerun compares:
+      variable  actual  rerun  difference  std error  % change  % std error  lower  same  higher
+      toll           3      0          -3          0      -100            0     63     0       0
+      fare       16.24     10      -6.238       0.49    -34.62          2.1     55     8       0
+      fuel       3.079  3.079           0          0         0            0      0    63       0
+      wait       7.079  7.079           0          0         0            0      0    63       0
+
+    The model has no path from toll to fuel.
+
+    Paths from toll to fare, and the days on which the change traveled each:
+      55  toll -> fare
+
+    The model has no path from toll to wait.
+
+    Not downstream of toll, so the same in both runs:
+      traffic, bonus, wait, fuel
+
+    Scenario rich: reran 63 days with bonus = 6.
+
+    Means, paired differences (rerun - actual), and days by how the rerun compares:
+      variable  actual  rerun  difference  std error  % change  % std error  lower  same  higher
+      bonus          4      6          +2          0       +50            0      0     0      63
+      wait       7.079  5.079          -2          0    -29.22         0.69     63     0       0
+      fuel       3.079  3.079           0          0         0            0      0    63       0
+      fare       16.24  16.24           0          0         0            0      0    63       0
+
+    The model has no path from bonus to fuel.
+
+    The model has no path from bonus to fare.
+
+    Paths from bonus to wait, and the days on which the change traveled each:
+      63  bonus -> wait
+
+    Not downstream of bonus, so the same in both runs:
+      traffic, toll, fare, fuel
+
+    Scenario both: reran 63 days with toll = 1, bonus = 5.
+
+    Means, paired differences (rerun - actual), and days by how the rerun compares:
+      variable  actual  rerun  difference  std error  % change  % std error  lower  same  higher
+      bonus          4      5          +1          0       +25            0      0     0      63
+      toll           3      1          -2          0    -66.67            0     63     0       0
+      wait       7.079  6.079          -1          0    -14.61         0.35     63     0       0
+      fare       16.24  12.08      -4.159       0.33    -23.08          1.4     55     8       0
+      fuel       3.079  3.079           0          0         0            0      0    63       0
+
+    The model has no path from toll to fuel.
+
+    The model has no path from bonus to fuel.
+
+    Paths from toll to fare, and the days on which the change traveled each:
+      55  toll -> fare
+
+    The model has no path from bonus to fare.
+
+    The model has no path from toll to wait.
+
+    Paths from bonus to wait, and the days on which the change traveled each:
+      63  bonus -> wait
+
+    Not downstream of toll or bonus, so the same in both runs:
+      traffic, fuel
+
+    Scenarios compared on fuel (each - free):
+      scenario   mean  difference  std error  % change  % std error  lower  same  higher
+      actual    3.079           0          0         0            0      0    63       0
+      free      3.079           0          0         0            0      0    63       0
+      rich      3.079           0          0         0            0      0    63       0
+      both      3.079           0          0         0            0      0    63       0
+
+    Scenarios compared on fare (each - free):
+      scenario   mean  difference  std error  % change  % std error  lower  same  higher
+      actual    16.24      +6.238       0.49    +62.38          4.9      0     8      55
+      free         10           0          0         0            0      0    63       0
+      rich      16.24      +6.238       0.49    +62.38          4.9      0     8      55
+      both      12.08      +2.079       0.16    +20.79          1.6      0     8      55
+
+    Scenarios compared on wait (each - free):
+      scenario   mean  difference  std error  % change  % std error  lower  same  higher
+      actual    7.079           0          0         0            0      0    63       0
+      free      7.079           0          0         0            0      0    63       0
+      rich      5.079          -2          0    -29.22         0.69     63     0       0
+      both      6.079          -1          0    -14.61         0.35     63     0       0
+
+    """
+  with_tool(() => {
+    expect run_command("- -n 63 --seed 4 --pairs 0 --percent", input: model)
       == CommandResult { stdout: expected }
   })
 }

@@ -1,5 +1,5 @@
 // The paths that a report lists, and what it says if there are none or too many.
-import server/scenarios { run_command }
+import server/scenarios { CommandResult, run_command }
 import ./tool { with_tool }
 
 test "a path's count is its own days, and the commonest comes first" with scenarios {
@@ -35,6 +35,39 @@ test "no path runs through a capped ratio just because it used to be undefined" 
   with_tool(() => {
     paths = run_command("- -n 9", input: model).stdout.lines().filter(line => line.contains("->"))
     expect paths == ["  9  drivers -> surge"]
+  })
+}
+
+test "a path runs through a ratio that used to be undefined, when it's below its cap"
+    with scenarios {
+  model = """
+    random crowd ~ poisson(12)
+    drivers = 0
+    requests = crowd + drivers
+    surge = if drivers > 0 then min(3, requests / drivers) else 1
+    force drivers = 5
+    """
+  expected = """
+    Sampled 210 days with seed 1. Nothing was observed, so all survived.
+
+    Reran 210 days with drivers = 5.
+
+    Means, paired differences (rerun - actual), and days by how the rerun compares:
+      variable  actual  rerun  difference  std error  lower  same  higher
+      drivers        0      5          +5          0      0     0     210
+      requests   11.56  16.56          +5          0      0     0     210
+      surge          1  2.853      +1.853      0.019      0     0     210
+
+    Paths from drivers to surge, and the days on which the change traveled each:
+      210  drivers -> surge
+      173  drivers -> requests -> surge
+
+    Not downstream of drivers, so the same in both runs:
+      crowd
+
+    """
+  with_tool(() => {
+    expect run_command("- -n 210 --pairs 0", input: model) == CommandResult { stdout: expected }
   })
 }
 

@@ -318,10 +318,11 @@ test "a percentage that overflows doesn't stop the report" with scenarios {
   })
 }
 
-test "--percent is in the help, and takes no value" with scenarios {
+test "--percent is in the help, takes no value and may be repeated" with scenarios {
   with_tool(() => {
     expect run_command("--help").stdout.contains("  --percent  ")
     expect run_command("--percent -", input: "x = 1\nforce x = 2").stdout.contains("% change")
     expect run_command("- --percent=5", input: "x = 1\nforce x = 2").exit_code == 2
+    expect run_command("shop -n 9 --percent --percent") == run_command("shop -n 9 --percent")
   })
 }

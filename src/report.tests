@@ -49,6 +49,46 @@ test "if no sample fits, there's no estimate" with scenarios {
   })
 }
 
+test "an observation may be undefined on a day that a later one rules out" with scenarios {
+  model = """
+    random drivers ~ poisson(1.5)
+    random crowd ~ uniform(2, 6)
+    delay = 1
+    wait = delay * crowd / drivers
+    observe crowd / drivers > 2
+    observe drivers > 0
+    force delay = 3
+    """
+  expected = """
+    Sampled 400 days with seed 1, and 187 survived the observations.
+      observation          days that fit
+      crowd / drivers > 2            187
+      drivers > 0                    307
+
+    Reran 187 days with delay = 3.
+
+    Means, paired differences (rerun - actual), and days by how the rerun compares:
+      variable  actual  rerun  difference  std error  lower  same  higher
+      delay          1      3          +2          0      0     0     187
+      wait       3.411  10.23      +6.823       0.16      0     0     187
+
+    The first pairs:
+      variable  day  actual  rerun  difference
+      wait        1   2.821  8.462      +5.641
+      wait        3   2.343  7.029      +4.686
+
+    Paths from delay to wait, and the days on which the change traveled each:
+      187  delay -> wait
+
+    Not downstream of delay, so the same in both runs:
+      drivers, crowd
+
+    """
+  with_tool(() => {
+    expect run_command("- -n 400 --pairs 2", input: model) == CommandResult { stdout: expected }
+  })
+}
+
 test "each number of a noisy effect is printed in its own column" with scenarios {
   // It rains on 41 of these 100 days, so the error is 8 * sqrt(0.41 * 0.59 / 99).
   model = "random rain ~ bernoulli(0.5)\nx = 1\ny = if rain then 5 * x else 20 - 3 * x\nforce x = 2"

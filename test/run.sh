@@ -29,6 +29,7 @@ cmp first out
 if [ -e /dev/full ]; then
   expect_exit 3 sh -c '"$PROGRAM" model > /dev/full'
   expect_text err 'the output is incomplete'
+  expect_exit 101 sh -c '"$PROGRAM" --help > /dev/full'
 fi
 
 echo 'observe y == 2.5' >> model
