@@ -19,10 +19,7 @@ set -eu
   printf 'observe storm\nforce bonus = 0\nreport queue1\n'
 } > storm
 timeout 20 "$PROGRAM" storm -n 1000000 --pairs 1 > out
-grep -q '^  storm  *1,038$' out
-grep -q '^  wait24  *1.361  *14.19  *+12.83  *0.034  *0  *0  *1,038$' out
-grep -q '^  1,033  bonus -> drivers1 -> queue1$' out
-test "$(cksum < out)" = '2531057682 6287'  # The rest of the report.
+diff -u "$(dirname "$0")/storm.expected" out
 
 # Prints a model of 100 zones, with a scenario for each.
 zones() {
