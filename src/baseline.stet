@@ -94,8 +94,8 @@ pub fn add_stand_ins(
   rerun: [Value],
   edit values: [Value],
 ) -> List<Slot> {
-  proved require intervention.is_copy(actual, values), intervention.spares(actual, rerun)
-  claim intervention.spares(actual, values)
+  proved require intervention.is_copy(actual, values), intervention.keeps_unaffected(actual, rerun)
+  claim intervention.keeps_unaffected(actual, values)
   claim every slot, value in values {
     identical(value, compared_value(intervention.circuit.steps, actual, rerun, slot))
   }
@@ -110,7 +110,7 @@ pub fn add_stand_ins(
   steps = intervention.circuit.steps
   var repairs = List<Slot>()
   for at, slot in intervention.affected {
-    invariant intervention.spares(actual, values)
+    invariant intervention.keeps_unaffected(actual, values)
     invariant every other, value in values {
       is_left = intervention.affected[at..].has(other)
       identical(

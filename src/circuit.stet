@@ -279,7 +279,7 @@ pub spec fn Intervention.is_copy(self, actual: [Value], values: [Value]) -> Bool
 }
 
 // Whether the values that aren't affected are those of a run.
-pub spec fn Intervention.spares(self, actual: [Value], values: [Value]) -> Bool {
+pub spec fn Intervention.keeps_unaffected(self, actual: [Value], values: [Value]) -> Bool {
   @circuit.steps.size == values.size <= actual.size
     and every slot, value in values { @is_affected[slot] or identical(value, actual[slot]) }
 }
@@ -313,7 +313,7 @@ pub fn Intervention.rerun(self, day: Day, actual: [Value], edit values: [Value])
 
   steps = @circuit.steps
   for at, slot in @affected {
-    invariant @spares(actual, values)
+    invariant @keeps_unaffected(actual, values)
     invariant every forcing in @forcings { forcing.holds(actual, values) }
     invariant every done in 0..at {
       @is_forced[@affected[done]] or @circuit.holds_at(@affected[done], day, values)
@@ -325,7 +325,7 @@ pub fn Intervention.rerun(self, day: Day, actual: [Value], edit values: [Value])
 
 // Turns a rerun back into a copy of the day's run, which costs less than making a new one.
 pub fn Intervention.undo(self, actual: [Value], edit values: [Value]) {
-  proved require @spares(actual, values)
+  proved require @keeps_unaffected(actual, values)
   claim @is_copy(actual, values)
 
   for slot in @affected { values[slot] = actual[slot] }

@@ -215,18 +215,18 @@ fn affected(variables: [Variable], is_affected: fn(Slot) -> Bool) -> List<Size> 
 
 // The variables that a plan forces and those downstream of them, with causes before their effects.
 pub fn Question.downstream(self, plan: Plan) -> List<Size> {
-  claim every index in 0..@variables.size { @spares(plan, index) or result.has(index) }
+  claim every index in 0..@variables.size { @is_unaffected(plan, index) or result.has(index) }
 
   affected(@variables, slot => plan.intervention.is_affected[slot])
 }
 
-pub spec fn Question.spares(self, plan: Plan, variable: Size) -> Bool {
+pub spec fn Question.is_unaffected(self, plan: Plan, variable: Size) -> Bool {
   @variables.get(variable) is some(found) and plan.intervention.is_affected.get(found.slot) == false
 }
 
 // Whether a plan forces a variable, or has it downstream.
 pub fn Question.affects(self, plan: Plan, variable: Size) -> Bool {
-  claim result == not @spares(plan, variable)
+  claim result == not @is_unaffected(plan, variable)
 
   plan.intervention.is_affected[@variables[variable].slot]
 }

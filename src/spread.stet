@@ -183,7 +183,7 @@ pub spec fn Scratch.is_clean(self, actual: [Value], size: Int) -> Bool {
 
 // Whether only affected slots differ between two runs.
 pub spec fn is_confined(intervention: Intervention, actual: [Value], rerun: [Value]) -> Bool {
-  intervention.spares(actual, rerun)
+  intervention.keeps_unaffected(actual, rerun)
     and every slot, value in rerun { intervention.is_affected[slot] or actual[slot] == value }
 }
 

@@ -110,7 +110,7 @@ spec fn is_at(values: [Value], slot: Size, number: F64) -> Bool {
 }
 
 // Whether no change travels into a forced variable, since its links have no reads to credit.
-spec fn Estimate.spares_forced(self, question: Question, plan: Plan) -> Bool {
+spec fn Estimate.has_no_way_into_forced(self, question: Question, plan: Plan) -> Bool {
   @spread.links.all(link => not question.is_target(plan, link.effect) or link.slots.is_empty())
 }
 
@@ -121,9 +121,11 @@ spec fn Estimate.answers(self, question: Question, plan: Plan) -> Bool {
 
   @pairs.all(pair => pair.answers(question, plan))
     and @rows.all(row => row.summarizes(question, @pairs))
-    and question.outcomes.all(each => question.spares(plan, each) or variables_of(@rows).has(each))
+    and question.outcomes.all(
+      each => question.is_unaffected(plan, each) or variables_of(@rows).has(each)
+    )
     and @has_true_links(plan)
-    and @spares_forced(question, plan)
+    and @has_no_way_into_forced(question, plan)
 }
 
 spec fn Estimate.days(self) -> List<Day> { @pairs.map(pair => pair.day) }
@@ -186,15 +188,17 @@ spec fn Outcomes.covers(self, question: Question, estimates: [Estimate]) -> Bool
         and all_pair_up(@plan_gaps[at], question, first.reruns(), estimate.reruns())
     }
     and variables_of(@actual_gaps) == compared_outcomes(question)
-    and every plan in question.plans { has_spared(variables_of(@unaffected), question, plan) }
+    and every plan in question.plans { has_unaffected(variables_of(@unaffected), question, plan) }
 }
 
 spec fn compared_outcomes(question: Question) -> List<Size> {
   if question.plans.size > 1 { question.outcomes } else { [] }
 }
 
-spec fn has_spared(variables: [Size], question: Question, plan: Plan) -> Bool {
-  question.outcomes.all(outcome => not question.spares(plan, outcome) or variables.has(outcome))
+spec fn has_unaffected(variables: [Size], question: Question, plan: Plan) -> Bool {
+  question.outcomes.all(
+    outcome => not question.is_unaffected(plan, outcome) or variables.has(outcome)
+  )
 }
 
 spec fn fitting_days(question: Question, seed: u64, day_count: Size) -> List<Day> {
@@ -528,7 +532,7 @@ fn Estimate.add(
 }
 
 fn Estimate.add_unaffected(edit self, question: Question, plan: Plan, shared_rows: [Row]) {
-  proved require @answers(question, plan), has_spared(variables_of(shared_rows), question, plan)
+  proved require @answers(question, plan), has_unaffected(variables_of(shared_rows), question, plan)
   proved require all_pair_up(shared_rows, question, @actuals(), @actuals())
   claim identical(@pairs, old @pairs) and @answers(question, plan)
   claim question.outcomes.all(outcome => variables_of(@rows).has(outcome))
@@ -557,7 +561,9 @@ fn Outcomes.new(question: Question, has_percent: Bool) -> Outcomes {
   claim result.plan_gaps.size == question.plans.size
   claim result.plan_gaps.all(rows => all_pair_up(rows, question, [], []))
   claim variables_of(result.actual_gaps) == compared_outcomes(question)
-  claim every plan in question.plans { has_spared(variables_of(result.unaffected), question, plan) }
+  claim every plan in question.plans {
+    has_unaffected(variables_of(result.unaffected), question, plan)
+  }
 
   unaffected =
     question.outcomes.filter(each => question.plans.any(plan => not question.affects(plan, each)))
@@ -590,7 +596,7 @@ fn Outcomes.comparison(
       Row { variable, effect }.pairs_up(question, estimates[0].reruns(), estimates[done].reruns())
     }
 
-    proof spared_row_pairs_up(actual_gap, question, plan, estimates[at], estimates[0].reruns())
+    proof unaffected_row_pairs_up(actual_gap, question, plan, estimates[at], estimates[0].reruns())
     gap = if question.affects(plan, variable) {
       row_of(@plan_gaps[at], variable)
     } else {

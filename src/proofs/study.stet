@@ -93,7 +93,7 @@ proof fn outcomes_keep_up(
 }
 
 // For a variable that a plan doesn't affect, the days as they happened can stand for its reruns.
-proof fn spared_row_pairs_up(
+proof fn unaffected_row_pairs_up(
   row: Row,
   question: Question,
   plan: Plan,
@@ -102,5 +102,7 @@ proof fn spared_row_pairs_up(
 ) {
   require estimate.answers(question, plan), row.pairs_up(question, base, estimate.actuals())
 
-  claim if question.spares(plan, row.variable) { row.pairs_up(question, base, estimate.reruns()) }
+  claim if question.is_unaffected(plan, row.variable) {
+    row.pairs_up(question, base, estimate.reruns())
+  }
 }
