@@ -120,10 +120,18 @@ pub fn Question.new(statements: Statements) -> Question {
     layout.definitions_stay(defined, model.layout(), definition)
   }
 
-  var outcomes = Set.of(statements.reported.map(name => model.find(name))).keys()
-  if outcomes.is_empty() { outcomes = final_effects(model.variables, plans) }
+  outcomes = Set.of(statements.reported.map(name => model.find(name))).keys()
+  var question = Question {
+    circuit: model.circuit,
+    variables: model.variables,
+    observations,
+    plans,
+    outcomes,
+  }
 
-  Question { circuit: model.circuit, variables: model.variables, observations, plans, outcomes }
+  if question.outcomes.is_empty() { question.outcomes = question.final_effects() }
+
+  question
 }
 
 fn add_observation(edit model: Model, observed: Quoted) -> Reading {
@@ -193,21 +201,20 @@ fn add_forced(edit model: Model, force: Force) -> Forced {
   }
 }
 
-// The variables that no equation reads, and that some plan forces or has downstream.
-fn final_effects(variables: [Variable], plans: [Plan]) -> List<Size> {
-  var is_read = List.filled(variables.size, false)
-  for variable in variables {
+// The variables that no equation reads, and that some plan affects.
+fn Question.final_effects(self) -> List<Size> {
+  var is_read = List.filled(@variables.size, false)
+  for variable in @variables {
     for read in variable.reads { is_read[read.variable] = true }
   }
 
-  affected(variables, slot => plans.any(plan => plan.intervention.is_affected[slot]))
-    .filter(index => not is_read[index])
+  @variables_where(each => not is_read[each] and @plans.any(plan => @affects(plan, each)))
 }
 
-fn affected(variables: [Variable], is_affected: fn(Slot) -> Bool) -> List<Size> {
+fn Question.variables_where(self, is_wanted: fn(Size) -> Bool) -> List<Size> {
   var indexes = List<Size>()
-  for index, variable in variables {
-    if is_affected(variable.slot) { indexes.push(index) }
+  for index in 0..@variables.size {
+    if is_wanted(index) { indexes.push(index) }
   }
 
   indexes
@@ -217,7 +224,12 @@ fn affected(variables: [Variable], is_affected: fn(Slot) -> Bool) -> List<Size> 
 pub fn Question.downstream(self, plan: Plan) -> List<Size> {
   claim every index in 0..@variables.size { @is_unaffected(plan, index) or result.has(index) }
 
-  affected(@variables, slot => plan.intervention.is_affected[slot])
+  @variables_where(each => @affects(plan, each))
+}
+
+// All the other variables, in the same order.
+pub fn Question.unaffected(self, plan: Plan) -> List<Size> {
+  @variables_where(each => not @affects(plan, each))
 }
 
 pub spec fn Question.is_unaffected(self, plan: Plan, variable: Size) -> Bool {

@@ -73,11 +73,11 @@ fn describe_estimate(
     }
   }
 
-  unaffected = question.variables.filter(each => not plan.intervention.is_affected[each.slot])
+  unaffected = question.unaffected(plan)
   if not unaffected.is_empty() {
     forced = starts.map(variable => question.name_of(variable)).join(" or ")
     text += "\nNot downstream of {forced}, so the same in both runs:\n"
-    text += "  {unaffected.map(variable => variable.name.text).join(", ")}\n"
+    text += "  {unaffected.map(variable => question.name_of(variable)).join(", ")}\n"
   }
 
   text

@@ -23,7 +23,7 @@ pub fn Spread.new(question: Question, plan: Plan) -> Spread {
   for effect in downstream {
     var slots_by_cause = Map<Size, List<Slot>>()
     for read in question.variables[effect].reads {
-      if plan.intervention.is_affected[read.slot] {
+      if question.affects(plan, read.variable) {
         slots_by_cause.get_or_insert(read.variable, []).push(read.slot)
       }
     }
