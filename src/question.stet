@@ -16,7 +16,11 @@ pub data Forced { variable: Size, value: Reading }
 pub data Plan { name: Name?, forced: List<Forced>, intervention: Intervention }
 
 pub type Question {
-  pub readonly circuit: Circuit,  // It has the definitions, and then the readings.
+  // The definitions fill the first `rerun_size` slots, and the readings follow. A rerun has just
+  // the definitions, since a reading is only worked out on the day as it happened.
+  pub readonly circuit: Circuit,
+  pub readonly rerun_size: Size,
+
   pub readonly variables: List<Variable>,
   pub readonly observations: List<Reading>,
   pub readonly plans: List<Plan>,
@@ -24,9 +28,7 @@ pub type Question {
 }
   claim @plans.size > 0 and @outcomes.all(outcome => outcome < @variables.size)
   claim every plan in @plans { @circuit.extends(plan.intervention.circuit.value) }
-  claim every plan in @plans {
-    plan.intervention.circuit.steps.size == @plans[0].intervention.circuit.steps.size
-  }
+  claim every plan in @plans { plan.intervention.circuit.steps.size == @rerun_size }
 
 pub spec fn Question.layout(self) -> Layout {
   Layout { steps: @circuit.steps, variables: @variables }
@@ -123,6 +125,7 @@ pub fn Question.new(statements: Statements) -> Question {
   outcomes = Set.of(statements.reported.map(name => model.find(name))).keys()
   var question = Question {
     circuit: model.circuit,
+    rerun_size: equations.steps.size,
     variables: model.variables,
     observations,
     plans,

@@ -9,7 +9,7 @@ fn causes_of(formula: Str) -> Text {
   plan = question.plans[0]
   day = Day { seed: 1, number: 0 }
   actual = question.circuit.run(day)
-  unforced = actual[..plan.intervention.circuit.steps.size]
+  unforced = actual[..question.rerun_size]
   var rerun = copy unforced, scratch = Scratch(unforced)
   plan.intervention.rerun(day, actual, edit rerun)
   var spread = Spread(question, plan)

@@ -347,7 +347,7 @@ fn add_day(
   }
 
   // The plans take turns with these, since a copy for each would cost more than a small rerun.
-  var rerun = copy actual[..question.plans[0].intervention.circuit.steps.size]
+  var rerun = copy actual[..question.rerun_size]
   var scratch = Scratch(rerun)
   var base = List<Value>()
   spec var reruns = List<List<Value>>()
