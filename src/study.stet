@@ -6,8 +6,8 @@ import ./circuit { Slot, Stages }
 import ./effect { Effect }
 import ./operators { Value, false_value, true_value }
 import ./question { Plan, Question, Reading }
-import ./source { Mistake }
 import ./spread { Runs, Scratch, Spread }
+import ./stops { defined }
 
 // The first `example_count` days that are kept have their outcomes saved, to be shown. With
 // `has_percent`, every effect is also worked out as a percentage.
@@ -367,7 +367,7 @@ fn add_day(
 
     downstream = estimates[at].spread.downstream_slots
     checked_rerun(question, plan, downstream, day, actual, edit rerun) catch e {
-      fail in_scenario(plan, e)
+      fail stops.in_scenario(plan, e)
     }
 
     estimates[at].add(question, plan, example_count, day, actual, rerun, edit scratch)
@@ -404,18 +404,13 @@ fn checked_rerun(
   claim if succeeds { plan.intervention.is_pair(day, actual, rerun) }
 
   for forced in plan.forced {
-    if actual[forced.value.slot] is none { fail undefined(forced.value, day) }
+    if actual[forced.value.slot] is none { fail stops.undefined_reading(forced.value, day) }
   }
 
   plan.intervention.rerun(day, actual, edit rerun)
   if downstream.any(slot => rerun[slot] is none) {
-    check_variables(question, rerun, "in the rerun of", day)
+    stops.check_variables(question, rerun, "in the rerun of", day)
   }
-}
-
-fn in_scenario(plan: Plan, mistake: Mistake) -> Mistake {
-  name = plan.name else return mistake
-  Mistake { ..mistake, message: "in scenario `{name.text}`, {mistake.message}" }
 }
 
 spec fn are_stages(stages: Stages, question: Question) -> Bool {
@@ -460,30 +455,11 @@ fn run_rest(question: Question, stages: Stages, day: Day, edit actual: [Value]) 
   }
 
   question.circuit.run_stage(stages.late, day, edit actual)
-  check_variables(question, actual, "on", day)
+  stops.check_variables(question, actual, "on", day)
   for observation in question.observations {
-    if actual[observation.slot] != true_value { fail undefined(observation, day) }
+    if actual[observation.slot] != true_value { fail stops.undefined_reading(observation, day) }
   }
 }
-
-fn undefined(reading: Reading, day: Day) -> Mistake {
-  Mistake { place: reading.place, message: "`{reading.text}` is undefined on day {day.label()}" }
-}
-
-// Blames the first undefined variable, whose own inputs must all be defined.
-fn check_variables(question: Question, values: [Value], when: Str, day: Day) {
-  variable = question.variables.first_where(each => values[each.slot] is none) else return
-  var message = "`{variable.name.text}` is undefined {when} day {day.label()}"
-  var inputs = Set<Text>()
-  for read in variable.reads {
-    inputs.add("{question.variables[read.variable].name.text} = {defined(values[read.slot])}")
-  }
-
-  if not inputs.is_empty() { message += ", where {inputs.keys().join(", ")}" }
-  fail Mistake { place: variable.name.place, message }
-}
-
-fn defined(value: Value) -> F64 { value else panic("check_variables found this to be defined") }
 
 fn examples_of(question: Question, day: Day, actual: [Value], rerun: [Value]) -> List<Example> {
   question.outcomes.map(variable => {
@@ -623,8 +599,6 @@ fn Study.check_for_overflow(self, question: Question) {
     variable = estimate.rows.first_where(row => row.effect.has_overflowed())?.variable
       else @comparisons.first_where(each => each.plans[at].has_overflowed())?.variable
       else continue
-    name = question.variables[variable].name
-    mistake = Mistake { place: name.place, message: "`{name.text}` is too large to summarize" }
-    fail in_scenario(question.plans[at], mistake)
+    fail stops.in_scenario(question.plans[at], stops.too_large(question, variable))
   }
 }
