@@ -9,6 +9,7 @@ import ./formulas { Formula }
 import ./layout { Layout, operand }
 import ./operators { Value, false_value, true_value }
 import ./question { Question }
+import ./sampler
 import ./statements { Definition, Scenario, Statements }
 import ./study { Pair }
 
@@ -194,7 +195,7 @@ pub proof fn fitting_means_observed(
 ) {
   require question.asks(statements), question.circuit.is_run(day, values)
 
-  claim study.day_fits(question, day.seed, day.number)
+  claim sampler.day_fits(question, day.seed, day.number)
     == every observed in statements.observations {
       World { layout: question.layout(), values }.value_of(observed.formula) == true_value
     }

@@ -2,10 +2,11 @@
 part proofs/study
 
 import ./chance { Day }
-import ./circuit { Slot, Stages }
+import ./circuit { Slot }
 import ./effect { Effect }
-import ./operators { Value, false_value, true_value }
-import ./question { Plan, Question, Reading }
+import ./operators { Value }
+import ./question { Plan, Question }
+import ./sampler { Sampler, are_fit_counts, day_fits, fitting_days, is_day_in_doubt }
 import ./spread { Runs, Scratch, Spread }
 import ./stops { defined }
 
@@ -49,29 +50,6 @@ data Outcomes {
   // The rest are for the comparisons, so they pair a run with the first plan's rerun.
   actual_gaps: List<Row>,
   plan_gaps: List<List<Row>>,  // Each plan's are sorted by variable.
-}
-
-// Whether every observation is true of a day.
-pub spec fn day_fits(question: Question, seed: u64, number: Size) -> Bool {
-  question.observations.all(observation => day_meets(question, observation, seed, number))
-}
-
-spec fn day_meets(question: Question, observation: Reading, seed: u64, number: Size) -> Bool {
-  question.circuit.value_on(Day { seed, number }, observation.slot) == true_value
-}
-
-spec fn is_day_in_doubt(question: Question, seed: u64, number: Size) -> Bool {
-  not day_fits(question, seed, number)
-    and question.observations.all(
-      observation => question.circuit.value_on(Day { seed, number }, observation.slot)
-        != false_value
-    )
-}
-
-spec fn are_fit_counts(counts: [Size], question: Question, seed: u64, day_count: Size) -> Bool {
-  counts.size == question.observations.size and every at, observation in question.observations {
-    counts[at] == range_list(0, day_count).count(n => day_meets(question, observation, seed, n))
-  }
 }
 
 // Whether a pair is a day as it happened, and the same day with a plan's forced values.
@@ -201,12 +179,6 @@ spec fn has_unaffected(variables: [Size], question: Question, plan: Plan) -> Boo
   )
 }
 
-spec fn fitting_days(question: Question, seed: u64, day_count: Size) -> List<Day> {
-  range_list(0, day_count)
-    .filter(number => day_fits(question, seed, number))
-    .map(number => Day { seed, number })
-}
-
 // Fails if a value is undefined on a day that no observation rules out. Skipping such a day would
 // bias the estimate without anyone having asked for that.
 pub fn run(question: Question, sampling: Sampling) -> Study {
@@ -253,39 +225,25 @@ pub fn run(question: Question, sampling: Sampling) -> Study {
 
   var estimates = question.plans.map(plan => Estimate(question, plan, sampling.has_percent))
   var outcomes = Outcomes(question, sampling.has_percent)
-  var fit_counts = List<Size>.filled(question.observations.size, 0)
-  stages = question.circuit.stages_for(question.observations.map(each => each.slot))
-  var actual = List<Value>.filled(question.circuit.steps.size, none)
+  var sampler = Sampler(question)
   for number in 0..sampling.day_count {
-    invariant actual.size == question.circuit.steps.size
+    invariant sampler.is_for(question)
+    invariant are_fit_counts(sampler.fit_counts, question, sampling.seed, number)
     invariant estimates.size == question.plans.size and answer_plans(estimates, question)
     invariant estimates.all(each => each.days() == fitting_days(question, sampling.seed, number))
     invariant outcomes.covers(question, estimates)
     invariant every done in 0..number { not is_day_in_doubt(question, sampling.seed, done) }
-    invariant are_fit_counts(fit_counts, question, sampling.seed, number)
 
     day = Day { seed: sampling.seed, number }
-    run_observations(question, stages, day, edit actual)
-    for index, observation in question.observations {
-      invariant fit_counts.size == question.observations.size
-      invariant every at, each in question.observations {
-        counted = if at < index { number + 1 } else { number }
-        fit_counts[at]
-          == range_list(0, counted).count(n => day_meets(question, each, sampling.seed, n))
-      }
-
-      if actual[observation.slot] == true_value { fit_counts[index] += 1 }
-    }
-
     prove fitting_days(question, sampling.seed, number + 1)
       == fitting_days(question, sampling.seed, number)
         + if day_fits(question, sampling.seed, number) { [day] } else { [] }
-    if question.observations.any(each => actual[each.slot] == false_value) { continue }
-
-    run_rest(question, stages, day, edit actual)
-    add_day(edit estimates, edit outcomes, question, sampling.example_count, day, actual)
+    if sampler.draw(question, day) {
+      add_day(edit estimates, edit outcomes, question, sampling.example_count, day, sampler.actual)
+    }
   }
 
+  fit_counts = sampler.fit_counts
   if estimates[0].day_count == 0 {
     return Study { sampling, fit_counts, estimates: [], comparisons: [] }
   }
@@ -410,54 +368,6 @@ fn checked_rerun(
   plan.intervention.rerun(day, actual, edit rerun)
   if downstream.any(slot => rerun[slot] is none) {
     stops.check_variables(question, rerun, "in the rerun of", day)
-  }
-}
-
-spec fn are_stages(stages: Stages, question: Question) -> Bool {
-  opaque
-
-  question.circuit.has_stages(stages)
-    and question.observations.all(observation => stages.early.has(observation.slot))
-}
-
-spec fn has_run_early(values: [Value], question: Question, stages: Stages, day: Day) -> Bool {
-  opaque
-
-  stages.early.all(
-    slot => slot < values.size == question.circuit.steps.size
-      and question.circuit.holds_at(slot, day, values)
-  )
-}
-
-// Works out just what the observations need. The other values are left over from earlier days.
-fn run_observations(question: Question, stages: Stages, day: Day, edit actual: [Value]) {
-  proved require are_stages(stages, question), actual.size == question.circuit.steps.size
-  claim has_run_early(actual, question, stages, day)
-  claim every observation in question.observations {
-    observation.slot < actual.size
-      and identical(actual[observation.slot], question.circuit.value_on(day, observation.slot))
-  } by {
-    circuit.value_is_final(question.circuit, stages.early, day, actual, observation.slot)
-  }
-
-  question.circuit.run_stage(stages.early, day, edit actual)
-}
-
-// Works out the rest of a day that no observation rules out.
-fn run_rest(question: Question, stages: Stages, day: Day, edit actual: [Value]) {
-  proved require are_stages(stages, question), actual.size == question.circuit.steps.size
-  proved require has_run_early(actual, question, stages, day)
-  claim question.circuit.is_run(day, actual)
-  claim if succeeds {
-    question.observations.all(
-      each => each.slot < actual.size and (old actual)[each.slot] == true_value
-    )
-  }
-
-  question.circuit.run_stage(stages.late, day, edit actual)
-  stops.check_variables(question, actual, "on", day)
-  for observation in question.observations {
-    if actual[observation.slot] != true_value { fail stops.undefined_reading(observation, day) }
   }
 }
 
