@@ -6,6 +6,7 @@ import ./circuit { Slot }
 import ./effect { Effect }
 import ./operators { Value }
 import ./question { Plan, Question }
+import ./rows { Row, add_pair, all_gain, all_summarize, empty_rows, rows_keep_up, variables_of }
 import ./sampler { Sampler, are_fit_counts, day_fits, fitting_days, is_day_in_doubt }
 import ./spread { Runs, Scratch, Spread }
 import ./stops { defined }
@@ -14,7 +15,6 @@ import ./stops { defined }
 // `has_percent`, every effect is also worked out as a percentage.
 pub data Sampling { seed: u64, day_count: Size, example_count: Size = 0, has_percent: Bool = false }
 
-pub data Row { variable: Size, effect: Effect }
 pub data Example { day: Day, variable: Size, actual: F64, rerun: F64 }
 
 // A kept day, with the value of every slot in both of its runs.
@@ -57,17 +57,6 @@ pub spec fn Pair.answers(self, question: Question, plan: Plan) -> Bool {
   question.circuit.is_run(@day, @actual) and plan.intervention.is_pair(@day, @actual, @rerun)
 }
 
-// Whether a row's statistics are those of its variable in all of these pairs, and in no others.
-spec fn Row.summarizes(self, question: Question, pairs: [Pair]) -> Bool {
-  @effect.pairs.size == pairs.size and every at, pair in pairs {
-    question.variables.get(@variable) is some(variable)
-      and is_at(pair.actual, variable.slot, @effect.pairs[at].0)
-      and is_at(pair.rerun, variable.slot, @effect.pairs[at].1)
-  }
-}
-
-spec fn variables_of(rows: [Row]) -> List<Size> { rows.map(row => row.variable) }
-
 // Whether each link has just those pairs in which one of its reads gets credit for the change.
 spec fn Estimate.has_true_links(self, plan: Plan) -> Bool {
   steps = plan.intervention.circuit.steps
@@ -83,10 +72,6 @@ spec fn Estimate.has_true_links(self, plan: Plan) -> Bool {
   }
 }
 
-spec fn is_at(values: [Value], slot: Size, number: F64) -> Bool {
-  slot < values.size and values[slot] is some(value) and identical(value, number)
-}
-
 // Whether no change travels into a forced variable, since its links have no reads to credit.
 spec fn Estimate.has_no_way_into_forced(self, question: Question, plan: Plan) -> Bool {
   @spread.links.all(link => not question.is_target(plan, link.effect) or link.slots.is_empty())
@@ -98,7 +83,7 @@ spec fn Estimate.answers(self, question: Question, plan: Plan) -> Bool {
   opaque
 
   @pairs.all(pair => pair.answers(question, plan))
-    and @rows.all(row => row.summarizes(question, @pairs))
+    and all_summarize(@rows, question, @actuals(), @reruns())
     and question.outcomes.all(
       each => question.is_unaffected(plan, each) or variables_of(@rows).has(each)
     )
@@ -118,52 +103,29 @@ spec fn answer_plans(estimates: [Estimate], question: Question) -> Bool {
 spec fn Comparison.covers(self, question: Question, estimates: [Estimate]) -> Bool {
   opaque
 
-  slot = question.variables.get(@variable)?.slot else return false
   first = estimates.first() else return false
-  base = first.pairs.map(pair => pair.rerun)
-  pairs_up(@actual, slot, base, first.pairs.map(pair => pair.actual))
+  variable = @variable
+  Row { variable, effect: @actual }.summarizes(question, first.reruns(), first.actuals())
     and @plans.size == estimates.size
     and every at, estimate in estimates {
-      pairs_up(@plans[at], slot, base, estimate.pairs.map(pair => pair.rerun))
+      Row { variable, effect: @plans[at] }.summarizes(question, first.reruns(), estimate.reruns())
     }
-}
-
-spec fn pairs_up(effect: Effect, slot: Size, base: [List<Value>], runs: [List<Value>]) -> Bool {
-  effect.pairs.size == base.size and runs.size == base.size and every at, pair in effect.pairs {
-    is_at(base[at], slot, pair.0) and is_at(runs[at], slot, pair.1)
-  }
 }
 
 spec fn Estimate.actuals(self) -> List<List<Value>> { @pairs.map(pair => pair.actual) }
 spec fn Estimate.reruns(self) -> List<List<Value>> { @pairs.map(pair => pair.rerun) }
-
-spec fn Row.pairs_up(self, question: Question, base: [List<Value>], runs: [List<Value>]) -> Bool {
-  question.variables.get(@variable) is some(variable)
-    and pairs_up(@effect, variable.slot, base, runs)
-}
-
-spec fn all_pair_up(
-  rows: [Row],
-  question: Question,
-  base: [List<Value>],
-  runs: [List<Value>],
-) -> Bool {
-  opaque
-
-  rows.all(row => row.pairs_up(question, base, runs))
-}
 
 // Whether these rows take in the estimates' days, and none that's needed at the end is missing.
 spec fn Outcomes.covers(self, question: Question, estimates: [Estimate]) -> Bool {
   opaque
 
   first = estimates.first() else return false
-  all_pair_up(@unaffected, question, first.actuals(), first.actuals())
-    and all_pair_up(@actual_gaps, question, first.reruns(), first.actuals())
+  all_summarize(@unaffected, question, first.actuals(), first.actuals())
+    and all_summarize(@actual_gaps, question, first.reruns(), first.actuals())
     and @plan_gaps.size == estimates.size
     and every at, estimate in estimates {
       identical(estimate.actuals(), first.actuals())
-        and all_pair_up(@plan_gaps[at], question, first.reruns(), estimate.reruns())
+        and all_summarize(@plan_gaps[at], question, first.reruns(), estimate.reruns())
     }
     and variables_of(@actual_gaps) == compared_outcomes(question)
     and every plan in question.plans { has_unaffected(variables_of(@unaffected), question, plan) }
@@ -401,14 +363,21 @@ fn Estimate.add(
   proved require scratch.is_clean(actual, rerun.size)
   claim scratch.is_clean(actual, rerun.size)
   claim @gains(old self, Pair { day, actual, rerun })
-  claim @rows.all(row => row.summarizes(question, @pairs))
-  claim @rows.map(row => row.variable) == (old @rows).map(row => row.variable)
-  claim @has_true_links(plan)
+  claim variables_of(@rows) == variables_of(old @rows)
   claim @answers(question, plan)
 
   if @day_count < example_count { @examples.append(examples_of(question, day, actual, rerun)) }
   @pairs = proof_only(@pairs + [Pair { day, actual, rerun }])
   add_pair(edit @rows, question, actual, rerun)
+  proof rows_keep_up(
+    old @rows,
+    @rows,
+    question,
+    (old self).actuals(),
+    (old self).reruns(),
+    actual,
+    rerun,
+  )
   prove every slot in 0..rerun.size { actual[slot] == actual[slot] } by {
     circuit.value_equals_itself(question.circuit, day, actual, slot)
   }
@@ -419,33 +388,18 @@ fn Estimate.add(
 
 fn Estimate.add_unaffected(edit self, question: Question, plan: Plan, shared_rows: [Row]) {
   proved require @answers(question, plan), has_unaffected(variables_of(shared_rows), question, plan)
-  proved require all_pair_up(shared_rows, question, @actuals(), @actuals())
+  proved require all_summarize(shared_rows, question, @actuals(), @actuals())
   claim identical(@pairs, old @pairs) and @answers(question, plan)
   claim question.outcomes.all(outcome => variables_of(@rows).has(outcome))
 
   @rows.append(shared_rows.filter(row => not question.affects(plan, row.variable)))
 }
 
-fn empty_rows(variables: [Size], has_percent: Bool) -> List<Row> {
-  claim variables_of(result) == variables and result.all(row => row.effect.pairs.size == 0)
-
-  variables.map(variable => Row { variable, effect: Effect(has_percent) })
-}
-
-fn add_pair(edit rows: [Row], question: Question, base: [Value], values: [Value]) {
-  claim all_gain(rows, old rows, question, base, values)
-
-  for edit row in rows {
-    slot = question.variables[row.variable].slot
-    row.effect.add(defined(base[slot]), defined(values[slot]))
-  }
-}
-
 fn Outcomes.new(question: Question, has_percent: Bool) -> Outcomes {
-  claim all_pair_up(result.unaffected, question, [], [])
-    and all_pair_up(result.actual_gaps, question, [], [])
+  claim all_summarize(result.unaffected, question, [], [])
+    and all_summarize(result.actual_gaps, question, [], [])
   claim result.plan_gaps.size == question.plans.size
-  claim result.plan_gaps.all(rows => all_pair_up(rows, question, [], []))
+  claim result.plan_gaps.all(rows => all_summarize(rows, question, [], []))
   claim variables_of(result.actual_gaps) == compared_outcomes(question)
   claim every plan in question.plans {
     has_unaffected(variables_of(result.unaffected), question, plan)
@@ -472,17 +426,17 @@ fn Outcomes.comparison(
 ) -> Comparison {
   proved require estimates.size == question.plans.size, answer_plans(estimates, question)
   proved require @covers(question, estimates)
-  proved require actual_gap.pairs_up(question, estimates[0].reruns(), estimates[0].actuals())
+  proved require actual_gap.summarizes(question, estimates[0].reruns(), estimates[0].actuals())
   claim result.variable == actual_gap.variable and result.covers(question, estimates)
 
   variable = actual_gap.variable
   var plans = List<Effect>()
   for at, plan in question.plans {
     invariant plans.size == at and every done, effect in plans {
-      Row { variable, effect }.pairs_up(question, estimates[0].reruns(), estimates[done].reruns())
+      Row { variable, effect }.summarizes(question, estimates[0].reruns(), estimates[done].reruns())
     }
 
-    proof unaffected_row_pairs_up(actual_gap, question, plan, estimates[at], estimates[0].reruns())
+    proof unaffected_row_serves(actual_gap, question, plan, estimates[at], estimates[0].reruns())
     gap = if question.affects(plan, variable) {
       row_of(@plan_gaps[at], variable)
     } else {

@@ -5,48 +5,6 @@ spec fn Estimate.gains(self, before: Estimate, pair: Pair) -> Bool {
   identical(@pairs, before.pairs + [pair])
 }
 
-spec fn gains_pair(
-  effect: Effect,
-  before: Effect,
-  slot: Size,
-  base: [Value],
-  values: [Value],
-) -> Bool {
-  effect.pairs.last() is some(pair)
-    and identical(effect.pairs, before.pairs + [pair])
-    and is_at(base, slot, pair.0)
-    and is_at(values, slot, pair.1)
-}
-
-spec fn all_gain(
-  rows: [Row],
-  before: [Row],
-  question: Question,
-  base: [Value],
-  values: [Value],
-) -> Bool {
-  rows.size == before.size and every at, row in rows {
-    row.variable == before[at].variable
-      and question.variables.get(row.variable) is some(variable)
-      and gains_pair(row.effect, before[at].effect, variable.slot, base, values)
-  }
-}
-
-proof fn rows_keep_up(
-  older: [Row],
-  newer: [Row],
-  question: Question,
-  bases: [List<Value>],
-  runs: [List<Value>],
-  base: List<Value>,
-  values: List<Value>,
-) {
-  require all_pair_up(older, question, bases, runs), all_gain(newer, older, question, base, values)
-
-  claim all_pair_up(newer, question, bases + [base], runs + [values])
-  claim variables_of(newer) == variables_of(older)
-}
-
 proof fn outcomes_keep_up(
   older: Outcomes,
   newer: Outcomes,
@@ -78,7 +36,7 @@ proof fn outcomes_keep_up(
   rows_keep_up(older.unaffected, newer.unaffected, question, actuals, actuals, actual, actual)
   rows_keep_up(older.actual_gaps, newer.actual_gaps, question, bases, actuals, reruns[0], actual)
   prove every at, estimate in after {
-    all_pair_up(newer.plan_gaps[at], question, after[0].reruns(), estimate.reruns())
+    all_summarize(newer.plan_gaps[at], question, after[0].reruns(), estimate.reruns())
   } by {
     rows_keep_up(
       older.plan_gaps[at],
@@ -93,16 +51,16 @@ proof fn outcomes_keep_up(
 }
 
 // For a variable that a plan doesn't affect, the days as they happened can stand for its reruns.
-proof fn unaffected_row_pairs_up(
+proof fn unaffected_row_serves(
   row: Row,
   question: Question,
   plan: Plan,
   estimate: Estimate,
   base: [List<Value>],
 ) {
-  require estimate.answers(question, plan), row.pairs_up(question, base, estimate.actuals())
+  require estimate.answers(question, plan), row.summarizes(question, base, estimate.actuals())
 
   claim if question.is_unaffected(plan, row.variable) {
-    row.pairs_up(question, base, estimate.reruns())
+    row.summarizes(question, base, estimate.reruns())
   }
 }
