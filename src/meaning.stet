@@ -5,13 +5,13 @@ part proofs/meaning
 
 import ./chance { Day }
 import ./circuit { Circuit, Slot }
+import ./estimate { Pair }
 import ./formulas { Formula }
 import ./layout { Layout, operand }
 import ./operators { Value, false_value, true_value }
 import ./question { Question }
 import ./sampler
 import ./statements { Definition, Scenario, Statements }
-import ./study { Pair }
 
 // One run of a day, read by name.
 spec data World { layout: Layout, values: List<Value> }

@@ -2,9 +2,10 @@
 import printf
 import unicode { Align }
 import ./effect { Effect }
+import ./estimate { Estimate, Example }
 import ./question { Plan, Question }
 import ./routes { Routes }
-import ./study { Comparison, Estimate, Example, Study }
+import ./study { Comparison, Study }
 
 // With fewer days than this, a standard error is itself unreliable.
 const few_days = 30

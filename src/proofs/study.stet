@@ -1,10 +1,6 @@
 // What one more day adds to the estimates and the comparisons.
 part of study
 
-spec fn Estimate.gains(self, before: Estimate, pair: Pair) -> Bool {
-  identical(@pairs, before.pairs + [pair])
-}
-
 proof fn outcomes_keep_up(
   older: Outcomes,
   newer: Outcomes,
