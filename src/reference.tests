@@ -3,11 +3,12 @@ import server/scenarios { run_command }
 import ./cases
 import ./effect { Effect }
 import ./estimate { Estimate }
+import ./gaps { Comparison }
 import ./question { Plan, Question }
 import ./routes { Route }
 import ./slow { Case, Pair, Run }
 import ./statements
-import ./study { Comparison, Sampling }
+import ./study { Sampling }
 import ./tool { unpadded_lines, with_tool }
 
 const day_count = 12

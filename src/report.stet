@@ -3,9 +3,10 @@ import printf
 import unicode { Align }
 import ./effect { Effect }
 import ./estimate { Estimate, Example }
+import ./gaps { Comparison }
 import ./question { Plan, Question }
 import ./routes { Routes }
-import ./study { Comparison, Study }
+import ./study { Study }
 
 // With fewer days than this, a standard error is itself unreliable.
 const few_days = 30

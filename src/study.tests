@@ -1,4 +1,5 @@
 import ./chance { Input }
+import ./effect { Effect }
 import ./statements
 
 fn studied(text: Str, day_count: Size = 4000) -> Study {
