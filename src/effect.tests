@@ -6,15 +6,15 @@ test "the running statistics match the textbook formulas" (pairs: List<(i8, i8)>
   expect effect.lower == differences.count(each => each < 0.0)
   expect effect.same == differences.count(each => each == 0.0)
   expect effect.higher == differences.count(each => each > 0.0)
-  expect (effect.standard_error() is none) == (pairs.size < 2)
+  expect (effect.difference.standard_error() is none) == (pairs.size < 2)
   if pairs.is_empty() { return }
 
   count = F64(pairs.size)
   mean = differences.sum() / count
-  expect (effect.mean_actual() - pairs.sum(pair => F64(pair.0)) / count).abs() < 1e-9
-  expect (effect.mean_rerun() - pairs.sum(pair => F64(pair.1)) / count).abs() < 1e-9
-  expect (effect.mean_difference() - mean).abs() < 1e-9
-  if effect.standard_error() is some(error) {
+  expect (effect.actual.value() - pairs.sum(pair => F64(pair.0)) / count).abs() < 1e-9
+  expect (effect.rerun.value() - pairs.sum(pair => F64(pair.1)) / count).abs() < 1e-9
+  expect (effect.difference.mean.value() - mean).abs() < 1e-9
+  if effect.difference.standard_error() is some(error) {
     variance = differences.sum(each => (each - mean) * (each - mean)) / (count - 1.0)
     expect (error - (variance / count).sqrt()).abs() < 1e-9
   }
@@ -24,7 +24,7 @@ test "huge differences are summarized, or else reported as an overflow" {
   var effect = Effect(has_percent: false)
   effect.add(0.0, 1e200)
   effect.add(0.0, -1e200)
-  expect effect.standard_error() is some(error) and (error / 1e200 - 1.0).abs() < 1e-12
+  expect effect.difference.standard_error() is some(error) and (error / 1e200 - 1.0).abs() < 1e-12
   expect not effect.has_overflowed()
   effect.add(-1e308, 1e308)
   expect effect.has_overflowed()
@@ -82,7 +82,12 @@ test "a percentage is kept if only its error overflows" {
 }
 
 fn means_of(effect: Effect) -> List<F64?> {
-  [effect.mean_actual(), effect.mean_rerun(), effect.mean_difference(), effect.percent_change()]
+  [
+    effect.actual.value(),
+    effect.rerun.value(),
+    effect.difference.mean.value(),
+    effect.percent_change(),
+  ]
 }
 
 test "whole numbers have a mean of 0 just when they cancel, and otherwise one with the right digits" (
@@ -122,5 +127,5 @@ test "a long study cancels too, and one day more is an effect" {
 
 test "values whose total overflows keep their mean" {
   effect = with_percent(List.filled_by(100, n => (1e308, if n % 2 == 0 { 3e307 } else { -1e307 })))
-  expect effect.mean_actual() == 1e308 and (effect.mean_rerun() / 1e307 - 1.0).abs() < 1e-12
+  expect effect.actual.value() == 1e308 and (effect.rerun.value() / 1e307 - 1.0).abs() < 1e-12
 }

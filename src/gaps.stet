@@ -78,7 +78,12 @@ fn Gaps.comparison(
       Row { variable, effect }.summarizes(question, estimates[0].reruns(), estimates[done].reruns())
     }
 
-    proof unaffected_row_serves(actual_gap, question, plan, estimates[at], estimates[0].reruns())
+    // The prover doesn't need these steps, but is far quicker with them.
+    spec bases = estimates[0].reruns()
+    prove identical(estimates[at].actuals(), estimates[0].actuals())
+    prove all_summarize(@plans[at], question, bases, estimates[at].reruns())
+    prove @plans[at].all(row => row.summarizes(question, bases, estimates[at].reruns()))
+    proof unaffected_row_serves(actual_gap, question, plan, estimates[at], bases)
     gap = if question.affects(plan, variable) { row_of(@plans[at], variable) } else { actual_gap }
     plans.push(gap.effect)
   }

@@ -62,7 +62,7 @@ fn compare(seed: u64, has_scenarios: Bool, has_percent: Bool) -> Ending {
 
   effects = found.estimates.flat_map(estimate => estimate.rows.map(row => row.effect))
     + found.comparisons.flat_map(comparison => [comparison.actual] + comparison.plans)
-  expect effects.all(effect => effect.has_percent == has_percent)
+  expect effects.all(effect => effect.has_percent() == has_percent)
 
   expect found.estimates.size == case.scenarios.size
   for at, estimate in found.estimates {
@@ -142,19 +142,19 @@ fn compare_effect(effect: Effect, name: Str, pairs: [Pair]) {
   mean_actual = values.sum(value => value.0 / count)
   mean_rerun = values.sum(value => value.1 / count)
   tolerance = 1e-13 * largest(name, pairs) + 1e-300
-  expect (effect.mean_actual() - mean_actual).abs() <= tolerance
-  expect (effect.mean_rerun() - mean_rerun).abs() <= tolerance
-  expect (effect.mean_difference() - (mean_rerun - mean_actual)).abs() <= tolerance
+  expect (effect.actual.value() - mean_actual).abs() <= tolerance
+  expect (effect.rerun.value() - mean_rerun).abs() <= tolerance
+  expect (effect.difference.mean.value() - (mean_rerun - mean_actual)).abs() <= tolerance
 
   // Sums of small whole numbers are exact.
   if values.all(pair => [pair.0, pair.1].all(each => each == each.round() and each.abs() < 1e9)) {
     (actual_sum, rerun_sum) = (values.sum(value => value.0), values.sum(value => value.1))
-    expect [effect.mean_actual(), effect.mean_rerun(), effect.mean_difference()].map(
+    expect [effect.actual.value(), effect.rerun.value(), effect.difference.mean.value()].map(
       mean => mean == 0.0
     ) == [actual_sum == 0.0, rerun_sum == 0.0, actual_sum == rerun_sum]
   }
 
-  if effect.has_percent { compare_percentages(effect, values) }
+  if effect.has_percent() { compare_percentages(effect, values) }
 }
 
 fn compare_percentages(effect: Effect, values: [(F64, F64)]) {

@@ -88,7 +88,7 @@ fn describe_estimate(
 fn effects_table(question: Question, estimate: Estimate, has_percent: Bool) -> Text {
   var rows: List<List<Text>> = [["variable", "actual", "rerun"] + change_headings(has_percent)]
   for row in estimate.rows {
-    cells: List<Text> = [question.name_of(row.variable), rounded(row.effect.mean_actual())]
+    cells: List<Text> = [question.name_of(row.variable), rounded(row.effect.actual.value())]
     rows.push(cells + rerun_cells(row.effect))
   }
 
@@ -116,11 +116,11 @@ fn change_headings(has_percent: Bool) -> List<Text> {
 // The second run's mean, and how it compares with the first.
 fn rerun_cells(effect: Effect) -> List<Text> {
   var cells: List<Text> = [
-    rounded(effect.mean_rerun()),
-    signed(effect.mean_difference()),
-    error_cell(effect.standard_error()),
+    rounded(effect.rerun.value()),
+    signed(effect.difference.mean.value()),
+    error_cell(effect.difference.standard_error()),
   ]
-  if effect.has_percent {
+  if effect.has_percent() {
     cells.push(effect.percent_change().map(change => signed(change)) else "n/a")
     cells.push(error_cell(effect.percent_error()))
   }

@@ -36,6 +36,8 @@ pub spec fn Row.summarizes(
   bases: [List<Value>],
   runs: [List<Value>],
 ) -> Bool {
+  opaque
+
   slot = question.variables.get(@variable)?.slot else return false
   @effect.pairs.size == bases.size == runs.size and every at, pair in @effect.pairs {
     is_at(bases[at], slot, pair.0) and is_at(runs[at], slot, pair.1)

@@ -24,13 +24,13 @@ test "a bonus that only coincides with short waits has no effect" {
     observe bonus
     force bonus = false
     """)
-  expect effect.mean_actual() == 5.0 and effect.mean_rerun() == 5.0
+  expect effect.actual.value() == 5.0 and effect.rerun.value() == 5.0
   expect effect.same == effect.pair_count()
 }
 
 test "shared noise cancels within each pair" {
   effect = last_effect("random u ~ poisson(50)\nx = 0\ny = 3 * x + u\nforce x = 2")
-  expect effect.mean_difference() == 6.0 and effect.standard_error() == 0.0
+  expect effect.difference.mean.value() == 6.0 and effect.difference.standard_error() == 0.0
 }
 
 // Given that either cause fired, the first was the only one with probability 0.5 * 0.8 / 0.6.
@@ -44,7 +44,7 @@ test "the probability of necessity matches the one worked out by hand" {
     force a = false
     """)
   expect (effect.pair_count() - 2400).abs() < 120
-  expect (effect.mean_difference() + 2.0 / 3.0).abs() < 0.04
+  expect (effect.difference.mean.value() + 2.0 / 3.0).abs() < 0.04
 }
 
 test "the last days of a long study count as much as the first" {
@@ -60,10 +60,10 @@ test "the last days of a long study count as much as the first" {
 
   effect = estimate.rows[1].effect
   expect effect.higher == kept.size and estimate.spread.links[0].days.count() == kept.size
-  expect (effect.mean_actual() - mean).abs() < 1e-12
-  expect (effect.mean_rerun() - 3.0 * mean).abs() < 1e-12
-  expect (effect.mean_difference() - 2.0 * mean).abs() < 1e-12
-  expect effect.standard_error() is some(found) and (found - 2.0 * error).abs() < 1e-12
+  expect (effect.actual.value() - mean).abs() < 1e-12
+  expect (effect.rerun.value() - 3.0 * mean).abs() < 1e-12
+  expect (effect.difference.mean.value() - 2.0 * mean).abs() < 1e-12
+  expect effect.difference.standard_error() is some(found) and (found - 2.0 * error).abs() < 1e-12
 }
 
 test "a difference that comes only from rounding counts as a change" {
@@ -74,7 +74,7 @@ test "a difference that comes only from rounding counts as a change" {
 }
 
 test "a forced value is worked out on the day as it happened" {
-  expect last_effect("x = 3\ny = 10 * x\nforce x = x + y").mean_rerun() == 330.0
+  expect last_effect("x = 3\ny = 10 * x\nforce x = x + y").rerun.value() == 330.0
 }
 
 test "observations that no day fits together give no estimate" {
@@ -107,16 +107,16 @@ test "an undefined value in any scenario stops the study, and names the scenario
 
 test "a replaced equation may be undefined in its rerun, but not on the day as it happened" {
   scenario = "share = 1 / m\nscenario held: m = 1 - m, share = 5"
-  expect last_effect("m = 1\n" + scenario).mean_rerun() == 5.0
+  expect last_effect("m = 1\n" + scenario).rerun.value() == 5.0
   expect refusal("m = 0\n" + scenario) == "`share` is undefined on day 1, where m = 0"
 }
 
 test "noise that two scenarios share cancels in the gap between them" {
   model = "random u ~ poisson(50)\nx = u\ny = 3 * x\nscenario one: x = 1\nscenario two: x = 3"
   [comparison] = studied(model).comparisons else panic("there's one outcome")
-  expect comparison.plans.map(gap => gap.mean_difference()) == [0.0, 6.0]
-  expect comparison.plans.all(gap => gap.standard_error() == 0.0)
-  expect comparison.actual.standard_error() is some(error) and error > 0.1
+  expect comparison.plans.map(gap => gap.difference.mean.value()) == [0.0, 6.0]
+  expect comparison.plans.all(gap => gap.difference.standard_error() == 0.0)
+  expect comparison.actual.difference.standard_error() is some(error) and error > 0.1
 }
 
 test "a gap between scenarios can be too large, though each is fine alone" {
