@@ -2,6 +2,18 @@
 import server/scenarios { CommandResult, run_command }
 import ./tool { with_tool }
 
+test "what the additions round away isn't taken for a remainder" {
+  var mean = Mean(), plain_sum = 0.0
+  for value in List.filled(90_000, 0.1) + [-9000.0] {
+    mean.add(value)
+    plain_sum += value
+  }
+
+  // Without `Total.lost`, this remainder would be shown as an effect.
+  expect plain_sum.abs() > 100.0 * rounding_share * 18_000.0
+  expect mean.value() == 0.0
+}
+
 test "days that cancel have a mean of 0 in every column" with scenarios {
   model = """
     random u ~ bernoulli(0.5)
