@@ -323,8 +323,9 @@ pub fn Intervention.rerun(self, day: Day, actual: [Value], edit values: [Value])
   }
 }
 
-// Turns a rerun back into a copy of the day's run, which costs less than making a new one.
-pub fn Intervention.undo(self, actual: [Value], edit values: [Value]) {
+// Turns `values` back into a copy of the day's run, whatever its affected slots hold, be that a
+// rerun or stand-ins. That costs less than making a new copy.
+pub fn Intervention.restore(self, actual: [Value], edit values: [Value]) {
   proved require @keeps_unaffected(actual, values)
   claim @is_copy(actual, values)
 

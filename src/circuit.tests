@@ -27,7 +27,7 @@ fn rerun_of(intervention: Intervention, day: Day, actual: [Value]) -> List<Value
   var values = copy actual[..5]
   intervention.rerun(day, actual, edit values)
   rerun = values
-  intervention.undo(actual, edit values)
+  intervention.restore(actual, edit values)
   expect values == actual[..5]
   rerun
 }

@@ -1,6 +1,6 @@
 // Records which links between variables carried the change on each day.
 import bitset { BitSet }
-import ./baseline { mixed, value_at }
+import ./stand_ins { mixed, value_at }
 import ./circuit { Intervention, Slot, Step }
 import ./operators { Operator, Value, true_value }
 import ./question { Plan, Question }
@@ -131,13 +131,13 @@ spec fn Runs.needs_stand_ins(self, steps: [Step], variables: [Slot]) -> Bool {
 
 spec fn Runs.with_stand_ins(self, steps: [Step]) -> Runs {
   compared =
-    range_list(0, steps.size).map(slot => baseline.compared_value(steps, @actual, @rerun, slot))
+    range_list(0, steps.size).map(slot => stand_ins.compared_value(steps, @actual, @rerun, slot))
   Runs { actual: compared, rerun: @rerun }
 }
 
 spec fn Runs.used_repairs(self, steps: [Step], variables: [Slot]) -> List<Slot> {
   slots_below(steps.size).filter(
-    slot => baseline.is_repair(steps, @actual, @rerun, slot) and @carries(steps, variables, slot)
+    slot => stand_ins.is_repair(steps, @actual, @rerun, slot) and @carries(steps, variables, slot)
   )
 }
 
@@ -266,7 +266,7 @@ fn mark_credited(
   }
 
   prove runs.needs_stand_ins(steps, variables)
-  var repairs = baseline.add_stand_ins(intervention, actual, rerun, edit scratch.compared)
+  var repairs = stand_ins.add_stand_ins(intervention, actual, rerun, edit scratch.compared)
   repairs.retain(slot => scratch.carries[slot])
   spec ends = variables + repairs
   spec filled = runs.with_stand_ins(steps)
@@ -281,7 +281,7 @@ fn mark_credited(
 
   unmark(edit scratch.carries, intervention)
   mark_carriers(edit scratch.carries, intervention, variables + repairs, scratch.compared, rerun)
-  intervention.undo(actual, edit scratch.compared)
+  intervention.restore(actual, edit scratch.compared)
 }
 
 // Works back from each of `ends` that changed, through its formula, to the reads that changed it.

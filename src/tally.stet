@@ -67,7 +67,7 @@ pub fn Tally.add_day(
     spec reruns = reruns + [rerun]
     if at == 0 { base = rerun }
     @gaps.add_rerun(question, at, base, rerun)
-    plan.intervention.undo(actual, edit rerun)
+    plan.intervention.restore(actual, edit rerun)
   }
 
   @gaps.add_actual(question, base, actual)
