@@ -7,6 +7,13 @@ import ./operators { Operator, Value }
 
 pub type Slot = Size
 
+pub spec fn slots_below(count: Int) -> List<Slot> {
+  claim every slot: Slot { result.has(slot) == (slot < count) }
+
+  if count <= 0 { return [] }
+  slots_below(count - 1) + if Slot.of(count - 1) is some(last) { [last] } else { [] }
+}
+
 pub type Finite = F64 where it.is_finite()
 
 pub type Step =

@@ -1,10 +1,11 @@
 // What the kept days say of one plan: its rows, the links that carried its change, and examples.
 import ./chance { Day }
 import ./circuit
+import ./credit { Runs }
 import ./operators { Value }
 import ./question { Plan, Question }
 import ./rows { Row, add_pair, all_summarize, empty_rows, rows_keep_up, variables_of }
-import ./spread { Runs, Scratch, Spread }
+import ./spread { Scratch, Spread }
 import ./stops { defined }
 
 pub data Example { day: Day, variable: Size, actual: F64, rerun: F64 }

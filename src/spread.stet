@@ -1,7 +1,8 @@
 // Records which links between variables carried the change on each day.
 import bitset { BitSet }
-import ./stand_ins { mixed, value_at }
-import ./circuit { Intervention, Slot, Step }
+import ./stand_ins { mixed }
+import ./circuit { Intervention, Slot }
+import ./credit { Runs, only_membership_matters, value_at }
 import ./operators { Operator, Value, true_value }
 import ./question { Plan, Question }
 
@@ -35,136 +36,6 @@ pub fn Spread.new(question: Question, plan: Plan) -> Spread {
   }
 
   Spread { links, downstream_slots: downstream.map(index => question.variables[index].slot) }
-}
-
-// A day's two runs, for the claims below, which put the rule of NOTES.md in other words.
-pub spec data Runs { actual: List<Value>, rerun: List<Value> }
-
-spec fn Runs.has_changed(self, slot: Slot) -> Bool {
-  value_at(@actual, slot) != value_at(@rerun, slot)
-}
-
-// Whether a slot changed, and is an operand other than a branch that the rerun didn't take.
-spec fn Runs.could_pass(self, operator: Operator, operands: [Slot; 3], slot: Slot) -> Bool {
-  [a, b, c] = operands
-  is_used = if operator is :choose {
-    slot == a or slot == if value_at(@rerun, a) == true_value { b } else { c }
-  } else {
-    slot == a or (operator.arity > 1 and slot == b) or (operator.arity > 2 and slot == c)
-  }
-
-  is_used and @has_changed(slot)
-}
-
-// Whether taking back a slot's change would alter the rerun's result.
-spec fn Runs.matters(self, operator: Operator, operands: [Slot; 3], slot: Slot) -> Bool {
-  opaque
-
-  [a, b, c] = operands
-  operator.apply(@taken_back(slot, a), @taken_back(slot, b), @taken_back(slot, c))
-    != operator.apply(value_at(@rerun, a), value_at(@rerun, b), value_at(@rerun, c))
-}
-
-spec fn Runs.taken_back(self, slot: Slot, operand: Slot) -> Value {
-  value_at(if operand == slot { @actual } else { @rerun }, operand)
-}
-
-// Whether a slot's change alone would have given the rerun's result.
-spec fn Runs.is_enough(self, operator: Operator, operands: [Slot; 3], slot: Slot) -> Bool {
-  [a, b, c] = operands
-  operator.apply(@made_alone(slot, a), @made_alone(slot, b), @made_alone(slot, c))
-    == operator.apply(value_at(@rerun, a), value_at(@rerun, b), value_at(@rerun, c))
-}
-
-spec fn Runs.made_alone(self, slot: Slot, operand: Slot) -> Value {
-  value_at(if operand == slot { @rerun } else { @actual }, operand)
-}
-
-spec fn Runs.is_bystander(self, operator: Operator, operands: [Slot; 3], slot: Slot) -> Bool {
-  opaque
-
-  every other in operands { @is_enough(operator, operands, other) == (other != slot) }
-}
-
-spec fn Runs.passes(self, operator: Operator, operands: [Slot; 3], slot: Slot) -> Bool {
-  none_matters = every other in operands {
-    not (@could_pass(operator, operands, other) and @matters(operator, operands, other))
-  }
-
-  is_alone = every other in operands { other == slot or not @could_pass(operator, operands, other) }
-  has_a_share = none_matters and (is_alone or not @is_bystander(operator, operands, slot))
-  @could_pass(operator, operands, slot) and (@matters(operator, operands, slot) or has_a_share)
-}
-
-spec fn Runs.passes_into(self, step: Step, slot: Slot) -> Bool {
-  match step {
-    :constant(_) | :random(_) => false
-    :same_as(source) => slot == source and @has_changed(slot)
-    :apply(operator, a, b, c) => @passes(operator, [a, b, c], slot)
-  }
-}
-
-// Whether a slot's change passed from step to step, as far as a variable that changed.
-pub spec fn Runs.carries(self, steps: [Step], variables: [Slot], slot: Slot) -> Bool {
-  decreases steps.size - slot
-  claim if result { @has_changed(slot) }
-
-  (variables.has(slot) and @has_changed(slot)) or any later in slot + 1..steps.size {
-    @passes_into(steps[later], slot) and @carries(steps, variables, later)
-  }
-}
-
-// Whether a slot gets credit for the change. If that passed through something undefined, it's
-// traced again from the stand-ins, as far as a variable or a repair that carried it.
-pub spec fn Runs.credits(self, steps: [Step], variables: [Slot], slot: Slot) -> Bool {
-  opaque
-
-  if not @needs_stand_ins(steps, variables) { return @carries(steps, variables, slot) }
-  @with_stand_ins(steps).carries(steps, variables + @used_repairs(steps, variables), slot)
-}
-
-spec fn Runs.needs_stand_ins(self, steps: [Step], variables: [Slot]) -> Bool {
-  any slot in 0..steps.size {
-    value_at(@actual, slot) is none and @carries(steps, variables, slot)
-  }
-}
-
-spec fn Runs.with_stand_ins(self, steps: [Step]) -> Runs {
-  compared =
-    range_list(0, steps.size).map(slot => stand_ins.compared_value(steps, @actual, @rerun, slot))
-  Runs { actual: compared, rerun: @rerun }
-}
-
-spec fn Runs.used_repairs(self, steps: [Step], variables: [Slot]) -> List<Slot> {
-  slots_below(steps.size).filter(
-    slot => stand_ins.is_repair(steps, @actual, @rerun, slot) and @carries(steps, variables, slot)
-  )
-}
-
-spec fn slots_below(count: Int) -> List<Slot> {
-  claim every slot: Slot { result.has(slot) == (slot < count) }
-
-  if count <= 0 { return [] }
-  slots_below(count - 1) + if Slot.of(count - 1) is some(last) { [last] } else { [] }
-}
-
-proof fn only_membership_matters(
-  runs: Runs,
-  steps: [Step],
-  ends: [Slot],
-  others: [Slot],
-  slot: Slot,
-) {
-  require every end: Slot { ends.has(end) == others.has(end) }
-  decreases steps.size - slot
-
-  claim runs.carries(steps, ends, slot) == runs.carries(steps, others, slot)
-
-  prove every later in slot + 1..steps.size {
-    runs.carries(steps, ends, later) == runs.carries(steps, others, later)
-  } by {
-    only_membership_matters(runs, steps, ends, others, later)
-  }
 }
 
 // Room to trace one day's reruns in. Each leaves it as it found it, with a copy of the day's run

@@ -1,89 +1,9 @@
 // What a rerun is compared with when a change is traced. That's the day as it happened, except that
 // a rerun can use a part of a formula that was undefined then, such as a guarded `requests /
 // drivers` with no drivers. Every number differs from undefined, so that part needs a stand-in.
-import ./circuit { Intervention, Slot, Step }
+import ./circuit { Intervention, Slot }
+import ./credit { compared_value, is_repair, part_of, repaired_part }
 import ./operators { Operator, Value }
-
-// The claims put the rule of NOTES.md in other words. This is one operator, with what its operands
-// are compared with and their values in the rerun.
-spec data Part { operator: Operator, operands: [Slot; 3], before: [Value; 3], after: [Value; 3] }
-
-spec fn part_of(operator: Operator, operands: [Slot; 3], before: [Value], after: [Value]) -> Part {
-  [a, b, c] = operands
-  Part {
-    operator,
-    operands,
-    before: [value_at(before, a), value_at(before, b), value_at(before, c)],
-    after: [value_at(after, a), value_at(after, b), value_at(after, c)],
-  }
-}
-
-spec fn Part.result_with(self, is_new: [Bool; 3]) -> Value {
-  @operator.apply(
-    if is_new[0] { @after[0] } else { @before[0] },
-    if is_new[1] { @after[1] } else { @before[1] },
-    if is_new[2] { @after[2] } else { @before[2] },
-  )
-}
-
-// Whether an operand's old value would leave the part undefined.
-spec fn Part.needs(self, slot: Slot) -> Bool {
-  [a, b, c] = @operands
-  @result_with([a != slot, b != slot, c != slot]) is none
-}
-
-spec fn Part.is_repaired_by(self, slot: Slot) -> Bool {
-  opaque
-
-  [a, b, c] = @operands
-  (slot == a or slot == b or slot == c)
-    and (@needs(slot) or @result_with([@needs(a), @needs(b), @needs(c)]) is none)
-}
-
-spec fn Part.stand_in(self) -> Value {
-  opaque
-
-  [a, b, c] = @operands
-  @result_with([@is_repaired_by(a), @is_repaired_by(b), @is_repaired_by(c)])
-}
-
-pub spec fn value_at(values: [Value], slot: Int) -> Value {
-  if 0 <= slot < values.size { values[slot] } else { none }
-}
-
-// The part in a slot, if only the rerun has a value for it.
-spec fn repaired_part(steps: [Step], actual: [Value], rerun: [Value], slot: Int) -> Part? {
-  decreases (slot, 0)
-
-  if value_at(actual, slot) is not none or value_at(rerun, slot) is none { return none }
-  :apply(operator, a, b, c) = try steps.get(slot) else return none
-  if a >= slot or b >= slot or c >= slot { return none }
-  Part {
-    operator,
-    operands: [a, b, c],
-    before: [
-      compared_value(steps, actual, rerun, a),
-      compared_value(steps, actual, rerun, b),
-      compared_value(steps, actual, rerun, c),
-    ],
-    after: [value_at(rerun, a), value_at(rerun, b), value_at(rerun, c)],
-  }
-}
-
-// A slot's value on the day as it happened, or the one stand-in that the rule gives it.
-pub spec fn compared_value(steps: [Step], actual: [Value], rerun: [Value], slot: Int) -> Value {
-  decreases (slot, 1)
-
-  part = repaired_part(steps, actual, rerun, slot) else return value_at(actual, slot)
-  part.stand_in()
-}
-
-// Whether a slot's new value made some undefined part defined.
-pub spec fn is_repair(steps: [Step], actual: [Value], rerun: [Value], slot: Slot) -> Bool {
-  any later in 0..steps.size {
-    repaired_part(steps, actual, rerun, later) is some(part) and part.is_repaired_by(slot)
-  }
-}
 
 // Puts the stand-ins into `values`, a copy of the day's run. Returns the repairs, which are the
 // operands whose new values made an undefined part defined, as `drivers` does. A stand-in has the
