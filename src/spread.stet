@@ -1,10 +1,11 @@
 // Records which links between variables carried the change on each day.
 import bitset { BitSet }
-import ./stand_ins { mixed }
 import ./circuit { Intervention, Slot }
 import ./credit { Runs, only_membership_matters, value_at }
-import ./operators { Operator, Value, true_value }
+import ./operation { Operation }
+import ./operators { Value }
 import ./question { Plan, Question }
+import ./stand_ins
 
 // The equation of the variable `effect` reads `cause` in these slots. There are none if `effect` is
 // forced, since the link is then only in the model as it was written.
@@ -14,6 +15,10 @@ pub type Spread {
   pub readonly links: List<Link>,  // They're sorted by effect, and causes come before effects.
   pub readonly downstream_slots: List<Slot>,
 }
+
+// Room to trace one day's reruns in. Each leaves it as it found it, with a copy of the day's run
+// and no marks, and so only pays for the slots that it affects.
+pub data Scratch { compared: List<Value>, carries: List<Bool> }
 
 pub fn Spread.new(question: Question, plan: Plan) -> Spread {
   claim result.links.all(link => every day: Int { not link.days.has(day) })
@@ -38,24 +43,8 @@ pub fn Spread.new(question: Question, plan: Plan) -> Spread {
   Spread { links, downstream_slots: downstream.map(index => question.variables[index].slot) }
 }
 
-// Room to trace one day's reruns in. Each leaves it as it found it, with a copy of the day's run
-// and no marks, and so only pays for the slots that it affects.
-pub data Scratch { compared: List<Value>, carries: List<Bool> }
-
 pub fn Scratch.new(actual: [Value]) -> Scratch {
   Scratch { compared: actual, carries: List.filled(actual.size, false) }
-}
-
-pub spec fn Scratch.is_clean(self, actual: [Value], size: Int) -> Bool {
-  @compared.size == size <= actual.size and @carries.size == size and every slot in 0..size {
-    identical(@compared[slot], actual[slot]) and not @carries[slot]
-  }
-}
-
-// Whether only affected slots differ between two runs.
-pub spec fn is_confined(intervention: Intervention, actual: [Value], rerun: [Value]) -> Bool {
-  intervention.keeps_unaffected(actual, rerun)
-    and every slot, value in rerun { intervention.is_affected[slot] or actual[slot] == value }
 }
 
 // `day` is the pair's position among the kept days. Every variable has to be defined in both runs.
@@ -90,17 +79,6 @@ pub fn Spread.record(
   }
 
   unmark(edit scratch.carries, intervention)
-}
-
-fn unmark(edit carries: [Bool], intervention: Intervention) {
-  proved require carries.size == intervention.is_affected.size
-  proved require every slot, is_marked in carries {
-    intervention.is_affected[slot] or not is_marked
-  }
-
-  claim not carries.has(true)
-
-  for slot in intervention.affected { carries[slot] = false }
 }
 
 fn mark_credited(
@@ -194,120 +172,33 @@ fn mark_carriers(
     match steps[slot] {
       :constant(_) | :random(_) => {}
       :same_as(source) => if actual[source] != rerun[source] { carries[source] = true }
-      :apply(operator, a, b, c) => mark_causes(edit carries, operator, [a, b, c], actual, rerun)
+      :apply(operator, a, b, c) =>
+        Operation { operator, operands: [a, b, c], before: actual, rerun }.mark_causes(edit carries)
     }
   }
 }
 
-// Marks the operands that account for a changed result. One does if taking back its change would
-// alter the rerun's result, which isn't so for the loser of a `max`. If none does alone, as when
-// both sides of an `or` became true, they share the credit. A branch that the rerun didn't take
-// never gets any.
-fn mark_causes(
-  edit carries: [Bool],
-  operator: Operator,
-  operands: [Slot; 3],
-  actual: [Value],
-  rerun: [Value],
-) {
-  claim every slot in 0..carries.size {
-    carries[slot]
-      == ((old carries)[slot] or Runs { actual, rerun }.passes(operator, operands, slot))
+fn unmark(edit carries: [Bool], intervention: Intervention) {
+  proved require carries.size == intervention.is_affected.size
+  proved require every slot, is_marked in carries {
+    intervention.is_affected[slot] or not is_marked
   }
 
-  // Whatever the rule, the credit never goes to what stayed the same, or to a branch that's
-  // skipped.
-  claim every slot in 0..carries.size {
-    if carries[slot] and not (old carries)[slot] {
-      [a, b, c] = operands
-      actual[slot] != rerun[slot]
-        and if operator is :choose and slot != a {
-          slot == if rerun[a] == true_value { b } else { c }
-        }
-    }
-  }
+  claim not carries.has(true)
 
-  // Usually just one of two operands changed, and that needs no list.
-  [left, right, _] = operands
-  has_left_changed = actual[left] != rerun[left]
-  if operator.arity == 2 and has_left_changed != (actual[right] != rerun[right]) {
-    carries[if has_left_changed { left } else { right }] = true
-    return
-  }
+  for slot in intervention.affected { carries[slot] = false }
+}
 
-  spec runs = Runs { actual, rerun }
-  changed = changed_operands(operator, operands, actual, rerun)
-  if changed is [only, ..] and changed.all(slot => slot == only) {
-    carries[only] = true
-    return
-  }
+// The rest of this file defines the terms that claims use.
 
-  needed = needed_operands(changed, operator, operands, actual, rerun)
-  causes = if needed.is_empty() {
-    changed.filter(slot => not is_bystander(slot, operator, operands, actual, rerun))
-  } else {
-    needed
-  }
-
-  prove every slot: Slot { causes.has(slot) == runs.passes(operator, operands, slot) }
-  for at, cause in causes {
-    invariant every slot in 0..carries.size {
-      carries[slot] == ((old carries)[slot] or causes[..at].has(slot))
-    }
-
-    carries[cause] = true
+pub spec fn Scratch.is_clean(self, actual: [Value], size: Int) -> Bool {
+  @compared.size == size <= actual.size and @carries.size == size and every slot in 0..size {
+    identical(@compared[slot], actual[slot]) and not @carries[slot]
   }
 }
 
-fn changed_operands(
-  operator: Operator,
-  operands: [Slot; 3],
-  actual: [Value],
-  rerun: [Value],
-) -> List<Slot> {
-  claim every slot: Slot {
-    result.has(slot) == Runs { actual, rerun }.could_pass(operator, operands, slot)
-  }
-
-  [a, b, c] = operands
-  taken = if rerun[a] == true_value { b } else { c }
-  operands[..operator.arity].filter(slot => {
-    is_used = operator is not :choose or slot == a or slot == taken
-    is_used and actual[slot] != rerun[slot]
-  })
-}
-
-fn needed_operands(
-  changed: [Slot],
-  operator: Operator,
-  operands: [Slot; 3],
-  actual: [Value],
-  rerun: [Value],
-) -> List<Slot> {
-  claim every slot: Slot {
-    result.has(slot)
-      == (changed.has(slot) and Runs { actual, rerun }.matters(operator, operands, slot))
-  }
-
-  [a, b, c] = operands
-  outcome = operator.apply(rerun[a], rerun[b], rerun[c])
-  changed.filter(slot => mixed(operator, operands, actual, rerun, each => each != slot) != outcome)
-}
-
-// Whether an operand's change isn't enough by itself, while each of the others' is.
-fn is_bystander(
-  slot: Slot,
-  operator: Operator,
-  operands: [Slot; 3],
-  actual: [Value],
-  rerun: [Value],
-) -> Bool {
-  claim result == Runs { actual, rerun }.is_bystander(operator, operands, slot)
-
-  [a, b, c] = operands
-  outcome = operator.apply(rerun[a], rerun[b], rerun[c])
-  operands.all(alone => {
-    is_enough = mixed(operator, operands, actual, rerun, each => each == alone) == outcome
-    is_enough == (alone != slot)
-  })
+// Whether only affected slots differ between two runs.
+pub spec fn is_confined(intervention: Intervention, actual: [Value], rerun: [Value]) -> Bool {
+  intervention.keeps_unaffected(actual, rerun)
+    and every slot, value in rerun { intervention.is_affected[slot] or actual[slot] == value }
 }

@@ -2,8 +2,9 @@
 // a rerun can use a part of a formula that was undefined then, such as a guarded `requests /
 // drivers` with no drivers. Every number differs from undefined, so that part needs a stand-in.
 import ./circuit { Intervention, Slot }
-import ./credit { compared_value, is_repair, part_of, repaired_part }
-import ./operators { Operator, Value }
+import ./credit { compared_value, is_repair, repaired_part }
+import ./operation { Operation }
+import ./operators { Value }
 
 // Puts the stand-ins into `values`, a copy of the day's run. Returns the repairs, which are the
 // operands whose new values made an undefined part defined, as `drivers` does. A stand-in has the
@@ -48,52 +49,14 @@ pub fn add_stand_ins(
     if actual[slot] is not none or rerun[slot] is none { continue }
 
     :apply(operator, a, b, c) = steps[slot] else panic("every variable of a kept day is defined")
-    operands = [a, b, c]
-    spec part = part_of(operator, operands, values, rerun)
+    operation = Operation { operator, operands: [a, b, c], before: values, rerun }
+    spec part = operation.as_part()
     prove repaired_part(steps, actual, rerun, slot) is some(found) and identical(found, part)
-    kept = repairs_of(operator, operands, values, rerun)
-    values[slot] = mixed(operator, operands, values, rerun, operand => kept.has(operand))
+    kept = operation.repairs()
+    values[slot] = operation.result_with(operand => kept.has(operand))
     prove identical(values[slot], part.stand_in())
     repairs.append(kept)
   }
 
   repairs
-}
-
-// The operands that can't be taken back without leaving the result undefined. If those aren't
-// enough to define it, as when 0 ^ -1 became 2 ^ 1, they all count.
-fn repairs_of(
-  operator: Operator,
-  operands: [Slot; 3],
-  before: [Value],
-  rerun: [Value],
-) -> List<Slot> {
-  claim every slot: Slot {
-    result.has(slot) == part_of(operator, operands, before, rerun).is_repaired_by(slot)
-  }
-
-  needed =
-    operands.filter(slot => mixed(operator, operands, before, rerun, each => each != slot) is none)
-  prove every slot in operands {
-    needed.has(slot) == part_of(operator, operands, before, rerun).needs(slot)
-  }
-
-  is_defined = mixed(operator, operands, before, rerun, each => needed.has(each)) is not none
-  if is_defined { needed } else { copy operands[..] }
-}
-
-// An operator's result if only some of its operands have their values from the rerun.
-pub fn mixed(
-  operator: Operator,
-  operands: [Slot; 3],
-  before: [Value],
-  rerun: [Value],
-  is_new: fn(Slot) -> Bool,
-) -> Value {
-  [a, b, c] = operands
-  operator.apply(
-    if is_new(a) { rerun[a] } else { before[a] },
-    if is_new(b) { rerun[b] } else { before[b] },
-    if is_new(c) { rerun[c] } else { before[c] },
-  )
 }
