@@ -7,13 +7,6 @@ import ./operators { Operator, Value }
 
 pub type Slot = Size
 
-pub spec fn slots_below(count: Int) -> List<Slot> {
-  claim every slot: Slot { result.has(slot) == (slot < count) }
-
-  if count <= 0 { return [] }
-  slots_below(count - 1) + if Slot.of(count - 1) is some(last) { [last] } else { [] }
-}
-
 pub type Finite = F64 where it.is_finite()
 
 pub type Step =
@@ -107,21 +100,8 @@ fn Step.evaluate(self, day: Day, values: [Value]) -> Value {
   }
 }
 
-// Works out every step, including both branches of each `if`.
-pub fn Circuit.run(self, day: Day) -> List<Value> {
-  claim @is_run(day, result) and result.size == @steps.size
-
-  var values = List<Value>.filled(@steps.size, none)
-  for slot, step in @steps {
-    invariant every done in 0..slot { @holds_at(done, day, values) }
-
-    values[slot] = step.evaluate(day, values)
-  }
-
-  values
-}
-
-// A run in two stages, so that a day can be dropped after the first. Each has its slots in order.
+// A study runs each day in two stages, so that it can drop the day after the first. Each has its
+// slots in order. Between them they work out every step, including both branches of each `if`.
 pub data Stages { early: List<Slot>, late: List<Slot> }
 
 // Whether each slot is in just one stage, and the early one reads nothing from the late one.
@@ -136,6 +116,13 @@ pub spec fn Circuit.is_in_order(self, slots: [Slot]) -> Bool {
   every at, slot in slots {
     slot < @steps.size and every earlier in 0..at { slots[earlier] < slot }
   }
+}
+
+pub spec fn slots_below(count: Int) -> List<Slot> {
+  claim every slot: Slot { result.has(slot) == (slot < count) }
+
+  if count <= 0 { return [] }
+  slots_below(count - 1) + if Slot.of(count - 1) is some(last) { [last] } else { [] }
 }
 
 spec fn Step.reads_only(self, slots: [Slot]) -> Bool {
@@ -205,6 +192,20 @@ pub fn Circuit.run_stage(self, slots: [Slot], day: Day, edit values: [Value]) {
   }
 }
 
+// Works out every step in one go, as for a distribution's parameter. A study doesn't use this.
+pub fn Circuit.run_at_once(self, day: Day) -> List<Value> {
+  claim @is_run(day, result) and result.size == @steps.size
+
+  var values = List<Value>.filled(@steps.size, none)
+  for slot, step in @steps {
+    invariant every done in 0..slot { @holds_at(done, day, values) }
+
+    values[slot] = step.evaluate(day, values)
+  }
+
+  values
+}
+
 // A circuit in which some slots are to be forced together. Their sources may lie past its end, so a
 // rerun doesn't pay for the formulas that only the day as it happened needs.
 pub type Intervention {
@@ -262,7 +263,8 @@ pub fn Intervention.of(
   Intervention { circuit, forcings, is_forced, is_affected, affected }
 }
 
-// Whether two runs are a day and its rerun. This gathers what `run` and `rerun` claim.
+// Whether two runs are a day and its rerun. The first is whole once both of its stages have run,
+// and `rerun` makes the second.
 pub spec fn Intervention.is_pair(self, day: Day, actual: [Value], rerun: [Value]) -> Bool {
   @circuit.is_run(day, actual)
     and rerun.size == @circuit.steps.size

@@ -19,7 +19,7 @@ fn run_of(day: Day) -> List<Value> {
   var circuit = switched_circuit()
   _ = circuit.add(:constant(0.0))
   _ = circuit.add(:constant(9.0))
-  circuit.run(day)
+  circuit.run_at_once(day)
 }
 
 // It also checks that the rerun can be undone.

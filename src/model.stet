@@ -152,7 +152,7 @@ fn distribution_of(family: Family, parameters: [Formula], place: Place) -> Distr
 
     var scratch = Model {}
     slot = scratch.add_formula(parameter).slot
-    number = scratch.circuit.run(Day { seed: 0, number: 0 })[slot]
+    number = scratch.circuit.run_at_once(Day { seed: 0, number: 0 })[slot]
       else fail Mistake { place, message: "a parameter of this distribution is undefined" }
     numbers.push(number)
   }

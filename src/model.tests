@@ -6,7 +6,7 @@ fn built(text: Str) -> Model { Model(statements.parse(text, 0).definitions) }
 fn value_in(text: Str, name: Str, day: Day = Day { seed: 1, number: 1 }) -> Value {
   model = built(text)
   variable = model.variables.first_where(each => each.name.text == name) else panic("no such name")
-  model.circuit.run(day)[variable.slot]
+  model.circuit.run_at_once(day)[variable.slot]
 }
 
 fn value_of(formula: Str) -> Value { value_in("x = {formula}", "x") }

@@ -8,7 +8,7 @@ fn causes_of(formula: Str) -> Text {
   question = Question(statements.parse(text, 0))
   plan = question.plans[0]
   day = Day { seed: 1, number: 0 }
-  actual = question.circuit.run(day)
+  actual = question.circuit.run_at_once(day)
   unforced = actual[..question.rerun_size]
   var rerun = copy unforced, scratch = Scratch(unforced)
   plan.intervention.rerun(day, actual, edit rerun)

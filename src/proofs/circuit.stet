@@ -34,19 +34,10 @@ pub proof fn value_is_final(
 // So does every slot of a whole run.
 pub proof fn run_has_value(circuit: Circuit, day: Day, values: [Value], slot: Slot) {
   require circuit.is_run(day, values), slot < circuit.steps.size
-  decreases slot
 
   claim identical(values[slot], circuit.value_on(day, slot))
 
-  match circuit.steps[slot] {
-    :constant(_) | :random(_) => {}
-    :same_as(source) => run_has_value(circuit, day, values, source)
-    :apply(_, a, b, c) => {
-      run_has_value(circuit, day, values, a)
-      run_has_value(circuit, day, values, b)
-      run_has_value(circuit, day, values, c)
-    }
-  }
+  value_is_final(circuit, slots_below(circuit.steps.size), day, values, slot)
 }
 
 // A run has no NaN, which would differ from itself, and so seem to have changed.
