@@ -20,7 +20,6 @@ These are the ones that neither SPEC.md nor README.md gives.
 ### Writing a model
 - A line ends with LF, CR LF or a lone CR, in a model and in an option.
 - A formula can nest 1,000 levels deep, where each `else if` is a level.
-- An `if` in the middle of a formula takes all that follows as its `else`, so `2 * if c then 1 else 2 + 3` is 2 or 10.
 - A random input can't be forced, because of rule 1. To ask "what if it hadn't rained?", write `rain = rain_luck < 0.3` and force `rain`.
 - A condition can only be forced to a condition, so write `false` and not `0`.
 - A model can't have a second `force`, both `force` and scenarios, two scenarios with one name, or one that forces a variable twice. These, and a scenario named `actual`, are mistakes even if an option replaces those lines.
@@ -37,7 +36,7 @@ These are the ones that neither SPEC.md nor README.md gives.
 
 ### The tables
 - With fewer than 30 survivors the report has a warning, and with one it has no standard error.
-- A day's percentage is worked out by dividing first and then multiplying by 100, so a value that doubles is exactly +100, and one that drops to 0 is exactly -100. A day that goes from 0 to 0 has none.
+- A day's percentage is worked out by dividing first and then multiplying by 100, so a value that doubles is exactly +100, and one that drops to 0 is exactly -100.
 
 ### Paths
 - A change never passes through a branch that the rerun didn't take. It passes through any other operand if taking it back would alter that operator's result in the rerun. If none of those matters alone, as when both sides of an `or` became true, it passes through all of them that changed, except a third that isn't enough by itself when each of the other two is.
