@@ -35,8 +35,6 @@ pub fn Effect.new(has_percent: Bool) -> Effect {
 
 pub fn Effect.has_percent(self) -> Bool { @percent is not none }
 
-pub fn Effect.pair_count(self) -> Int { @lower + @same + @higher }
-
 pub fn Effect.add(edit self, actual: F64, rerun: F64) {
   claim identical(@pairs, old @pairs + [(actual, rerun)])
 
@@ -82,7 +80,7 @@ pub fn Effect.has_overflowed(self) -> Bool {
 
 // The rest of this file is only for claims.
 
-type Column = actual | rerun | difference | percent
+spec type Column = actual | rerun | difference | percent
 
 spec fn column_of(pairs: [(F64, F64)], column: Column) -> List<F64> {
   pairs.map(((actual, rerun)) => match column {

@@ -81,6 +81,8 @@ pub fn Spread.record(
   unmark(edit scratch.carries, intervention)
 }
 
+// Marks the slots that get credit for the change. If it passed through a part that was undefined,
+// it's traced a second time, from the stand-ins.
 fn mark_credited(
   edit scratch: Scratch,
   intervention: Intervention,

@@ -1,4 +1,4 @@
-// Samples days, keeps those that fit the observations, and reruns each of them once for each plan.
+// Runs a whole study. A Sampler finds the days that fit, and a Tally reruns each of them.
 import ./chance { Day }
 import ./estimate { Estimate, answer_plans }
 import ./gaps { Comparison }

@@ -11,6 +11,8 @@ fn last_effect(text: Str) -> Effect {
   estimate.rows[estimate.rows.size - 1].effect
 }
 
+fn pair_count(effect: Effect) -> Int { effect.lower + effect.same + effect.higher }
+
 fn refusal(text: Str) -> Text {
   _ = studied(text) catch mistake { return mistake.message }
   "accepted"
@@ -25,7 +27,7 @@ test "a bonus that only coincides with short waits has no effect" {
     force bonus = false
     """)
   expect effect.actual.value() == 5.0 and effect.rerun.value() == 5.0
-  expect effect.same == effect.pair_count()
+  expect effect.same == pair_count(effect)
 }
 
 test "shared noise cancels within each pair" {
@@ -43,7 +45,7 @@ test "the probability of necessity matches the one worked out by hand" {
     observe harm
     force a = false
     """)
-  expect (effect.pair_count() - 2400).abs() < 120
+  expect (pair_count(effect) - 2400).abs() < 120
   expect (effect.difference.mean.value() + 2.0 / 3.0).abs() < 0.04
 }
 
