@@ -1,4 +1,6 @@
 // What the kept days say of one plan: its rows, the links that carried its change, and examples.
+part proofs/estimate
+
 import ./chance { Day }
 import ./circuit
 import ./credit { Runs }
@@ -80,6 +82,15 @@ pub fn Estimate.add_unaffected(edit self, question: Question, plan: Plan, shared
   proved require all_summarize(shared_rows, question, @actuals(), @actuals())
   claim identical(@pairs, old @pairs) and @answers(question, plan)
   claim question.outcomes.all(outcome => variables_of(@rows).has(outcome))
+
+  // Where the plan changes nothing, a day paired with itself is that day paired with its rerun.
+  prove every row in shared_rows {
+    if question.is_unaffected(plan, row.variable) {
+      row.summarizes(question, @actuals(), @reruns())
+    }
+  } by {
+    unaffected_row_serves(row, question, plan, self, @actuals())
+  }
 
   @rows.append(shared_rows.filter(row => not question.affects(plan, row.variable)))
 }

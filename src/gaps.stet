@@ -4,9 +4,9 @@ part proofs/gaps
 
 import ./chance { Day }
 import ./effect { Effect }
-import ./estimate { Estimate, Pair, answer_plans }
+import ./estimate { Estimate, Pair, answer_plans, unaffected_row_serves }
 import ./operators { Value }
-import ./question { Plan, Question }
+import ./question { Question }
 import ./rows { Row, add_pair, all_gain, all_summarize, empty_rows, rows_keep_up, variables_of }
 
 // One outcome's gaps, for the day as it happened and for each plan.

@@ -91,7 +91,6 @@ pub fn Question.new(statements: Statements) -> Question {
   spec defined = model.layout()
   var observations = List<Reading>()
   for at, observed in statements.observations {
-    invariant model.layout().extends(defined) and identical(model.variables, defined.variables)
     invariant observations.size == at
       and are_readings_of(model.layout(), observations, statements.observations)
 

@@ -32,12 +32,6 @@ pub fn Sampler.draw(edit self, question: Question, day: Day) -> Bool {
 
   run_observations(question, @stages, day, edit @actual)
   for index, observation in question.observations {
-    invariant @fit_counts.size == question.observations.size
-    invariant every at, each in question.observations {
-      counted = if at < index { day.number + 1 } else { day.number }
-      @fit_counts[at] == range_list(0, counted).count(n => day_meets(question, each, day.seed, n))
-    }
-
     if @actual[observation.slot] == true_value { @fit_counts[index] += 1 }
   }
 

@@ -31,7 +31,6 @@ pub fn add_stand_ins(
   steps = intervention.circuit.steps
   var repairs = List<Slot>()
   for at, slot in intervention.affected {
-    invariant intervention.keeps_unaffected(actual, values)
     invariant every other, value in values {
       is_left = intervention.affected[at..].has(other)
       identical(

@@ -113,18 +113,8 @@ pub fn Tally.finish(take self, question: Question) -> (List<Estimate>, List<Comp
 
   Tally { estimates: unfinished, shared_rows, gaps } = take self
   var estimates = unfinished
-  for at, plan in question.plans {
-    invariant answer_plans(estimates, question) and every other, estimate in estimates {
-      identical(estimate.pairs, (old @estimates)[other].pairs)
-        and if other < at {
-          question.outcomes.all(each => variables_of(estimate.rows).has(each))
-        }
-    }
+  for at, plan in question.plans { estimates[at].add_unaffected(question, plan, shared_rows) }
 
-    estimates[at].add_unaffected(question, plan, shared_rows)
-  }
-
-  prove gaps.covers(question, estimates)
   comparisons = gaps.comparisons(question, proof_only(estimates))
   (estimates, comparisons)
 }

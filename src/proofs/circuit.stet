@@ -37,6 +37,7 @@ pub proof fn run_has_value(circuit: Circuit, day: Day, values: [Value], slot: Sl
 
   claim identical(values[slot], circuit.value_on(day, slot))
 
+  // A whole run is the case in which the slots are all of them.
   value_is_final(circuit, slots_below(circuit.steps.size), day, values, slot)
 }
 

@@ -37,18 +37,3 @@ pub proof fn gaps_keep_up(
     rows_keep_up(older.plans[at], newer.plans[at], question, bases, runs, reruns[0], reruns[at])
   }
 }
-
-// For a variable that a plan doesn't affect, the days as they happened can stand for its reruns.
-proof fn unaffected_row_serves(
-  row: Row,
-  question: Question,
-  plan: Plan,
-  estimate: Estimate,
-  bases: [List<Value>],
-) {
-  require estimate.answers(question, plan), row.summarizes(question, bases, estimate.actuals())
-
-  claim if question.is_unaffected(plan, row.variable) {
-    row.summarizes(question, bases, estimate.reruns())
-  }
-}
