@@ -37,11 +37,17 @@ pub fn Gaps.new(question: Question, has_percent: Bool) -> Gaps {
 }
 
 pub fn Gaps.add_actual(edit self, question: Question, base: [Value], actual: [Value]) {
+  claim all_gain(@actual, old @actual, question, base, actual) and identical(@plans, old @plans)
+
   add_pair(edit @actual, question, base, actual)
 }
 
 // `at` is the plan's position.
 pub fn Gaps.add_rerun(edit self, question: Question, at: Size, base: [Value], rerun: [Value]) {
+  claim identical(@actual, old @actual) and @plans.size == (old @plans).size
+  claim all_gain(@plans[at], (old @plans)[at], question, base, rerun)
+  claim every other, rows in @plans { other == at or identical(rows, (old @plans)[other]) }
+
   add_pair(edit @plans[at], question, base, rerun)
 }
 

@@ -12,7 +12,7 @@ const small_share = 1e-6
 // don't overflow it. But it's rounded at each step, so only the total can tell whether the values
 // cancel.
 pub type Mean {
-  count: Size = 0,
+  count: Int = 0,
   running: F64 = 0.0,
   total: Total = Total(),
   pub readonly values: ProofOnly<List<F64>> = proof_only([]),  // Only claims have these.

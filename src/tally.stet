@@ -48,7 +48,7 @@ pub fn Tally.add_day(
   // The plans take turns with these, since a copy for each would cost more than a small rerun.
   var rerun = copy actual[..question.rerun_size]
   var scratch = Scratch(rerun)
-  var base = List<Value>()
+  var first_rerun = List<Value>()  // It's only copied if there are others to compare with it.
   spec var reruns = List<List<Value>>()
   for at, plan in question.plans {
     invariant reruns.size == at and every done in 0..at {
@@ -56,7 +56,12 @@ pub fn Tally.add_day(
         and all_gain(@gaps.plans[done], (old @gaps).plans[done], question, reruns[0], reruns[done])
     }
 
-    invariant if at > 0 { identical(base, reruns[0]) }
+    invariant if at > 0 and question.plans.size > 1 { identical(first_rerun, reruns[0]) }
+    invariant if at > 0 {
+      all_gain(@gaps.actual, (old @gaps).actual, question, reruns[0], actual)
+    } else {
+      identical(@gaps.actual, (old @gaps).actual)
+    }
 
     downstream = @estimates[at].spread.downstream_slots
     checked_rerun(question, plan, downstream, day, actual, edit rerun) catch e {
@@ -65,12 +70,14 @@ pub fn Tally.add_day(
 
     @estimates[at].add(question, plan, example_count, day, actual, rerun, edit scratch)
     spec reruns = reruns + [rerun]
-    if at == 0 { base = rerun }
+    if at == 0 and question.plans.size > 1 { first_rerun = rerun }
+    base = if at == 0 { rerun[..] } else { first_rerun[..] }
+    prove identical(base, reruns[0])
     @gaps.add_rerun(question, at, base, rerun)
+    if at == 0 { @gaps.add_actual(question, base, actual) }
     plan.intervention.restore(actual, edit rerun)
   }
 
-  @gaps.add_actual(question, base, actual)
   add_pair(edit @shared_rows, question, actual, actual)
   spec earlier = (old @estimates)[0].actuals()
   proof gaps_keep_up(old @gaps, @gaps, question, old @estimates, @estimates, day, actual, reruns)
