@@ -88,7 +88,6 @@ pub fn Question.new(statements: Statements) -> Question {
 
   var model = Model(statements.definitions)
   equations = Frozen.of(model.circuit)
-  spec defined = model.layout()
   var observations = List<Reading>()
   for at, observed in statements.observations {
     invariant observations.size == at
@@ -115,11 +114,7 @@ pub fn Question.new(statements: Statements) -> Question {
   }
 
   proof readings_stay(unforced, model.layout(), observations, statements.observations)
-  prove every definition in statements.definitions {
-    model.layout().has_definition(definition)
-  } by {
-    layout.definitions_stay(defined, model.layout(), definition)
-  }
+  prove every definition in statements.definitions { model.layout().has_definition(definition) }
 
   outcomes = Set.of(statements.reported.map(name => model.find(name))).keys()
   var question = Question {

@@ -72,7 +72,6 @@ pub fn Tally.add_day(
     spec reruns = reruns + [rerun]
     if at == 0 and question.plans.size > 1 { first_rerun = rerun }
     base = if at == 0 { rerun[..] } else { first_rerun[..] }
-    prove identical(base, reruns[0])
     @gaps.add_rerun(question, at, base, rerun)
     if at == 0 { @gaps.add_actual(question, base, actual) }
     plan.intervention.restore(actual, edit rerun)
