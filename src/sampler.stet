@@ -31,11 +31,17 @@ pub fn Sampler.draw(edit self, question: Question, day: Day) -> Bool {
   claim if succeeds and result { question.circuit.is_run(day, @actual) }
 
   run_observations(question, @stages, day, edit @actual)
+  var is_ruled_out = false
   for index, observation in question.observations {
-    if @actual[observation.slot] == true_value { @fit_counts[index] += 1 }
+    answer = @actual[observation.slot]
+    if answer == false_value {
+      is_ruled_out = true
+    } else if answer == true_value {
+      @fit_counts[index] += 1
+    }
   }
 
-  if question.observations.any(each => @actual[each.slot] == false_value) { return false }
+  if is_ruled_out { return false }
 
   run_rest(question, @stages, day, edit @actual)
   true
